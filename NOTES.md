@@ -1,0 +1,18 @@
+# Notes
+
+## Open questions
+- **Which part does a blank affect?** We flag the blank part, and each part that uses it directly.
+  Parts further down are marked from what the candidate wrote in between.
+- **What if an answer matches the true value, but a part that it uses is blank or impossible to work
+  from?** The spec says both that it "always earns its marks" and that the affected part is flagged.
+  We take "always" at its word: it earns its marks, and isn't flagged.
+
+## Rules that must always hold
+1. An answer that matches the true value earns its marks, whatever else the candidate wrote.
+2. One mistake costs marks only once: an answer that follows from what the candidate wrote earlier
+   earns its marks, however long the chain.
+3. An answer that is neither right nor follows from the candidate's own work earns nothing.
+4. A blank, or an earlier value that a formula can't work from, goes to a human. It's never silently
+   marked wrong, and the rest is still marked.
+5. A scheme with an unknown name or a circular dependency is refused before anyone is marked.
+6. Nobody loses a mark to the computer's rounding: 2.6 is within 0.1 of 2.5.
