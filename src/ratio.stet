@@ -1,0 +1,132 @@
+// Exact fractions of any size. Everything that a person writes is read as one, so that no
+// comparison depends on how a decimal happens to round in binary.
+import big { Integer, Nat }
+
+// The largest power of ten that can be written. Without it, a few bytes such as 1e999999999 would
+// take hours to read.
+const max_exponent = 5_000
+
+// It's always in lowest terms with a positive denominator, so `==` compares values.
+pub type Ratio { numerator: Integer, denominator: Integer }
+
+fn reduced(numerator: Integer, denominator: Integer) -> Ratio {
+  require not denominator.is_zero()
+
+  common = numerator.magnitude.gcd(denominator.magnitude)
+  divisor = Integer.from_sign_and_magnitude(denominator.negative, common)
+  Ratio {
+    numerator: quotient(numerator, divisor, :down),
+    denominator: quotient(denominator, divisor, :down),
+  }
+}
+
+fn quotient(dividend: Integer, divisor: Integer, rounding: Round) -> Integer {
+  dividend.div_rounded(divisor, rounding) else panic("a denominator is never zero")
+}
+
+pub fn whole(n: Int) -> Ratio { of_integer(Integer.from_int(n)) }
+
+fn of_integer(take n: Integer) -> Ratio { Ratio { numerator: n, denominator: Integer.from_int(1) } }
+
+fn power_of_ten(exponent: Int) -> Ratio {
+  power = Integer.from_int(10).pow(exponent.abs())
+  if exponent >= 0 { return of_integer(power) }
+  Ratio { numerator: Integer.from_int(1), denominator: power }
+}
+
+// Reads a decimal such as 12, -0.5, .5 or 6.02e23.
+pub fn read_decimal(text: Str) -> Ratio? {
+  lowered = text.lower_ascii()
+  (mantissa, exponent_text) = lowered.cut('e')
+  exponent = try (exponent_text else "0").to_int()
+  if not -max_exponent <= exponent <= max_exponent { return none }
+
+  is_negative = mantissa.starts_with("-")
+  unsigned = mantissa.strip_prefix("-") else mantissa.trim_prefix("+")
+  (before_point, after_point) = unsigned.cut('.')
+  fraction = after_point else ""
+  digits = try Nat.parse_decimal("{before_point}{fraction}")
+  scaled = of_integer(Integer.from_sign_and_magnitude(is_negative, digits))
+  scaled.times(power_of_ten(exponent - fraction.size))
+}
+
+// Reads a decimal, or a fraction such as 3/4.
+pub fn read(text: Str) -> Ratio? {
+  (top, some(bottom)) = text.cut('/') else return read_decimal(text)
+  (try read_decimal(top.trim())).divided_by(try read_decimal(bottom.trim()))
+}
+
+pub fn Ratio.is_zero(self) -> Bool { @numerator.is_zero() }
+
+pub fn Ratio.is_negative(self) -> Bool { @numerator.negative }
+
+pub fn Ratio.is_whole(self) -> Bool { @denominator == Integer.from_int(1) }
+
+pub fn Ratio.is_at_most(self, other: Ratio) -> Bool {
+  @numerator.mul(other.denominator).compare(other.numerator.mul(@denominator)) <= 0
+}
+
+pub fn Ratio.negated(self) -> Ratio { Ratio { ..self, numerator: @numerator.neg() } }
+
+pub fn Ratio.abs(self) -> Ratio { Ratio { ..self, numerator: @numerator.abs() } }
+
+pub fn Ratio.plus(self, other: Ratio) -> Ratio {
+  numerator = @numerator.mul(other.denominator).add(other.numerator.mul(@denominator))
+  reduced(numerator, @denominator.mul(other.denominator))
+}
+
+pub fn Ratio.minus(self, other: Ratio) -> Ratio { @plus(other.negated()) }
+
+pub fn Ratio.times(self, other: Ratio) -> Ratio {
+  reduced(@numerator.mul(other.numerator), @denominator.mul(other.denominator))
+}
+
+// Returns none if the divisor is zero.
+pub fn Ratio.divided_by(self, divisor: Ratio) -> Ratio? {
+  if divisor.is_zero() { return none }
+  reduced(@numerator.mul(divisor.denominator), @denominator.mul(divisor.numerator))
+}
+
+pub fn Ratio.to_whole(self, rounding: Round) -> Ratio {
+  of_integer(quotient(@numerator, @denominator, rounding))
+}
+
+// Halves round away from zero, as they do at school. With -2 places, it rounds to hundreds.
+pub fn Ratio.to_places(self, places: Int) -> Ratio {
+  @times(power_of_ten(places)).to_whole(:half_up).times(power_of_ten(-places))
+}
+
+pub fn Ratio.to_figures(self, figures: Int) -> Ratio {
+  require figures > 0
+
+  @to_places(figures - 1 - @leading_exponent())
+}
+
+// The power of ten of the first digit that isn't 0, such as 2 for 314 and -2 for 0.05.
+fn Ratio.leading_exponent(self) -> Int {
+  estimate = @numerator.magnitude.decimal().size - @denominator.decimal().size
+  if power_of_ten(estimate).is_at_most(@abs()) { estimate } else { estimate - 1 }
+}
+
+// Writes the number exactly, as a decimal if it has one, and otherwise as a fraction.
+pub fn Ratio.text(self) -> Text {
+  if @is_zero() { return "0" }
+
+  // If any power of ten clears the denominator, this one does.
+  scaled = @times(power_of_ten(@denominator.magnitude.bit_length()))
+  if not scaled.is_whole() { return "{@numerator}/{@denominator}" }
+
+  sign = if @is_negative() { "-" } else { "" }
+  digits = scaled.numerator.magnitude.decimal()
+  sign + place_point(digits.trim_chars("0"), @leading_exponent())
+}
+
+// Writes significant digits, the first of which stands for this power of ten.
+fn place_point(digits: Str, exponent: Int) -> Text {
+  if not -6 <= exponent <= 14 { return "{place_point(digits, 0)}e{exponent}" }
+  if exponent < 0 { return "0.{"0".repeat(-exponent - 1)}{digits}" }
+
+  whole_size = exponent + 1
+  if digits.size <= whole_size { return digits.pad_end(whole_size, '0') }
+  "{digits.first_bytes(whole_size)}.{digits.last_bytes(digits.size - whole_size)}"
+}
