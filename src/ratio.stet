@@ -28,7 +28,7 @@ pub fn whole(n: Int) -> Ratio { of_integer(Integer.from_int(n)) }
 
 fn of_integer(take n: Integer) -> Ratio { Ratio { numerator: n, denominator: Integer.from_int(1) } }
 
-fn power_of_ten(exponent: Int) -> Ratio {
+pub fn power_of_ten(exponent: Int) -> Ratio {
   power = Integer.from_int(10).pow(exponent.abs())
   if exponent >= 0 { return of_integer(power) }
   Ratio { numerator: Integer.from_int(1), denominator: power }
@@ -55,6 +55,27 @@ pub fn read(text: Str) -> Ratio? {
   (top, some(bottom)) = text.cut('/') else return read_decimal(text)
   (try read_decimal(top.trim())).divided_by(try read_decimal(bottom.trim()))
 }
+
+// Returns the shortest decimal that reads back as this float, or none if it isn't finite.
+pub fn of_float(x: F64) -> Ratio? {
+  (digits, exponent) = try x.decimal_digits()
+  whole(digits).times(power_of_ten(exponent))
+}
+
+// Returns the nearest float, or none if the number is too large for one.
+pub fn Ratio.to_float(self) -> F64? { @numerator.divide_to_float(@denominator) }
+
+// Returns none unless it's a whole number that fits.
+pub fn Ratio.to_int(self) -> Int? {
+  if @is_whole() { @numerator.to_int() } else { none }
+}
+
+// The number of bits in the longer of its numerator and denominator.
+pub fn Ratio.bit_length(self) -> Int {
+  max(@numerator.magnitude.bit_length(), @denominator.magnitude.bit_length())
+}
+
+pub fn Ratio.is_odd(self) -> Bool { @is_whole() and @numerator.magnitude.is_odd() }
 
 pub fn Ratio.is_zero(self) -> Bool { @numerator.is_zero() }
 

@@ -1,0 +1,112 @@
+// The values that formulas work with. Each is a fraction, which is exact until it meets something
+// like pi or a square root. Those are worked out with floats, and make the value approximate.
+import ./ratio { Ratio }
+
+// Repeated squaring doubles a fraction's length each time, so a longer result is rounded.
+const max_bits = 4_096
+const kept_figures = 50
+
+// As on a calculator, a result above this range is an error, and one below it is zero.
+const largest = ratio.power_of_ten(1_000)
+const smallest = ratio.power_of_ten(-1_000)
+
+// A float has about 16 figures, and the last few hold the rounding errors of earlier steps.
+const trusted_figures = 13
+
+// An approximate result this small, as a share of the values that it came from, is only error.
+const noise = ratio.power_of_ten(-14)
+
+// How far a written number may be from an approximate value, as a share of it, and count as equal.
+const agreement = ratio.power_of_ten(-12)
+
+pub type Number { value: Ratio, pub readonly is_exact: Bool }
+
+// Why a formula has no value.
+pub table Fault    | reason: Str {
+  division_by_zero | "it divides by zero"
+  too_large        | "a value in it is too large"
+  zero_to_the_zero | "it raises 0 to the power 0"
+  negative_base    | "it raises a negative number to a fractional power"
+}
+
+pub fn exact(take value: Ratio) -> Number { Number { value, is_exact: true } }
+
+pub fn of_float(x: F64) -> Number {
+  Number { value: ratio.of_float(x) else fail Fault.too_large, is_exact: false }
+}
+
+// Makes the result of an operation, and keeps it to a length that's quick to work with.
+fn bounded(take value: Ratio, is_exact: Bool) -> Number {
+  if not value.abs().is_at_most(largest) { fail Fault.too_large }
+  if value.bit_length() <= max_bits { return Number { value, is_exact } }
+
+  is_tiny = value.abs().is_at_most(smallest)
+  Number {
+    value: if is_tiny { ratio.whole(0) } else { value.to_figures(kept_figures) },
+    is_exact: false,
+  }
+}
+
+// Returns zero for a result that's only the rounding error of values as large as `source`. That way
+// sqrt(2)^2 - 2 is zero, and dividing by it is a fault and not a huge number.
+pub fn Number.without_noise(take self, source: Number) -> Number {
+  if @is_exact or not @value.abs().is_at_most(source.value.abs().times(noise)) { return self }
+  Number { value: ratio.whole(0), is_exact: false }
+}
+
+pub fn Number.to_float(self) -> F64 { @value.to_float() else fail Fault.too_large }
+
+// The value to round or compare. Untrusted figures are rounded off, so that 0.49999999999999994 is
+// treated as the half that it stands for.
+pub fn Number.settled(self) -> Ratio {
+  if @is_exact { @value } else { @value.to_figures(trusted_figures) }
+}
+
+// Whether a written number is this value, as far as the value is known.
+pub fn Number.agrees_with(self, written: Ratio) -> Bool {
+  if written == @value { return true }
+  not @is_exact and written.minus(@value).abs().is_at_most(@value.abs().times(agreement))
+}
+
+pub fn Number.negated(self) -> Number { Number { ..self, value: @value.negated() } }
+
+pub fn Number.abs(self) -> Number { Number { ..self, value: @value.abs() } }
+
+pub fn Number.plus(self, other: Number) -> Number {
+  bounded(@value.plus(other.value), @is_exact and other.is_exact).without_noise(self)
+}
+
+pub fn Number.minus(self, other: Number) -> Number { @plus(other.negated()) }
+
+pub fn Number.times(self, other: Number) -> Number {
+  bounded(@value.times(other.value), @is_exact and other.is_exact)
+}
+
+pub fn Number.divided_by(self, divisor: Number) -> Number {
+  quotient = @value.divided_by(divisor.value) else fail Fault.division_by_zero
+  bounded(quotient, @is_exact and divisor.is_exact)
+}
+
+pub fn Number.power(self, exponent: Number) -> Number {
+  times = exponent.settled()
+  if @value.is_zero() and times.is_zero() { fail Fault.zero_to_the_zero }
+  if @value.is_negative() and not times.is_whole() { fail Fault.negative_base }
+  if times.is_negative() {
+    return exact(ratio.whole(1)).divided_by(self).power(exponent.negated())
+  }
+
+  if times.to_int() is some(n) { return @whole_power(n) }
+
+  // The sign is worked out here, since a float can't say whether a long exponent is odd.
+  size = @to_float().abs().pow(exponent.to_float())
+  of_float(if @value.is_negative() and times.is_odd() { -size } else { size })
+}
+
+fn Number.whole_power(self, exponent: Int) -> Number {
+  require exponent >= 0
+
+  if exponent == 0 { return exact(ratio.whole(1)) }
+  half = @whole_power(exponent / 2)
+  square = half.times(half)
+  if exponent % 2 == 0 { square } else { square.times(self) }
+}
