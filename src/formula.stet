@@ -1,5 +1,6 @@
 // A formula, such as `pi * radius^2`: how it's read, and how it's worked out.
 import scan { Scanner }
+import ./functions { Function }
 import ./line
 import ./number { Number }
 
@@ -7,7 +8,7 @@ type Operator = add | subtract | multiply | divide | power
 
 // Each step takes its operands from a stack, and leaves its result there. Steps are used in place
 // of a tree so that a long sum needs no deep recursion.
-type Step = literal(Number) | name(Size) | negate | operate(Operator)
+type Step = literal(Number) | name(Size) | negate | operate(Operator) | call(Function)
 
 // `names` has each name that the formula mentions, once.
 pub type Formula { pub readonly names: List<Text> = [], steps: List<Step> = [] }
@@ -64,16 +65,38 @@ fn Formula.parse_factor(edit self, edit input: Scanner) {
 }
 
 fn Formula.parse_operand(edit self, edit input: Scanner) {
+  _ = input.skip_to_token()
+  start = input.offset()
   if input.eat_token("(") {
     @parse_sum(edit input)
     input.expect_token(")")
   } else if line.eat_name(edit input) is some(name) {
-    @push_name(name)
+    if not input.eat_token("(") { return @push_name(name) }
+    function =
+      Function.from_name(name) else fail input.error_at(start, "there's no function called {name}")
+    if @parse_arguments(edit input) != function.arity {
+      fail input.error_at(start, "{name} takes {function.arity.with_noun("value", "values")}")
+    }
+
+    @steps.push(:call(function))
   } else if input.skip_to_token() is some('0'..='9' | '.') {
     @steps.push(:literal(number.exact(line.expect_decimal(edit input))))
   } else {
     fail input.error("expected a number, a name or a bracket")
   }
+}
+
+// Reads as far as the closing bracket, and returns how many arguments there were.
+fn Formula.parse_arguments(edit self, edit input: Scanner) -> Int {
+  var count = 0
+  loop {
+    @parse_sum(edit input)
+    count += 1
+    if not input.eat_token(",") { break }
+  }
+
+  input.expect_token(")")
+  count
 }
 
 fn Formula.push_name(edit self, take name: Text) {
@@ -95,6 +118,7 @@ pub fn Formula.evaluate(self, values: [Number]) -> Number {
         right = pop(edit stack)
         operator.apply(pop(edit stack), right)
       }
+      :call(function) => function.apply(stack.split_off(stack.size - function.arity))
     }
 
     stack.push(value)

@@ -36,10 +36,51 @@ test "a mistake is reported with its column" {
   expect mistake_in("1 +") == "4: expected a number, a name or a bracket"
   expect mistake_in("2 * 1.2.3") == "5: expected a number"
   expect mistake_in("(1 + 2").starts_with("7: expected")
+  expect mistake_in("1 + sqr(4)") == "5: there's no function called sqr"
+  expect mistake_in("sqrt(4, 2)") == "1: sqrt takes 1 value"
+  expect mistake_in("max(4)") == "1: max takes 2 values"
   expect mistake_in("2 x").starts_with("3: ")
 }
 
 test "a long formula is worked out, and a bottomless one is refused" {
   expect value_of("0" + " + 1".repeat(50_000)) == "50000"
-  expect mistake_in(each("(", "-", "2^").repeat(50_000)).ends_with("nested too deeply")
+  expect mistake_in(each("(", "abs(", "-", "2^").repeat(50_000)).ends_with("nested too deeply")
+}
+
+test "each function gives its value" {
+  (text, expected) = each(
+    ("sqrt(2)", "1.414213562373"),
+    ("cbrt(-27)", "-3"),
+    ("exp(1)", "2.718281828459"),
+    ("ln(10)", "2.302585092994"),
+    ("ln(1 + 1e-20)", "1e-20"),
+    ("log10(0.001)", "-3"),
+    ("sin(radians(30))", "0.5"),
+    ("cos(radians(120))", "-0.5"),
+    ("tan(radians(60))", "1.732050807569"),
+    ("degrees(asin(-0.5))", "-30"),
+    ("degrees(acos(-0.5))", "120"),
+    ("4 * atan(1)", "3.14159265359"),
+    ("abs(-1/3)", "1/3"),
+    ("floor(-2.5)", "-3"),
+    ("ceil(2.1)", "3"),
+    ("round(2.5)", "3"),
+    ("min(3, 2) + 10 * min(2, 3)", "22"),
+    ("max(3, 2) + 10 * max(2, 3)", "33"),
+  )
+  expect value_of(text) == expected
+}
+
+test "rounding error doesn't push a value over an edge" {
+  expect value_of(each("sin(radians(180))", "cos(radians(90))", "sqrt(2 - sqrt(2)^2)")) == "0"
+  expect value_of(each("acos(sqrt(2)^2 / 2)", "acos(sqrt(3)^2 / 3)", "ln(sqrt(3)^2 / 3)")) == "0"
+  expect value_of(each("floor(sqrt(3)^2)", "ceil(sqrt(2)^2) + 1")) == "3"
+}
+
+test "a function outside its domain says why" {
+  expect value_of("sqrt(-1e-30)") fails :negative_root
+  expect value_of(each("ln(0)", "log10(-1)")) fails :bad_logarithm
+  expect value_of(each("asin(1.0001)", "acos(-2)")) fails :not_a_sine
+  expect value_of("tan(radians(270))") fails :right_angle
+  expect value_of(each("exp(1000)", "sin(1e20)", "sqrt(1e400)", "sqrt(1e-400)")) fails :out_of_range
 }

@@ -24,20 +24,24 @@ pub type Number { value: Ratio, pub readonly is_exact: Bool }
 // Why a formula has no value.
 pub table Fault    | reason: Str {
   division_by_zero | "it divides by zero"
-  too_large        | "a value in it is too large"
+  out_of_range     | "a value in it is out of range"
   zero_to_the_zero | "it raises 0 to the power 0"
   negative_base    | "it raises a negative number to a fractional power"
+  negative_root    | "it takes the square root of a negative number"
+  bad_logarithm    | "it takes the logarithm of zero or a negative number"
+  not_a_sine       | "it takes asin or acos of a number outside -1 to 1"
+  right_angle      | "it takes the tangent of a right angle"
 }
 
 pub fn exact(take value: Ratio) -> Number { Number { value, is_exact: true } }
 
 pub fn of_float(x: F64) -> Number {
-  Number { value: ratio.of_float(x) else fail Fault.too_large, is_exact: false }
+  Number { value: ratio.of_float(x) else fail Fault.out_of_range, is_exact: false }
 }
 
 // Makes the result of an operation, and keeps it to a length that's quick to work with.
 fn bounded(take value: Ratio, is_exact: Bool) -> Number {
-  if not value.abs().is_at_most(largest) { fail Fault.too_large }
+  if not value.abs().is_at_most(largest) { fail Fault.out_of_range }
   if value.bit_length() <= max_bits { return Number { value, is_exact } }
 
   is_tiny = value.abs().is_at_most(smallest)
@@ -54,7 +58,11 @@ pub fn Number.without_noise(take self, source: Number) -> Number {
   Number { value: ratio.whole(0), is_exact: false }
 }
 
-pub fn Number.to_float(self) -> F64 { @value.to_float() else fail Fault.too_large }
+pub fn Number.to_float(self) -> F64 {
+  x = @value.to_float() else fail Fault.out_of_range
+  if x.abs() < F64.smallest_normal() and not @value.is_zero() { fail Fault.out_of_range }
+  x
+}
 
 // The value to round or compare. Untrusted figures are rounded off, so that 0.49999999999999994 is
 // treated as the half that it stands for.
@@ -71,6 +79,8 @@ pub fn Number.agrees_with(self, written: Ratio) -> Bool {
 pub fn Number.negated(self) -> Number { Number { ..self, value: @value.negated() } }
 
 pub fn Number.abs(self) -> Number { Number { ..self, value: @value.abs() } }
+
+pub fn Number.to_whole(self, rounding: Round) -> Number { exact(@settled().to_whole(rounding)) }
 
 pub fn Number.plus(self, other: Number) -> Number {
   bounded(@value.plus(other.value), @is_exact and other.is_exact).without_noise(self)

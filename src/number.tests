@@ -29,8 +29,8 @@ test "impossible arithmetic says why" {
   expect exactly("0").power(exactly("-1")) fails :division_by_zero
   expect exactly("0").power(exactly("0")) fails :zero_to_the_zero
   expect exactly("-8").power(exactly("1/3")) fails :negative_base
-  expect exactly("9").power(exactly(each("1e9", "1e400"))) fails :too_large
-  expect exactly("1e1000").plus(exactly("1e1000")) fails :too_large
+  expect exactly("9").power(exactly(each("1e9", "1e400"))) fails :out_of_range
+  expect exactly("1e1000").plus(exactly("1e1000")) fails :out_of_range
 }
 
 test "a long exponent keeps its sign" {
