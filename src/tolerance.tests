@@ -1,0 +1,73 @@
+fn written(text: Str) -> Ratio { ratio.read(text) else panic("the test wrote a number") }
+
+fn exactly(text: Str) -> Number { number.exact(written(text)) }
+
+fn read(text: Str) -> Tolerance {
+  var input = line.scanner(text)
+  if input.eat("within") { return parse_within(edit input) }
+  if input.eat("to") { parse_rounding(edit input) } else { :exact }
+}
+
+fn accepted(tolerance: Str, target: Number, answers: Str) -> Text {
+  rule = read(tolerance)
+  answers.words().filter(answer => rule.accepts(written(answer), target)).join(" ")
+}
+
+test "a distance includes both of its ends" {
+  expect accepted("within 0.1", exactly("2.5"), "2.3999 2.4 2.6 2.6001 -2.5") == "2.4 2.6"
+  expect accepted("within 2%", exactly("-50"), "-51.001 -51 -49 -48.999 50") == "-51 -49"
+  expect accepted("within 2%", exactly("0"), "0 1e-30") == "0"
+}
+
+test "a distance matches whole-number arithmetic" (target: i16, offset: i8, allowed: u8) {
+  answer = written("{Int(target) + offset}e-2")
+  expect read("within {allowed}e-2").accepts(answer, exactly("{target}e-2"))
+    == (Int(offset).abs() <= allowed)
+}
+
+test "an answer has to round to the same value" {
+  expect accepted("to 2 dp", exactly("2.675"), "2.67 2.675 2.68 2.684 2.685 2.7")
+    == "2.675 2.68 2.684"
+  expect accepted("to 3 sf", exactly("78539.8"), "78000 78500 78540 78600") == "78500 78540"
+  expect accepted("to 3 sf", exactly("9.996"), "9.99 10 10.04 10.1") == "10 10.04"
+}
+
+test "giving more digits than were asked for is never punished" (
+  digits: i32,
+  asked: u8,
+  extra: u8,
+) {
+  value = written("{digits}e-6")
+  (n, more) = (Int(asked % 5) + 1, Int(extra % 5))
+  expect Tolerance.places(n).accepts(value.to_places(n + more), number.exact(value))
+  expect Tolerance.figures(n).accepts(value.to_figures(n + more), number.exact(value))
+}
+
+test "exact means exact, as far as the value is known" {
+  expect accepted("exact", exactly("1/3"), "0.333333333333333333 2/6") == "2/6"
+  expect accepted("exact", number.of_float(0.49999999999999994), "0.5 0.5000000001") == "0.5"
+  expect accepted("to 0 dp", number.of_float(0.49999999999999994), "0 1") == "1"
+}
+
+test "a tolerance that's finer than a float still accepts the right answer" {
+  target = number.of_float(31415926535.89793)
+  expect accepted("to 6 dp", target, "31415926535.897932 31415926536") == "31415926535.897932"
+}
+
+test "a tolerance is described as it's written" {
+  text = each("exact", "within 0.05", "within 2.5%", "to 0 dp", "to 3 sf")
+  expect read(text).description() == text
+}
+
+test "a tolerance that makes no sense is refused" {
+  expect read(
+    each("within -1", "within", "to 0 sf", "to 1.5 dp", "to 101 dp", "to 2")
+  ) fails scan.ParseError { .. }
+}
+
+test "a target is shown with as many figures as its tolerance needs" {
+  expect read("within 1%").show(exactly("2/3")) == "0.666667"
+  expect read("within 0.05").show(exactly("1234567.891")) == "1234567.9"
+  expect read("to 2 dp").show(exactly("2.34499996")) == "2.34499996"
+  expect read("exact").show(exactly("2/3")) == "2/3"
+}
