@@ -1,0 +1,85 @@
+// Reads a scheme's text into definitions. Whether their names make sense is for scheme.stet.
+import scan { Scanner }
+import ./formula { Formula }
+import ./line
+import ./tolerance { Tolerance }
+
+pub type Marks = u32
+
+// Why a scheme is refused.
+pub data Refusal { line: Int, column: Int? = none, message: Text }
+
+// What the lines below a part say. A line that's missing leaves its field empty.
+pub data Clauses { used: List<Text> = [], tolerance: Tolerance? = none, marks: Marks? = none }
+
+pub type Kind = given | part(Clauses)
+pub data Definition { name: Text, line: Int, formula: Formula, kind: Kind }
+
+pub fn parse(text: Str) -> List<Definition> {
+  var definitions = List<Definition>()
+  for index, content in text.trim_prefix("\u{feff}").lines() {
+    var input = line.scanner(content)
+    parse_line(edit input, index + 1, edit definitions) catch e {
+      fail Refusal { line: index + 1, column: e.column, message: e.message }
+    }
+  }
+
+  definitions
+}
+
+fn parse_line(edit input: Scanner, line_number: Int, edit definitions: List<Definition>) {
+  if input.skip_to_token() is none { return }
+
+  start = input.offset()
+  keyword = line.eat_name(edit input) else ""
+  match keyword {
+    "given" => definitions.push(parse_definition(edit input, line_number, :given))
+    "part" => definitions.push(parse_definition(edit input, line_number, :part(Clauses {})))
+    "uses" | "exact" | "within" | "to" | "marks" => {
+      some(Definition { kind: :part(clauses), .. }) =
+        edit definitions.last() else fail input.error_at(start, "`{keyword}` belongs below a part")
+      clauses.parse(edit input, keyword, start)
+    }
+    else => fail input.error_at(start, "expected given, part, uses, exact, within, to or marks")
+  }
+
+  if input.skip_to_token() is not none { fail input.error("expected the end of the line") }
+}
+
+fn parse_definition(edit input: Scanner, line_number: Int, take kind: Kind) -> Definition {
+  name = line.expect_name(edit input)
+  input.expect_token("=")
+  Definition { name, line: line_number, formula: formula.parse(edit input), kind }
+}
+
+// Reads the rest of a line, whose keyword was at the offset `start`.
+fn Clauses.parse(edit self, edit input: Scanner, keyword: Str, start: Size) {
+  if keyword == "uses" {
+    @used.push(line.expect_name(edit input))
+    while input.eat_token(",") { @used.push(line.expect_name(edit input)) }
+  } else if keyword == "marks" {
+    if @marks is not none {
+      fail input.error_at(start, "this part already has its marks")
+    }
+
+    @marks = parse_marks(edit input)
+  } else {
+    if @tolerance is not none {
+      fail input.error_at(start, "this part already has a tolerance")
+    }
+
+    @tolerance = match keyword {
+      "within" => tolerance.parse_within(edit input)
+      "to" => tolerance.parse_rounding(edit input)
+      else => Tolerance.exact
+    }
+  }
+}
+
+fn parse_marks(edit input: Scanner) -> Marks {
+  if line.expect_decimal(edit input).to_int() is some(n) and Marks.of(n) is some(marks) {
+    return marks
+  }
+
+  fail input.error("expected a whole number of marks, up to {Marks.max_value()}")
+}
