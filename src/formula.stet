@@ -49,7 +49,7 @@ fn eat_operator(edit input: Scanner, choices: [(Str, Operator)]) -> Operator? {
 
 // As in mathematics, -x^2 is -(x^2), and a^b^c is a^(b^c).
 fn Formula.parse_factor(edit self, edit input: Scanner) {
-  max_depth 1_000
+  max_depth 500
 
   if input.eat_token("-") {
     @parse_factor(edit input)

@@ -15,6 +15,8 @@ pub data Clauses { used: List<Text> = [], tolerance: Tolerance? = none, marks: M
 pub type Kind = given | part(Clauses)
 pub data Definition { name: Text, line: Int, formula: Formula, kind: Kind }
 
+pub fn Definition.refusal(self, take message: Text) -> Refusal { Refusal { line: @line, message } }
+
 pub fn parse(text: Str) -> List<Definition> {
   var definitions = List<Definition>()
   for index, content in text.trim_prefix("\u{feff}").lines() {
