@@ -1,0 +1,127 @@
+// A marking scheme that has been checked, and whose true values have been worked out.
+import ./formula { Formula }
+import ./functions
+import ./names
+import ./number { Fault, Number }
+import ./syntax { Clauses, Definition, Marks }
+import ./tolerance { Tolerance }
+
+// What a name in a formula stands for: a value that's the same for everyone, or a part's position.
+pub type Input = fixed(Number) | part(Size)
+
+// `inputs` has an item for each of the formula's names.
+pub data Method { formula: Formula, inputs: List<Input> }
+
+pub data Part { name: Text, method: Method, true_value: Number, tolerance: Tolerance, marks: Marks }
+
+pub type Scheme { pub readonly parts: List<Part> }
+  // A part only uses parts that come before it.
+  claim every at, part in @parts { part.method.uses_only_before(at) }
+
+// What comes of following a method. `missing` has the position of a part that it can't do without.
+pub type Working = value(Number) | missing(Size) | impossible(Fault)
+
+pub spec fn Method.uses_only_before(self, end: Int) -> Bool {
+  every input in @inputs {
+    if input is :part(at) { at < end }
+  }
+}
+
+// The positions of the parts that it uses.
+pub fn Method.used_parts(self) -> List<Size> {
+  @inputs.filter_map(input => if input is :part(at) { at } else { none })
+}
+
+// Works the formula out, with `values` as the values of the parts.
+pub fn Method.work_out(self, values: [Number?]) -> Working {
+  var arguments = List<Number>()
+  for input in @inputs {
+    match input {
+      :fixed(value) => arguments.push(value)
+      :part(at) => arguments.push(values[at] else return :missing(at))
+    }
+  }
+
+  :value(@formula.evaluate(arguments) catch fault { return :impossible(fault) })
+}
+
+pub fn Scheme.total_marks(self) -> Int { @parts.sum(part => Int(part.marks)) }
+
+pub fn read(text: Str) -> Scheme { compile(syntax.parse(text)) }
+
+fn compile(definitions: [Definition]) -> Scheme {
+  // A scheme with an unknown name or a circular dependency is refused.
+  claim if succeeds { names.are_all_known(definitions) }
+
+  names.check(definitions)
+
+  var meanings = Map<Text, Input>(), parts = List<Part>(), true_values = List<Number?>()
+  meanings["pi"] = :fixed(functions.pi())
+  for definition in definitions {
+    inputs =
+      definition.formula.names.map(name => meanings.get(name) else panic("names were checked"))
+    method = Method { formula: definition.formula, inputs }
+    check_uses(definition, method.used_parts().map(at => parts[at].name))
+    value = true_value(definition, method.work_out(true_values))
+    match definition.kind {
+      :given => meanings[definition.name] = :fixed(value)
+      :part(clauses) => {
+        meanings[definition.name] = :part(parts.size)
+        parts.push(make_part(definition, clauses, method, value))
+        true_values.push(value)
+      }
+    }
+  }
+
+  if parts.is_empty() {
+    fail syntax.Refusal { line: 1, message: "the scheme has no parts" }
+  }
+
+  Scheme { parts }
+}
+
+// The `uses` lines are the examiner's statement of where credit follows through, so they have to
+// list just the parts that the formula mentions.
+fn check_uses(definition: Definition, mentioned: [Text]) {
+  name = definition.name
+  :part(clauses) = definition.kind else {
+    part = mentioned.first() else return
+    fail definition.refusal("{name} is a given, so it can't depend on the part {part}")
+  }
+
+  if mentioned.first_where(part => not clauses.used.has(part)) is some(part) {
+    fail definition.refusal("{name} mentions the part {part}, so it needs the line `uses {part}`")
+  }
+
+  if clauses.used.first_where(used => not mentioned.has(used)) is some(used) {
+    fail definition.refusal("{name} says that it uses {used}, which isn't a part in its formula")
+  }
+}
+
+fn true_value(definition: Definition, working: Working) -> Number {
+  match working {
+    :value(value) => value
+    :missing(_) => panic("every earlier part has a true value")
+    :impossible(fault) => {
+      fail definition.refusal("{definition.name} can't be worked out, as {fault.reason}")
+    }
+  }
+}
+
+fn make_part(
+  definition: Definition,
+  clauses: Clauses,
+  take method: Method,
+  take value: Number,
+) -> Part {
+  name = definition.name
+  Part {
+    name,
+    method,
+    true_value: value,
+    tolerance: clauses.tolerance else fail definition.refusal(
+      "{name} needs a tolerance, such as `exact`, `within 0.1`, `within 2%`, `to 2 dp` or `to 3 sf`"
+    ),
+    marks: clauses.marks else fail definition.refusal("{name} needs its marks, such as `marks 2`"),
+  }
+}
