@@ -5,6 +5,7 @@ import ./names
 import ./number { Fault, Number }
 import ./syntax { Clauses, Definition, Marks }
 import ./tolerance { Tolerance }
+import ./refusal { Refusal }
 
 // What a name in a formula stands for: a value that's the same for everyone, or a part's position.
 pub type Input = fixed(Number) | part(Size)
@@ -73,9 +74,7 @@ fn compile(definitions: [Definition]) -> Scheme {
     }
   }
 
-  if parts.is_empty() {
-    fail syntax.Refusal { line: 1, message: "the scheme has no parts" }
-  }
+  if parts.is_empty() { fail Refusal { line: 1, message: "the scheme has no parts" } }
 
   Scheme { parts }
 }

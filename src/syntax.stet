@@ -3,11 +3,9 @@ import scan { Scanner }
 import ./formula { Formula }
 import ./line
 import ./tolerance { Tolerance }
+import ./refusal { Refusal }
 
 pub type Marks = u32
-
-// Why a scheme is refused.
-pub data Refusal { line: Int, column: Int? = none, message: Text }
 
 // What the lines below a part say. A line that's missing leaves its field empty.
 pub data Clauses { used: List<Text> = [], tolerance: Tolerance? = none, marks: Marks? = none }
