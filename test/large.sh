@@ -1,0 +1,47 @@
+#!/bin/sh
+# Runs the built program, $PROGRAM, on a large class and on a long chain of parts.
+set -eu
+
+expect_count() {
+  count=$(grep -c -- "$2" out) || true
+  [ "$count" = "$1" ] || { echo "expected $1 lines like '$2', but got $count"; exit 1; }
+}
+
+# 20,000 candidates each have a different radius, and only the fifth has the true one.
+cat > circle <<'END'
+part radius = 10 / 2
+  exact
+  marks 1
+part area = pi * radius^2
+  uses radius
+  to 1 dp
+  marks 2
+END
+awk 'BEGIN {
+  print "name,radius,area"
+  for (r = 1; r <= 20000; r++) printf "c%d,%d,%.4f\n", r, r, atan2(0, -1) * r * r
+}' > class
+"$PROGRAM" mark circle class > out
+expect_count 1 '^c5: 3 of 3$'
+expect_count 19999 ': 2 of 3$'
+
+# Each of 20,000 parts adds one to the last, and the candidate starts from the wrong value.
+awk 'BEGIN {
+  print "part p1 = 1\nexact\nmarks 1"
+  for (n = 2; n <= 20000; n++) printf "part p%d = p%d + 1\nuses p%d\nexact\nmarks 1\n", n, n - 1, n - 1
+}' > chain
+awk 'BEGIN {
+  printf "name"; for (n = 1; n <= 20000; n++) printf ",p%d", n
+  printf "\nAnn"; for (n = 1; n <= 20000; n++) printf ",%d", n + 7
+  print ""
+}' > paper
+"$PROGRAM" mark chain paper > out
+expect_count 1 '^Ann: 19999 of 20000$'
+
+# The same chain is refused once its ends are joined.
+sed '1s/= 1/= p20000/' chain > ring
+code=0
+"$PROGRAM" mark ring paper > out 2> err || code=$?
+[ "$code" = 1 ] || { echo "expected exit code 1, but got $code"; exit 1; }
+[ ! -s out ]
+grep -q '^ring:1: circular dependency: p1 -> p20000 -> p19999' err
