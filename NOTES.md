@@ -6,6 +6,10 @@
 - **What if an answer matches the true value, but a part that it uses is blank or impossible to work
   from?** The spec says both that it "always earns its marks" and that the affected part is flagged.
   We take "always" at its word: it earns its marks, and isn't flagged.
+- **Does a candidate who goes on from an unrounded value get follow-through?** The spec recomputes
+  "from what that candidate actually wrote". Taken alone, that charges twice for one mistake: a wrong
+  radius of 4 gives an area of 50.265, written as 50.3, and 12 times it is 603 on a calculator but 604
+  from the page. We accept both, and the report says "before rounding" for the first.
 
 ## Rules that must always hold
 1. An answer that matches the true value earns its marks, whatever else the candidate wrote.

@@ -5,10 +5,10 @@ Ann: 8 of 8
   density  796   3/3  correct  matches 796.582 (within 1%)
 
 Ben: 6 of 8
-  radius   10    0/2  wrong           expected 4.99747 (within 0.05)
-  area     314   2/2  follow-through  matches 314.159 from their radius = 10 (to 3 sf)
-  volume   3768  1/1  follow-through  matches 3768 from their area = 314 (to 3 sf)
-  density  199   3/3  follow-through  matches 199.045 from their volume = 3768 (within 1%)
+  radius   4     0/2  wrong           expected 4.99747 (within 0.05)
+  area     50.3  2/2  follow-through  matches 50.2655 from their radius = 4 (to 3 sf)
+  volume   603   1/1  follow-through  matches 603.186 from their area = 50.3, before rounding (to 3 sf)
+  density  1244  3/3  follow-through  matches 1243.78 from their volume = 603 (within 1%)
 
 Cho: 1 of 8, with 4 marks flagged for review
   radius         ?/2  FLAGGED         left blank; the true value is 4.99747

@@ -9,9 +9,16 @@ pub type Answer = number(Ratio) | blank | unreadable
 pub type Flag = blank | unreadable | missing(Size) | impossible(Fault)
 
 // The Number is what the part's formula gives from the candidate's own earlier answers.
-pub type Verdict = correct | follows_through(Number) | wrong(Number) | flagged(Flag)
+pub type Verdict =
+  | correct
+  | follows_through(Number)
+  | follows_unrounded(Number)
+  | wrong(Number)
+  | flagged(Flag)
 
-pub fn Verdict.earns_marks(self) -> Bool { self is :correct | :follows_through(_) }
+pub fn Verdict.earns_marks(self) -> Bool {
+  self is :correct | :follows_through(_) | :follows_unrounded(_)
+}
 
 pub fn Answer.value(self) -> Number? {
   if self is :number(written) { number.exact(written) } else { none }
@@ -37,11 +44,14 @@ pub fn mark(scheme: Scheme, answers: [Answer]) -> List<Verdict> {
     (result[at] is :correct) == matches(part, answers[at], part.true_value)
   }
 
-  // An answer earns its marks if it's true or follows from what was written, and only then.
+  // An answer earns its marks if it's true or follows from their own work, and only then.
   claim every at, part in scheme.parts {
     result[at].earns_marks()
       == (matches(part, answers[at], part.true_value)
-        or (own_working(part, answers) is :value(own) and matches(part, answers[at], own)))
+        or (own_working(part, answers) is :value(own)
+          and (matches(part, answers[at], own)
+            or (part.method.work_out(unrounded_values(scheme, answers)) is :value(precise)
+              and matches(part, answers[at], precise)))))
   }
 
   // A part goes to a human just when it has no number, or nothing to be compared with.
@@ -52,29 +62,63 @@ pub fn mark(scheme: Scheme, answers: [Answer]) -> List<Verdict> {
   }
 
   written = answers.map(answer => answer.value())
+  unrounded = unrounded_values(scheme, answers)
   var verdicts = List<Verdict>()
-  for at, part in scheme.parts {
-    verdicts.push(judge(part, answers[at], part.method.work_out(written)))
-  }
+  for at, part in scheme.parts { verdicts.push(judge(part, answers[at], written, unrounded)) }
 
   verdicts
 }
 
-fn judge(part: Part, answer: Answer, working: Working) -> Verdict {
-  written = match answer {
-    :number(written) => written
+fn judge(part: Part, answer: Answer, written: [Number?], unrounded: [Number?]) -> Verdict {
+  claim (result is :correct) == matches(part, answer, part.true_value)
+
+  given = match answer {
+    :number(given) => given
     :blank => return :flagged(:blank)
     :unreadable => return :flagged(:unreadable)
   }
 
-  if part.tolerance.accepts(written, part.true_value) { return :correct }
-  match working {
-    :value(own) => if part.tolerance.accepts(written, own) {
-      :follows_through(own)
-    } else {
-      :wrong(own)
-    }
-    :missing(at) => :flagged(:missing(at))
-    :impossible(fault) => :flagged(:impossible(fault))
+  if part.tolerance.accepts(given, part.true_value) { return :correct }
+
+  own = match part.method.work_out(written) {
+    :value(own) => own
+    :missing(at) => return :flagged(:missing(at))
+    :impossible(fault) => return :flagged(:impossible(fault))
   }
+
+  if part.tolerance.accepts(given, own) { return :follows_through(own) }
+  if part.method.work_out(unrounded) is :value(precise) and part.tolerance.accepts(given, precise) {
+    return :follows_unrounded(precise)
+  }
+
+  :wrong(own)
+}
+
+// What each answer was before it was rounded for writing down. Candidates are taught to go on from
+// the value in their calculator, and after a mistake that's neither the true one nor the written
+// one.
+pub fn unrounded_values(scheme: Scheme, answers: [Answer]) -> List<Number?> {
+  require answers.size == scheme.parts.size
+
+  claim result.size == answers.size
+
+  // An answer only ever stands for itself, or for a value that it's within tolerance of.
+  claim every at, part in scheme.parts { stands_for(part, answers[at], result[at]) }
+
+  var values = List<Number?>()
+  for at, part in scheme.parts { values.push(unrounded_value(part, answers[at], values)) }
+  values
+}
+
+pub spec fn stands_for(part: Part, answer: Answer, value: Number?) -> Bool {
+  value == answer.value() or (value is some(precise) and matches(part, answer, precise))
+}
+
+fn unrounded_value(part: Part, answer: Answer, earlier: [Number?]) -> Number? {
+  :number(given) = answer else return none
+  if part.method.work_out(earlier) is :value(own) and part.tolerance.accepts(given, own) {
+    return own
+  }
+
+  if part.tolerance.accepts(given, part.true_value) { part.true_value } else { answer.value() }
 }

@@ -1,3 +1,6 @@
+import math
+import printf
+
 fn scheme_of(lines: Str) -> Scheme { scheme.read(lines.replace(";", "\n")) }
 
 // The true values are 5, 78.54, 942.5 and 1.061.
@@ -28,6 +31,7 @@ fn outline(scheme: Scheme, row: Str) -> Text {
     .map(verdict => match verdict {
       :correct => "correct"
       :follows_through(_) => "follows"
+      :follows_unrounded(_) => "unrounded"
       :wrong(_) => "wrong"
       :flagged(flag) => "{flag}"
     })
@@ -68,4 +72,35 @@ test "a part that uses several takes each from the candidate" {
   expect outline(diamond, "3 4 10 -2") == "wrong follows correct follows"
   expect outline(diamond, "3 4 10 1") == "wrong follows correct wrong"
   expect outline(diamond, "3 4 _ -2") == "wrong follows blank missing(2)"
+}
+
+test "going on from the value in the calculator isn't a second mistake" {
+  // A radius of 2 gives an area of 12.566, and then a volume of 150.796 and a density of 6.6315.
+  expect outline(tank(), "2 12.57 150.8 6.631") == "wrong follows follows follows"
+
+  // A radius of 6 gives an area of 113.097, a volume of 1357.17 and a density of 0.73683.
+  expect outline(tank(), "6 113.1 1357 0.7369") == "wrong follows follows follows"
+  expect outline(tank(), "6 113.1 1357 0.7368") == "wrong follows follows unrounded"
+  expect outline(tank(), "6 113.1 1357 0.7367") == "wrong follows follows wrong"
+}
+
+test "a wrong answer doesn't stand for the value that it should have been" {
+  expect outline(tank(), "6 113.1 1400 0.7368") == "wrong follows wrong wrong"
+}
+
+test "a correct answer stands for the true value, even after a blank" {
+  sum = scheme_of(
+    "part a = 1; exact; marks 1; part b = a / 3; uses a; to 1 dp; marks 1;"
+      + "part c = 1; exact; marks 1; part d = 3 * b + c; uses b, c; exact; marks 1"
+  )
+  expect outline(sum, "_ 0.3 5 6") == "blank correct wrong unrounded"
+}
+
+type WrongRadius = Int where 6 <= it <= 1_000_000
+
+test "a wrong radius costs nothing further when it's worked through in full" (radius: WrongRadius) {
+  area = math.pi * F64(radius * radius)
+  row = [area, area * 12.0, 1000.0 / (area * 12.0)].map(x => printf.format_double(x, 'e', 3))
+  verdicts = mark(tank(), answers_of("{radius} {row.join(" ")}"))
+  expect verdicts.map(verdict => verdict.earns_marks()) == [false, true, true, true]
 }

@@ -52,7 +52,7 @@ fn show(part: Part, value: Number) -> Text { part.tolerance.show(value) }
 fn label(verdict: Verdict) -> Str {
   match verdict {
     :correct => "correct"
-    :follows_through(_) => "follow-through"
+    :follows_through(_) | :follows_unrounded(_) => "follow-through"
     :wrong(_) => "wrong"
     :flagged(_) => "FLAGGED"
   }
@@ -66,6 +66,8 @@ fn reason(scheme: Scheme, candidate: Candidate, part: Part, verdict: Verdict) ->
   match verdict {
     :correct => "matches {truth} ({tolerance})"
     :follows_through(own) => "matches {show(part, own)} from their {their_values} ({tolerance})"
+    :follows_unrounded(own) =>
+      "matches {show(part, own)} from their {their_values}, before rounding ({tolerance})"
     :wrong(own) if show(part, own) == truth => "expected {truth} ({tolerance})"
     :wrong(own) => "expected {truth}, or {show(part, own)} from their {their_values} ({tolerance})"
     :flagged(flag) => {
