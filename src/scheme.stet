@@ -28,6 +28,13 @@ pub spec fn Method.uses_only_before(self, end: Int) -> Bool {
   }
 }
 
+pub spec fn value_of(input: Input, values: [Number?]) -> Number? {
+  match input {
+    :fixed(value) => value
+    :part(at) => if at < values.size { values[at] } else { none }
+  }
+}
+
 // The positions of the parts that it uses.
 pub fn Method.used_parts(self) -> List<Size> {
   @inputs.filter_map(input => if input is :part(at) { at } else { none })
@@ -35,8 +42,16 @@ pub fn Method.used_parts(self) -> List<Size> {
 
 // Works the formula out, with `values` as the values of the parts.
 pub fn Method.work_out(self, values: [Number?]) -> Working {
+  // Only the lack of a part that it uses can hold a formula up.
+  claim (result is :missing(_)) == any input in @inputs { value_of(input, values) is none }
+  claim if result is :missing(at) {
+    @inputs.has(:part(at)) and value_of(:part(at), values) is none
+  }
+
   var arguments = List<Number>()
-  for input in @inputs {
+  for index, input in @inputs {
+    invariant every done in @inputs[..index] { value_of(done, values) is not none }
+
     match input {
       :fixed(value) => arguments.push(value)
       :part(at) => arguments.push(values[at] else return :missing(at))
