@@ -20,3 +20,27 @@
    marked wrong, and the rest is still marked.
 5. A scheme with an unknown name or a circular dependency is refused before anyone is marked.
 6. Nobody loses a mark to the computer's rounding: 2.6 is within 0.1 of 2.5.
+
+## Other rules
+- Only the first mistake in a file is reported.
+- A scheme is also refused if it has no parts, defines a name twice, has a given that depends on a
+  part, or has a formula that can't be worked out from the true values.
+- Names are case-sensitive. A scheme may define its own `pi`, which replaces the built-in one.
+- A part earns all of its marks or none, and may be worth 0.
+- A file of answers is refused if a part has no column, a heading is unknown or repeated, a row has
+  too many cells, or its quoting is broken, since answers might then be under the wrong parts.
+- A short row ends in blanks, and an empty row is skipped. Rows with the same name are marked
+  separately, and a row with no name is called by its line number.
+- An answer with a unit or a thousands separator isn't a number, so it's flagged.
+- A written number can have 5,000 digits and an exponent from -5,000 to 5,000. A tolerance can ask for
+  up to 100 places or figures, and a formula can nest 500 deep.
+- A result above 1e1000 in size makes a formula impossible. A fraction that outgrows 4,096 bits
+  becomes approximate, or zero if it's below 1e-1000.
+- Functions and fractional powers work in 64-bit floats, from about 1e-308 to 1e308. An argument
+  outside that range, a result above it or an angle above 1e9 makes a formula impossible, and a result
+  below it is zero.
+- An answer within 1 part in 1e12 of an approximate value matches it, whatever the tolerance.
+- An approximate sum, sine or cosine that's under 1e-14 of what it came from is zero, so
+  `tan(radians(90))` is impossible. Subtracting nearly equal approximate values leaves fewer than 13
+  good figures, as it does on a calculator.
+- `0^0` and a fractional power of a negative number are impossible. `cbrt` takes negative numbers.
