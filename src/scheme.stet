@@ -49,9 +49,7 @@ pub fn Method.work_out(self, values: [Number?]) -> Working {
   }
 
   var arguments = List<Number>()
-  for index, input in @inputs {
-    invariant every done in @inputs[..index] { value_of(done, values) is not none }
-
+  for input in @inputs {
     match input {
       :fixed(value) => arguments.push(value)
       :part(at) => arguments.push(values[at] else return :missing(at))

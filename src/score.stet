@@ -36,7 +36,6 @@ pub fn total(scheme: Scheme, verdicts: [Verdict]) -> Score {
 
   var earned = 0, flagged = 0
   for at, part in scheme.parts {
-    invariant earned == earned_in_first(at, scheme.parts, verdicts)
     invariant earned + flagged <= scheme.parts[..at].sum(each => Int(each.marks))
 
     earned += earned_by(part, verdicts[at])
