@@ -33,6 +33,12 @@ pub spec fn matches(part: Part, answer: Answer, target: Number) -> Bool {
   answer is :number(written) and part.tolerance.accepts(written, target)
 }
 
+pub spec fn follows(part: Part, answer: Answer, written: [Number?], unrounded: [Number?]) -> Bool {
+  :value(own) = part.method.work_out(written) else return false
+  matches(part, answer, own)
+    or (part.method.work_out(unrounded) is :value(precise) and matches(part, answer, precise))
+}
+
 // Returns a verdict for each part. `answers` is in the order of the scheme's parts.
 pub fn mark(scheme: Scheme, answers: [Answer]) -> List<Verdict> {
   require answers.size == scheme.parts.size
@@ -48,10 +54,12 @@ pub fn mark(scheme: Scheme, answers: [Answer]) -> List<Verdict> {
   claim every at, part in scheme.parts {
     result[at].earns_marks()
       == (matches(part, answers[at], part.true_value)
-        or (own_working(part, answers) is :value(own)
-          and (matches(part, answers[at], own)
-            or (part.method.work_out(unrounded_values(scheme, answers)) is :value(precise)
-              and matches(part, answers[at], precise)))))
+        or follows(
+          part,
+          answers[at],
+          answers.map(answer => answer.value()),
+          unrounded_values(scheme, answers),
+        ))
   }
 
   // A part goes to a human just when it has no number, or nothing to be compared with.
@@ -64,13 +72,24 @@ pub fn mark(scheme: Scheme, answers: [Answer]) -> List<Verdict> {
   written = answers.map(answer => answer.value())
   unrounded = unrounded_values(scheme, answers)
   var verdicts = List<Verdict>()
-  for at, part in scheme.parts { verdicts.push(judge(part, answers[at], written, unrounded)) }
+  for at, part in scheme.parts {
+    // The prover can do without this, but takes far longer.
+    invariant verdicts.size == at and every done in 0..at {
+      verdicts[done] == judge(scheme.parts[done], answers[done], written, unrounded)
+    }
+
+    verdicts.push(judge(part, answers[at], written, unrounded))
+  }
 
   verdicts
 }
 
 fn judge(part: Part, answer: Answer, written: [Number?], unrounded: [Number?]) -> Verdict {
   claim (result is :correct) == matches(part, answer, part.true_value)
+  claim result.earns_marks() == (result is :correct or follows(part, answer, written, unrounded))
+  claim (result is :flagged(_))
+    == (result is not :correct
+      and (answer is not :number(_) or part.method.work_out(written) is not :value(_)))
 
   given = match answer {
     :number(given) => given
