@@ -1,20 +1,15 @@
 # Notes
 
 ## Open questions
-- **Which part does a blank affect?** We flag the blank part, and each part that uses it directly.
-  Parts further down are marked from what the candidate wrote in between.
-- **What if an answer matches the true value, but a part that it uses is blank or impossible to work
-  from?** The spec says both that it "always earns its marks" and that the affected part is flagged.
-  We take "always" at its word: it earns its marks, and isn't flagged.
-- **Does a candidate who goes on from an unrounded value get follow-through?** The spec recomputes
-  "from what that candidate actually wrote". Taken alone, that charges twice for one mistake: a wrong
-  radius of 4 gives an area of 50.265, written as 50.3, and 12 times it is 603 on a calculator but 604
-  from the page. We accept both, and the report says "before rounding" for the first.
+- **What if the value kept in the calculator is the mistake itself?** Someone who wrongly gets 5.83,
+  writes 5.8 and goes on from 5.83 has made one mistake, but nothing on the page gives the 5.83. A
+  mistaken answer stands only for the number written, so their next part may be wrong too.
 
 ## Rules that must always hold
 1. An answer that matches the true value earns its marks, whatever else the candidate wrote.
 2. One mistake costs marks only once: an answer that follows from what the candidate wrote earlier
-   earns its marks, however long the chain.
+   earns its marks, however long the chain. Within README.md's limit on choices, that holds whichever
+   values they retype and whichever they keep in the calculator.
 3. An answer that is neither right nor follows from the candidate's own work earns nothing.
 4. A blank, or an earlier value that a formula can't work from, goes to a human. It's never silently
    marked wrong, and the rest is still marked.
@@ -22,6 +17,14 @@
 6. Nobody loses a mark to the computer's rounding: 2.6 is within 0.1 of 2.5.
 
 ## Other rules
+- A blank flags its own part, and each part that uses it directly, unless that one matches the true
+  value. Parts further down are marked from what the candidate wrote in between.
+- A part that's impossible from the numbers written is flagged, even if it follows from a value before
+  rounding. Later parts can still follow from that value.
+- A "before rounding" line shows the value from keeping every earlier value, if that matches. Otherwise
+  it shows the matching value that's closest to the answer, or the smaller of two.
+- For the limit on choices, values count as one if they're the same once any that's approximate is
+  taken to 13 figures, as 4 and `sqrt(16)` are.
 - Only the first mistake in a file is reported.
 - A scheme is also refused if it has no parts, defines a name twice, has a given that depends on a
   part, or has a formula that can't be worked out from the true values.

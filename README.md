@@ -90,10 +90,18 @@ Each answer gets the first of these verdicts that fits:
 | FLAGGED | It's blank, or isn't a number. |
 | correct | It matches the true value. |
 | FLAGGED | A part that it uses has no number, or has one that makes the formula impossible. |
-| follow-through | It matches the formula's value from the candidate's earlier answers, either as they were written or as they were before rounding. |
+| follow-through | It matches the formula's value from the candidate's earlier answers, each either as it was written or as it was before rounding. |
 | wrong | Otherwise. |
 
 Flagged marks are left out of the score, and counted beside it for a human to decide.
+
+A candidate may retype one value and keep the next in the calculator. So an earlier answer can stand
+for the number written, for its true value if it matches that, and for any value of its formula that it
+matches, worked from what its own earlier answers can stand for. The choice is made separately for each
+part that a formula uses, so two parts that can stand for 3 and 4 values make 12 choices.
+
+**The limit is 200 choices for a part.** A part with more is tried in just two ways: with every value
+retyped, and with every value kept. Later parts get only those two of its formula's values.
 
 Arithmetic is done in exact fractions, so 2.6 is within 0.1 of 2.5. Pi, roots, logarithms and
 trigonometry are approximate, and are trusted to 13 figures. [NOTES.md](NOTES.md) has the details.
@@ -108,6 +116,7 @@ These are proved for every scheme and every set of answers, whenever marking run
   candidate who works soundly in every part but one loses at most that part's marks.
 - The only other answer that earns marks is one that follows from earlier answers before rounding.
   Each of those stands for itself, or for a value that it's within tolerance of.
+- Within the limit, an answer isn't wrong if it follows from any choice of what they stand for.
 - A part is flagged exactly when it isn't correct, and it has no number or its formula has no value
   from the written answers. A part with no number only holds up the formulas that use it.
 - A score is the sum of the marks earned. With the flagged marks added, it never exceeds the total.

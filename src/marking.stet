@@ -1,4 +1,5 @@
 // Decides what each of a candidate's answers earns.
+import ./meanings
 import ./number { Fault, Number }
 import ./ratio { Ratio }
 import ./scheme { Part, Scheme, Working }
@@ -39,8 +40,72 @@ pub spec fn follows(part: Part, answer: Answer, written: [Number?], unrounded: [
     or (part.method.work_out(unrounded) is :value(precise) and matches(part, answer, precise))
 }
 
+pub spec fn follows_some_choice(part: Part, answer: Answer, values: [List<Number>]) -> Bool {
+  opaque
+
+  answer is :number(given) and any value: Number { meanings.can_reach(part, given, values, value) }
+}
+
 // Returns a verdict for each part. `answers` is in the order of the scheme's parts.
 pub fn mark(scheme: Scheme, answers: [Answer]) -> List<Verdict> {
+  require answers.size == scheme.parts.size
+
+  claim result.size == answers.size
+
+  // The true value earns its marks, whatever else was written.
+  claim every at, part in scheme.parts {
+    (result[at] is :correct) == matches(part, answers[at], part.true_value)
+  }
+
+  // So does an answer that follows from the numbers written.
+  claim every at, part in scheme.parts {
+    if own_working(part, answers) is :value(own) and matches(part, answers[at], own) {
+      result[at].earns_marks()
+    }
+  }
+
+  // A part goes to a human just when it has no number, or nothing to be compared with.
+  claim every at, part in scheme.parts {
+    (result[at] is :flagged(_))
+      == (not matches(part, answers[at], part.true_value)
+        and (answers[at] is not :number(_) or own_working(part, answers) is not :value(_)))
+  }
+
+  // An answer keeps its first verdict, unless that's wrong and it follows from a mix of values.
+  claim every at, part in scheme.parts {
+    is_reconsidered(
+      result[at],
+      part,
+      answers[at],
+      first_verdicts(scheme, answers, unrounded_values(scheme, answers))[at],
+      meanings_in(scheme, answers),
+    )
+  }
+
+  unrounded = unrounded_values(scheme, answers)
+  first = first_verdicts(scheme, answers, unrounded)
+  values = meanings.find(scheme, answers, unrounded, first.map(verdict => verdict is :wrong(_)))
+  var verdicts = List<Verdict>()
+  for at, part in scheme.parts {
+    invariant verdicts.size == at and every done in 0..at {
+      is_reconsidered(verdicts[done], scheme.parts[done], answers[done], first[done], values)
+    }
+
+    verdicts.push(reconsider(part, answers[at], first[at], values))
+  }
+
+  verdicts
+}
+
+// What `mark` finds that the answers can stand for.
+pub spec fn meanings_in(scheme: Scheme, answers: [Answer]) -> List<List<Number>> {
+  unrounded = unrounded_values(scheme, answers)
+  first = first_verdicts(scheme, answers, unrounded)
+  meanings.find(scheme, answers, unrounded, first.map(verdict => verdict is :wrong(_)))
+}
+
+// The verdicts if the candidate either retyped every value or kept every one.
+pub fn first_verdicts(scheme: Scheme, answers: [Answer], unrounded: [Number?]) -> List<Verdict> {
   require answers.size == scheme.parts.size
 
   claim result.size == answers.size
@@ -54,12 +119,7 @@ pub fn mark(scheme: Scheme, answers: [Answer]) -> List<Verdict> {
   claim every at, part in scheme.parts {
     result[at].earns_marks()
       == (matches(part, answers[at], part.true_value)
-        or follows(
-          part,
-          answers[at],
-          answers.map(answer => answer.value()),
-          unrounded_values(scheme, answers),
-        ))
+        or follows(part, answers[at], answers.map(answer => answer.value()), unrounded))
   }
 
   // A part goes to a human just when it has no number, or nothing to be compared with.
@@ -70,7 +130,6 @@ pub fn mark(scheme: Scheme, answers: [Answer]) -> List<Verdict> {
   }
 
   written = answers.map(answer => answer.value())
-  unrounded = unrounded_values(scheme, answers)
   var verdicts = List<Verdict>()
   for at, part in scheme.parts {
     // The prover can do without this, but takes far longer.
@@ -113,6 +172,30 @@ fn judge(part: Part, answer: Answer, written: [Number?], unrounded: [Number?]) -
   :wrong(own)
 }
 
+pub spec fn is_reconsidered(
+  verdict: Verdict,
+  part: Part,
+  answer: Answer,
+  first: Verdict,
+  values: [List<Number>],
+) -> Bool {
+  if first is not :wrong(_) { return verdict == first }
+  if verdict is :follows_unrounded(_) { return follows_some_choice(part, answer, values) }
+  verdict == first
+    and not (meanings.has_few_choices(part, values) and follows_some_choice(part, answer, values))
+}
+
+// Gives a wrong answer its marks if it follows from retyping some values and keeping others.
+fn reconsider(part: Part, answer: Answer, first: Verdict, values: [List<Number>]) -> Verdict {
+  claim is_reconsidered(result, part, answer, first, values)
+
+  if first is not :wrong(_) { return first }
+  :number(given) = answer else return first
+  :follows_unrounded(
+    closest(given, meanings.matching_values(part, given, values)) else return first
+  )
+}
+
 // What each answer was before it was rounded for writing down. Candidates are taught to go on from
 // the value in their calculator, and after a mistake that's neither the true one nor the written
 // one.
@@ -140,4 +223,26 @@ fn unrounded_value(part: Part, answer: Answer, earlier: [Number?]) -> Number? {
   }
 
   if part.tolerance.accepts(given, part.true_value) { part.true_value } else { answer.value() }
+}
+
+// Of two values that are equally close, it returns the smaller.
+fn closest(given: Ratio, values: [Number]) -> Number? {
+  claim (result is none) == values.is_empty()
+  claim if result is some(value) { values.has(value) }
+
+  var best = try values.first()
+  for value in values[1..] {
+    if is_closer(given, value.settled(), best.settled()) { best = value }
+  }
+
+  best
+}
+
+fn is_closer(given: Ratio, value: Ratio, rival: Ratio) -> Bool {
+  (distance, rival_distance) = (value.minus(given).abs(), rival.minus(given).abs())
+  if distance == rival_distance {
+    value.is_at_most(rival)
+  } else {
+    distance.is_at_most(rival_distance)
+  }
 }

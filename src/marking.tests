@@ -288,3 +288,73 @@ test "every verdict agrees with a plain marker's" (
     mark(question, answers).map(v => if v is :flagged(_) { Verdict.flagged(:blank) } else { v })
   expect verdicts == model_verdicts(steps, paper, question)
 }
+
+// Both b and c are written as 1.3, from a wrong a, so each stands for 1.3 and 4/3.
+fn after_two_thirds(last_part: Str, answer: Str) -> Verdict {
+  question = scheme_of(
+    "part a = 2; exact; marks 1; part b = a / 3; uses a; to 1 dp; marks 1;"
+      + "part c = a / 3; uses a; to 1 dp; marks 1; part d = {last_part}; uses b, c; marks 1"
+  )
+  mark(question, answers_of("4 1.3 1.3 {answer}"))[3]
+}
+
+fn unrounded(value: Int) -> Verdict { :follows_unrounded(number.exact(ratio.whole(value))) }
+
+test "the value shown is the closest that matches, or the smaller of two" {
+  // Retyping both gives 1000, keeping both 1030, and keeping one 1014 or 1016.
+  (b, c) = each((420, 480), (480, 420))
+  last_part = "{b} * b + {c} * c - 170; within 2"
+  expect after_two_thirds(last_part, "1015.1") == unrounded(1016)
+  expect after_two_thirds(last_part, "1015") == unrounded(1014)
+  expect after_two_thirds("-({b} * b + {c} * c - 170); within 2", "-1015") == unrounded(-1016)
+}
+
+test "an answer that follows from keeping every value shows that, even if a mix is closer" {
+  expect after_two_thirds("420 * b + 480 * c - 170; within 15", "1016") == unrounded(1030)
+}
+
+test "a choice that can't be worked out doesn't stop the others" {
+  expect after_two_thirds("(3 * b - 3) / (4 - 3 * c); exact", "10") == unrounded(10)
+  expect after_two_thirds("(3 * b - 3) / (4 - 3 * c); exact", "11") is :wrong(_)
+}
+
+test "a part has one value, however often a formula mentions it" {
+  expect after_two_thirds("900 * b * b + c - c; exact", "1560") is :wrong(_)
+}
+
+test "a part stays flagged if the written values are impossible, but can be gone on from" {
+  question = scheme_of(
+    "part a = 30; exact; marks 1; part b = a / 30; uses a; to 1 dp; marks 1;"
+      + "part c = 1 / (7 * b); uses b; to 1 dp; marks 1; part d = 1 / 3; to 1 dp; marks 1;"
+      + "part e = 70 * c * d; uses c, d; exact; marks 1"
+  )
+  expect outline(question, "1 0.0 4.3 0.3 90")
+    == "wrong follows impossible(division_by_zero) correct unrounded"
+}
+
+// A question that adds up these formulas, each to 1 dp, and then multiplies the sum by 100.
+fn sum_of(formulas: [Str]) -> Scheme {
+  var text = "part a = 2; exact; marks 1;"
+  for at, formula in formulas { text += "part p{at} = {formula}; uses a; to 1 dp; marks 1;" }
+
+  names = List.filled_by(formulas.size, at => "p{at}")
+  scheme_of(
+    "{text} part sum = {names.join(" + ")}; uses {names.join(", ")}; to 2 dp; marks 1;"
+      + "part last = 100 * sum; uses sum; to 1 dp; marks 1"
+  )
+}
+
+test "past the limit, retyping everything and keeping everything still follow through" {
+  // Eight parts make 256 choices.
+  question = sum_of(List.filled(8, "a / 3"))
+  row = "4 {"1.3 ".repeat(8)}"
+  expect outline(question, "{row} 10.4 1040").ends_with("follows follows")
+  expect outline(question, "{row} 10.67 1066.7").ends_with("unrounded unrounded")
+  expect outline(question, "{row} 10.43 1043").ends_with("wrong follows")
+}
+
+test "values that only differ in being approximate count once for the limit" {
+  question = sum_of(["a / 3", "a / 3"] + List.filled(8, each("sqrt(a)", "a * sin(radians(30))")))
+  expect outline(question, "4 1.3 1.3 {"2 ".repeat(8)} 18.63 1863.3")
+    .ends_with("unrounded unrounded")
+}

@@ -56,6 +56,11 @@ pub fn Method.work_out(self, values: [Number?]) -> Working {
     }
   }
 
+  @apply(arguments)
+}
+
+// Works the formula out, with an argument for each of its inputs.
+pub fn Method.apply(self, arguments: [Number]) -> Working {
   :value(@formula.evaluate(arguments) catch fault { return :impossible(fault) })
 }
 

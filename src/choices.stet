@@ -1,0 +1,100 @@
+// The ways to choose a value for each of a formula's names.
+import ./number { Number }
+import ./ratio { Ratio }
+
+// Choices multiply from part to part, so there has to be a limit. README.md gives it.
+const max_choices = 200
+
+pub spec fn is_choice(options: [List<Number>], choice: [Number]) -> Bool {
+  choice.size == options.size and every at, values in options { values.has(choice[at]) }
+}
+
+// How many choices the first `end` lists make.
+pub spec fn count(options: [List<Number>], end: Int) -> Int {
+  claim result >= 0
+
+  if end <= 0 or end > options.size { 1 } else { count(options, end - 1) * options[end - 1].size }
+}
+
+// Returns each way to take one value from every list. If there are too many, it returns just the
+// one that takes the first from each.
+pub fn within_limit(options: [List<Number>]) -> List<List<Number>> {
+  claim every choice in result { is_choice(options, choice) }
+  claim if count(options, options.size) <= 200 {
+    every choice: List<Number> {
+      if is_choice(options, choice) { result.has(choice) }
+    }
+  }
+
+  if options.any(values => values.is_empty()) { return [] }
+  if are_few(options) { return combinations(options) }
+
+  // An exact 4 and an approximate sqrt(16) are both worth trying, but count as one for the limit.
+  merged = options.map(values => without_lookalikes(values))
+  if are_few(merged) { combinations(merged) } else { [options.map(values => values[0])] }
+}
+
+fn are_few(options: [List<Number>]) -> Bool {
+  claim if every values in options { values.size > 0 } {
+    result == (count(options, options.size) <= max_choices)
+  }
+
+  var so_far = 1
+  for at, values in options {
+    invariant so_far == count(options, at) and so_far <= max_choices
+
+    so_far *= values.size
+    if so_far > max_choices {
+      proof count_never_falls(options, at + 1, options.size)
+      return false
+    }
+  }
+
+  true
+}
+
+proof fn count_never_falls(options: [List<Number>], start: Int, end: Int) {
+  require 0 <= start <= end <= options.size
+
+  claim if every values in options { values.size > 0 } {
+    count(options, start) <= count(options, end)
+  }
+
+  if start < end { count_never_falls(options, start, end - 1) }
+}
+
+fn combinations(options: [List<Number>]) -> List<List<Number>> {
+  claim every choice in result { is_choice(options, choice) }
+  claim every choice: List<Number> {
+    if is_choice(options, choice) { result.has(choice) }
+  }
+
+  var choices: List<List<Number>> = [[]]
+  for at, values in options {
+    invariant every choice in choices { is_choice(options[..at], choice) }
+    invariant every choice: List<Number> {
+      if is_choice(options, choice) { choices.has(choice[..at]) }
+    }
+
+    if values is [only] {
+      // A formula can have thousands of these, so they mustn't copy what's been chosen so far.
+      for edit choice in choices { choice.push(only) }
+    } else {
+      choices = choices.flat_map(choice => values.map(value => choice + [value]))
+    }
+  }
+
+  choices
+}
+
+// Keeps the first of any values that are the same as far as their figures are trusted.
+fn without_lookalikes(values: [Number]) -> List<Number> {
+  claim every value in result { values.has(value) }
+
+  var seen = Set<Ratio>(), kept = List<Number>()
+  for value in values {
+    if seen.add(value.settled()) { kept.push(value) }
+  }
+
+  kept
+}
