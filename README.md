@@ -113,17 +113,20 @@ These are proved for every scheme and every set of answers, whenever marking run
 - An answer within tolerance of the true value is marked correct, whatever else was written. No
   tolerance refuses the value itself.
 - An answer within tolerance of what its formula gives from the written answers earns its marks. So a
-  candidate who works soundly in every part but one loses at most that part's marks.
-- The only other answer that earns marks is one that follows from earlier answers before rounding.
-  Each of those stands for itself, or for a value that it's within tolerance of.
-- Within the limit, an answer isn't wrong if it follows from any choice of what they stand for.
+  candidate who works soundly from those in every part but one loses at most that part's marks.
+- If they work soundly in every part but one, retyping some values and keeping others, no other part
+  is marked wrong, so long as no part has more than 200 choices. The mistaken answer is taken as
+  written.
+- The only other answer that earns marks is one that matches its formula, worked from what its earlier
+  answers stand for. Each of those stands only for itself, or for a value that it's within tolerance of.
 - A part is flagged exactly when it isn't correct, and it has no number or its formula has no value
   from the written answers. A part with no number only holds up the formulas that use it.
 - A score is the sum of the marks earned. With the flagged marks added, it never exceeds the total.
 - In a scheme that's accepted, formulas mention only what's defined above them, or the built-in pi. So
   there's no unknown name and no circular dependency.
 
-Those proofs take a formula's value and a tolerance's decision as given. The arithmetic, the functions,
-the tolerances and finding the values before rounding are only tested, as are reading both files,
-accepting good schemes, and printing the report. The tests include generated schemes that are checked
-against a plain model, a class of 20,000 candidates, and a chain of 20,000 parts.
+Those proofs take a formula's value and a tolerance's decision as given. The arithmetic, the functions
+and the tolerances are only tested. So are finding the values of a candidate who keeps every one,
+counting an exact and an approximate value as one choice, picking the value to show, reading both files,
+accepting good schemes, and printing the report. The tests include generated schemes and candidates that
+are checked against a plain model, a class of 20,000 candidates, and a chain of 20,000 parts.

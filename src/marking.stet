@@ -97,8 +97,11 @@ pub fn mark(scheme: Scheme, answers: [Answer]) -> List<Verdict> {
   verdicts
 }
 
-// What `mark` finds that the answers can stand for.
-pub spec fn meanings_in(scheme: Scheme, answers: [Answer]) -> List<List<Number>> {
+// What `mark` finds that the answers can stand for. Only claims use it, but it isn't a `spec fn`,
+// so that they can suppose that it returns.
+pub fn meanings_in(scheme: Scheme, answers: [Answer]) -> List<List<Number>> {
+  require answers.size == scheme.parts.size
+
   unrounded = unrounded_values(scheme, answers)
   first = first_verdicts(scheme, answers, unrounded)
   meanings.find(scheme, answers, unrounded, first.map(verdict => verdict is :wrong(_)))
