@@ -242,7 +242,7 @@ fn closest(given: Ratio, values: [Number]) -> Number? {
 }
 
 fn is_closer(given: Ratio, value: Ratio, rival: Ratio) -> Bool {
-  (distance, rival_distance) = (value.minus(given).abs(), rival.minus(given).abs())
+  (distance, rival_distance) = (given.distance_to(value), given.distance_to(rival))
   if distance == rival_distance {
     value.is_at_most(rival)
   } else {

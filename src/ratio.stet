@@ -98,6 +98,8 @@ pub fn Ratio.plus(self, other: Ratio) -> Ratio {
 
 pub fn Ratio.minus(self, other: Ratio) -> Ratio { @plus(other.negated()) }
 
+pub fn Ratio.distance_to(self, other: Ratio) -> Ratio { @minus(other).abs() }
+
 pub fn Ratio.times(self, other: Ratio) -> Ratio {
   reduced(@numerator.mul(other.numerator), @denominator.mul(other.denominator))
 }
@@ -114,7 +116,10 @@ pub fn Ratio.to_whole(self, rounding: Round) -> Ratio {
 
 // Halves round away from zero, as they do at school. With -2 places, it rounds to hundreds.
 pub fn Ratio.to_places(self, places: Int) -> Ratio {
-  @times(power_of_ten(places)).to_whole(:half_up).times(power_of_ten(-places))
+  // The scaled fraction is only divided, so no time is spent on putting it in lowest terms.
+  scale = power_of_ten(places)
+  units = quotient(@numerator.mul(scale.numerator), @denominator.mul(scale.denominator), :half_up)
+  reduced(units.mul(scale.denominator), scale.numerator)
 }
 
 pub fn Ratio.to_figures(self, figures: Int) -> Ratio {

@@ -40,11 +40,11 @@ pub fn Tolerance.accepts(self, answer: Ratio, target: Number) -> Bool {
   if target.agrees_with(answer) { return true }
 
   value = target.settled()
-  distance = answer.minus(value).abs()
   match self {
     :exact => false
-    :within(amount) => distance.is_at_most(amount)
-    :percent(share) => distance.times(ratio.whole(100)).is_at_most(value.abs().times(share))
+    :within(amount) => answer.distance_to(value).is_at_most(amount)
+    :percent(share) =>
+      answer.distance_to(value).times(ratio.whole(100)).is_at_most(value.abs().times(share))
     // Someone who gives 2.3449 as 2.345 is right to one more place than was asked, though their
     // answer rounds to 2.35 and the value to 2.34. Only one extra digit can have that effect.
     :places(n) => answer.to_places(n) == value.to_places(n) or answer == value.to_places(n + 1)
