@@ -1,5 +1,5 @@
 #!/bin/sh
-# Runs the built program, $PROGRAM, on a large class and on a long chain of parts.
+# Runs the built program, $PROGRAM, on a large class and on long chains of parts.
 set -eu
 
 expect_count() {
@@ -45,3 +45,33 @@ code=0
 [ "$code" = 1 ] || { echo "expected exit code 1, but got $code"; exit 1; }
 [ ! -s out ]
 grep -q '^ring:1: circular dependency: p1 -> p20000 -> p19999' err
+
+# With tolerances this loose, each part can stand for one more value than the last, so the choices
+# reach the limit again and again. The last answer is wrong, so they're all tried.
+awk 'BEGIN {
+  print "part p1 = 1\nexact\nmarks 1"
+  for (n = 2; n <= 5000; n++) printf "part p%d = p%d + 1\nuses p%d\nwithin 500\nmarks 1\n", n, n - 1, n - 1
+}' > loose
+awk 'BEGIN {
+  printf "name"; for (n = 1; n <= 5000; n++) printf ",p%d", n
+  printf "\nAnn"; for (n = 1; n < 5000; n++) printf ",%d.%04d", n + 1000, n
+  print ",0"
+}' > paper
+"$PROGRAM" mark loose paper > out
+expect_count 1 '^Ann: 4998 of 5000$'
+
+# A sum of 100 rounded parts has 2^100 choices, so it's only tried in two ways.
+awk 'BEGIN {
+  print "part a = 2\nexact\nmarks 1"
+  for (n = 1; n <= 100; n++) printf "part p%d = a / 3\nuses a\nto 1 dp\nmarks 1\n", n
+  printf "part sum = 0"; for (n = 1; n <= 100; n++) printf " + p%d", n
+  for (n = 1; n <= 100; n++) printf "\nuses p%d", n
+  print "\nto 1 dp\nmarks 1"
+}' > wide
+awk 'BEGIN {
+  for (n = 1; n <= 100; n++) { names = names ",p" n; cells = cells ",1.3" }
+  print "name,a" names ",sum\nRetyped,4" cells ",130\nKept,4" cells ",133.3\nWrong,4" cells ",140"
+}' > class
+"$PROGRAM" mark wide class > out
+expect_count 2 ': 101 of 102$'
+expect_count 1 '^Wrong: 100 of 102$'
