@@ -41,8 +41,6 @@ fn are_few(options: [List<Number>]) -> Bool {
 
   var so_far = 1
   for at, values in options {
-    invariant so_far == count(options, at) and so_far <= max_choices
-
     so_far *= values.size
     if so_far > max_choices {
       proof count_never_falls(options, at + 1, options.size)

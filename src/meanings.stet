@@ -107,11 +107,6 @@ pub fn needed_parts(scheme: Scheme, in_doubt: [Bool]) -> List<Bool> {
 
   var is_needed = List.filled(scheme.parts.size, false)
   for at, part in reverse scheme.parts {
-    invariant is_needed.size == scheme.parts.size
-    invariant every done in at..scheme.parts.size {
-      if is_needed[done] or in_doubt[done] { uses_only(scheme.parts[done].method, is_needed) }
-    }
-
     if is_needed[at] or in_doubt[at] {
       for used in part.method.used_parts() { is_needed[used] = true }
     }

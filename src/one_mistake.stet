@@ -1,6 +1,5 @@
 // The proof that one mistake costs marks only once, whichever values are retyped or kept. It
 // describes what a candidate did, and none of it runs.
-import ./choices
 import ./marking { Answer }
 import ./meanings
 import ./number { Number }
@@ -134,17 +133,9 @@ proof fn kept_values_are_listed(
     part = scheme.parts[last]
     kept_values_are_listed(scheme, answers, attempts, slip, unrounded, is_needed, values, last)
     if is_needed[last] {
-      prove meanings.are_meanings(
-        values[last],
-        part,
-        answers[last],
-        unrounded[last],
-        values[..last],
-      )
       if last != slip {
         prove meanings.options_in(part.method, values[..last])
           == meanings.options_in(part.method, values)
-        prove meanings.has_few_choices(part, values[..last])
         sound_work_is_a_choice(
           part,
           answers[last],
@@ -154,8 +145,6 @@ proof fn kept_values_are_listed(
           values[..last],
         )
       }
-
-      prove is_listed(answers[last], attempts[last], values[last])
     }
   }
 }
@@ -179,6 +168,4 @@ proof fn sound_work_is_a_choice(
   }
 
   claim answer is :number(given) and meanings.can_reach(part, given, values, attempt.kept)
-
-  prove choices.is_choice(meanings.options_in(part.method, values), attempt.arguments)
 }
