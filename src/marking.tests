@@ -174,7 +174,8 @@ fn question_of(steps: [Step]) -> Scheme {
 }
 
 // What a candidate writes if they're out by `errors[at]` in each part, and otherwise work soundly.
-fn sit(steps: [Step], errors: [Int]) -> List<Ratio> {
+// Unless they keep their mistakes in the calculator, they go on from those as written.
+fn sit(steps: [Step], errors: [Int], keeps_mistakes: Bool = false) -> List<Ratio> {
   one = ratio.whole(1)
   var written = List<Ratio>(), kept = List<Ratio>()
   for at, other in other_parts(steps) {
@@ -190,9 +191,7 @@ fn sit(steps: [Step], errors: [Int]) -> List<Ratio> {
 
     value = step.formula(x, y).plus(fraction(errors[at], 10))
     written.push(step.rounding.apply(value))
-
-    // Nobody can tell what else a mistaken answer was, so it's taken as written.
-    kept.push(if errors[at] == 0 { value } else { written[at] })
+    kept.push(if errors[at] == 0 or keeps_mistakes { value } else { written[at] })
   }
 
   written
@@ -210,9 +209,46 @@ test "one mistake costs at most its own part, whichever values are retyped or ke
   }
 }
 
+test "once a mistake is marked wrong, going on from its hidden digits never is" (
+  steps: Steps,
+  place: u8,
+  error: i8,
+) {
+  slip = Int(place) % steps.size
+  errors = List.filled_by(steps.size, at => if at == slip { Int(error) } else { 0 })
+  written = sit(steps, errors, keeps_mistakes: true)
+  verdicts = mark(question_of(steps), written.map(n => Answer.number(n)))
+  if verdicts[slip] is :wrong(_) { expect verdicts.count(verdict => verdict is :wrong(_)) == 1 }
+}
+
+type Thousandths = Int where 1 <= it <= 20_000
+
+test "nor is it where the formulas aren't straight lines" (thousandths: Thousandths) {
+  question = scheme_of(
+    "part radius = 50; within 0.05; marks 1;"
+      + "part area = pi * radius^2; uses radius; to 3 sf; marks 1;"
+      + "part volume = area * 12; uses area; to 3 sf; marks 1;"
+      + "part density = 750e3 / volume; uses volume; to 4 sf; marks 1"
+  )
+  radius = F64(thousandths) / 1000.0
+  area = math.pi * radius * radius
+  row = [(radius, 2), (area, 2), (area * 12.0, 2), (750e3 / (area * 12.0), 3)].map(
+    ((x, places)) => printf.format_double(x, 'e', places)
+  )
+  verdicts = mark(question, answers_of(row.join(" ")))
+  expect verdicts.map(verdict => verdict is :wrong(_)) == [true, false, false, false]
+}
+
 // What a slow, plain marker knows about a part: its true value, the number written, what that was
 // if nothing was ever retyped, and all that it can stand for.
-data Known { truth: Ratio, written: Ratio?, unrounded: Ratio?, values: List<Ratio> }
+data Known {
+  truth: Ratio,
+  written: Ratio?,
+  unrounded: Ratio?,
+  values: List<Ratio>,
+  margin: Ratio = ratio.whole(0),
+  casts_doubt: Bool = false,  // whether it's in doubt, marked wrong or flagged
+}
 
 fn model_verdicts(steps: [Step], paper: [Ratio?], question: Scheme) -> List<Verdict> {
   one = ratio.whole(1)
@@ -231,8 +267,9 @@ fn model_verdicts(steps: [Step], paper: [Ratio?], question: Scheme) -> List<Verd
 
 fn model_part(step: Step, part: Part, written: Ratio?, x: Known, y: Known) -> (Verdict, Known) {
   truth = step.formula(x.truth, y.truth)
-  given =
-    written else return (:flagged(:blank), Known { truth, written, unrounded: none, values: [] })
+  blank = Known { truth, written, unrounded: none, values: [], casts_doubt: true }
+  given = written else return (:flagged(:blank), blank)
+  is_in_doubt = x.casts_doubt or y.casts_doubt
 
   matched = x.values
     .flat_map(a => y.values.map(b => step.formula(a, b)))
@@ -248,6 +285,8 @@ fn model_part(step: Step, part: Part, written: Ratio?, x: Known, y: Known) -> (V
     :follows_through(number.exact(own))
   } else if (kept else model_closest(given, matched)) is some(value) {
     :follows_unrounded(number.exact(value))
+  } else if is_in_doubt and model_is_close(part, given, own, step.spread(x.margin, y.margin)) {
+    :flagged(:blank)
   } else {
     :wrong(number.exact(own))
   }
@@ -255,8 +294,41 @@ fn model_part(step: Step, part: Part, written: Ratio?, x: Known, y: Known) -> (V
   fallback = if is_true { truth } else { given }
   (
     verdict,
-    Known { truth, written, unrounded: kept else fallback, values: matched + [given, fallback] },
+    Known {
+      truth,
+      written,
+      unrounded: kept else fallback,
+      values: matched + [given, fallback],
+      margin: step.rounding.margin(given),
+      casts_doubt: is_in_doubt or verdict is :wrong(_) | :flagged(_),
+    },
   )
+}
+
+fn Rounding.margin(self, written: Ratio) -> Ratio {
+  match self {
+    :one_place | :distance => fraction(5, 100)
+    :share => written.abs().times(fraction(5, 1000))
+    :two_figures => {
+      if written.is_zero() { return written }
+      var first_figure = 20
+      while not ratio.power_of_ten(first_figure).is_at_most(written.abs()) { first_figure -= 1 }
+      ratio.power_of_ten(first_figure).times(fraction(5, 100))
+    }
+  }
+}
+
+// The formula is a straight line in each of x and y, so nothing has to be moved.
+fn Step.spread(self, x_margin: Ratio, y_margin: Ratio) -> Ratio {
+  x_margin.times(fraction(Int(@factor).abs(), 7)).plus(y_margin.times(fraction(10, 3)))
+}
+
+// Under these tolerances, an answer that matches any value in a range matches the nearest.
+fn model_is_close(part: Part, given: Ratio, own: Ratio, spread: Ratio) -> Bool {
+  if spread.is_zero() { return false }
+  if given.distance_to(own).is_at_most(spread) { return true }
+  nearest = if given.is_at_most(own) { own.minus(spread) } else { own.plus(spread) }
+  part.tolerance.accepts(given, number.exact(nearest))
 }
 
 fn Step.formula_if_known(self, x: Ratio?, y: Ratio?) -> Ratio? { @formula(try x, try y) }
