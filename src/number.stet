@@ -39,9 +39,14 @@ pub fn of_float(x: F64) -> Number {
   Number { value: ratio.of_float(x) else fail Fault.out_of_range, is_exact: false }
 }
 
-// Makes the result of an operation, and keeps it to a length that's quick to work with.
+// Makes the result of an operation in a formula.
 fn bounded(take value: Ratio, is_exact: Bool) -> Number {
   if not value.abs().is_at_most(largest) { fail Fault.out_of_range }
+  shortened(value, is_exact)
+}
+
+// Keeps a result to a length that's quick to work with.
+fn shortened(take value: Ratio, is_exact: Bool) -> Number {
   if value.bit_length() <= max_bits { return Number { value, is_exact } }
 
   is_tiny = value.abs().is_at_most(smallest)
@@ -87,6 +92,11 @@ pub fn Number.plus(self, other: Number) -> Number {
 }
 
 pub fn Number.minus(self, other: Number) -> Number { @plus(other.negated()) }
+
+// A sum that isn't part of a formula, and so can't be out of range.
+pub fn Number.shifted_by(self, amount: Number) -> Number {
+  shortened(@value.plus(amount.value), @is_exact and amount.is_exact).without_noise(self)
+}
 
 pub fn Number.times(self, other: Number) -> Number {
   bounded(@value.times(other.value), @is_exact and other.is_exact)

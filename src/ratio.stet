@@ -125,8 +125,11 @@ pub fn Ratio.to_places(self, places: Int) -> Ratio {
 pub fn Ratio.to_figures(self, figures: Int) -> Ratio {
   require figures > 0
 
-  @to_places(figures - 1 - @leading_exponent())
+  @to_places(@places_for(figures))
 }
+
+// The decimal place that this many figures reach, such as 1 for three figures of 78.54.
+pub fn Ratio.places_for(self, figures: Int) -> Int { figures - 1 - @leading_exponent() }
 
 // The power of ten of the first digit that isn't 0, such as 2 for 314 and -2 for 0.05.
 fn Ratio.leading_exponent(self) -> Int {

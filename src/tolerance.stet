@@ -52,6 +52,31 @@ pub fn Tolerance.accepts(self, answer: Ratio, target: Number) -> Bool {
   }
 }
 
+// Whether the answer matches any value that's at most `spread` from `center`.
+pub fn Tolerance.accepts_near(self, answer: Ratio, center: Number, spread: Number) -> Bool {
+  (low, high) = (center.shifted_by(spread.negated()), center.shifted_by(spread))
+
+  // An answer outside the range can only match a value in it by matching an end. That's usually
+  // the nearer end, but a share of over 100% can reach across zero from the farther one.
+  (low.settled().is_at_most(answer) and answer.is_at_most(high.settled()))
+    or @accepts(answer, low)
+    or @accepts(answer, high)
+}
+
+// How far a written answer may be from the value that was in the calculator.
+pub fn Tolerance.margin(self, answer: Ratio) -> Ratio {
+  match self {
+    :exact => ratio.whole(0)
+    :within(amount) => amount
+    :percent(share) => answer.abs().times(share).times(ratio.power_of_ten(-2))
+    :places(n) => half_a_unit(n)
+    :figures(_) if answer.is_zero() => ratio.whole(0)
+    :figures(n) => half_a_unit(answer.places_for(n))
+  }
+}
+
+fn half_a_unit(place: Int) -> Ratio { ratio.whole(5).times(ratio.power_of_ten(-place - 1)) }
+
 // Writes a target briefly, but with enough figures that it's a right answer and rounds the same
 // way.
 pub fn Tolerance.show(self, target: Number) -> Text {

@@ -71,3 +71,46 @@ test "a target is shown with as many figures as its tolerance needs" {
   expect read("to 2 dp").show(exactly("2.34499996")) == "2.34499996"
   expect read("exact").show(exactly("2/3")) == "2/3"
 }
+
+test "an answer's margin comes from its tolerance" {
+  (tolerance, answer, margin) = each(
+    ("exact", "7", "0"),
+    ("within 0.05", "0", "0.05"),
+    ("within 2%", "-150", "3"),
+    ("to 0 dp", "0", "0.5"),
+    ("to 2 dp", "1.23456", "0.005"),
+    ("to 3 sf", "-1270", "5"),
+    ("to 3 sf", "9.996", "0.005"),
+    ("to 3 sf", "10", "0.05"),
+    ("to 1 sf", "1/30", "0.005"),
+    ("to 3 sf", "0", "0"),
+  )
+  expect read(tolerance).margin(written(answer)) == written(margin)
+}
+
+type Hundredths = Int where -130 <= it <= 130
+type Reach = Int where 0 <= it <= 40
+
+test "an answer is near just when it matches some value in the range" (
+  answer: Hundredths,
+  center: Hundredths,
+  spread: Reach,
+) {
+  given = written("{answer}e-2")
+  values = List.filled_by(4 * spread + 1, at => exactly("{10 * (center - spread) + 5 * at}e-3"))
+  for text in ["exact", "within 0.1", "within 10%", "within 300%", "to 1 dp", "to 1 sf"] {
+    rule = read(text)
+    expect rule.accepts_near(given, exactly("{center}e-2"), exactly("{spread}e-2"))
+      == values.any(value => rule.accepts(given, value))
+  }
+}
+
+test "a share of over 100% can match only the far end of a range" {
+  expect read("within 300%").accepts_near(written("1"), exactly("-0.3"), exactly("0.2"))
+}
+
+test "the end of an approximate range isn't lost to the computer's rounding" {
+  center = number.of_float(0.29999999999999993)
+  expect read("exact").accepts_near(written("0.4"), center, exactly("0.1"))
+  expect not read("exact").accepts_near(written("0.4000000001"), center, exactly("0.1"))
+}
