@@ -52,26 +52,26 @@ pub spec fn are_meanings(
 }
 
 // Lists what each answer can stand for, starting with the number written. Trying every choice is
-// slow, so a part gets an empty list unless one that's `in_doubt` depends on it.
+// slow, so a part gets an empty list unless one that `is_wrong` so far depends on it.
 pub fn find(
   scheme: Scheme,
   answers: [Answer],
   unrounded: [Number?],
-  in_doubt: [Bool],
+  is_wrong: [Bool],
 ) -> List<List<Number>> {
   require answers.size == scheme.parts.size, unrounded.size == answers.size
-  require in_doubt.size == answers.size
+  require is_wrong.size == answers.size
 
   claim result.size == answers.size
   claim every at, part in scheme.parts {
-    if needed_parts(scheme, in_doubt)[at] {
+    if needed_parts(scheme, is_wrong)[at] {
       are_meanings(result[at], part, answers[at], unrounded[at], result[..at])
     } else {
       result[at].is_empty()
     }
   }
 
-  is_needed = needed_parts(scheme, in_doubt)
+  is_needed = needed_parts(scheme, is_wrong)
   var meanings = List<List<Number>>()
   for at, part in scheme.parts {
     invariant meanings.size == at and every done in 0..at {
@@ -96,18 +96,18 @@ pub fn find(
   meanings
 }
 
-// Whether each part is used by one that's in doubt, directly or through others.
-pub fn needed_parts(scheme: Scheme, in_doubt: [Bool]) -> List<Bool> {
-  require in_doubt.size == scheme.parts.size
+// Whether each part is used by one that's wrong so far, directly or through others.
+pub fn needed_parts(scheme: Scheme, is_wrong: [Bool]) -> List<Bool> {
+  require is_wrong.size == scheme.parts.size
 
-  claim result.size == in_doubt.size
+  claim result.size == is_wrong.size
   claim every at, part in scheme.parts {
-    if result[at] or in_doubt[at] { uses_only(part.method, result) }
+    if result[at] or is_wrong[at] { uses_only(part.method, result) }
   }
 
   var is_needed = List.filled(scheme.parts.size, false)
   for at, part in reverse scheme.parts {
-    if is_needed[at] or in_doubt[at] {
+    if is_needed[at] or is_wrong[at] {
       for used in part.method.used_parts() { is_needed[used] = true }
     }
   }

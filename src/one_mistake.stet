@@ -74,10 +74,10 @@ pub proof fn no_other_part_is_wrong(
 
   if marking.unrounded_values(scheme, answers) returns unrounded {
     if marking.first_verdicts(scheme, answers, unrounded) returns first {
-      in_doubt = first.map(verdict => verdict is :wrong(_))
-      if meanings.find(scheme, answers, unrounded, in_doubt) returns values {
-        if meanings.needed_parts(scheme, in_doubt) returns is_needed {
-          if in_doubt[at]
+      is_wrong = first.map(verdict => verdict is :wrong(_))
+      if meanings.find(scheme, answers, unrounded, is_wrong) returns values {
+        if meanings.needed_parts(scheme, is_wrong) returns is_needed {
+          if is_wrong[at]
               and every part in scheme.parts { meanings.has_few_choices(part, values) } {
             kept_values_are_listed(
               scheme, answers, attempts, slip, unrounded, is_needed, values, at,
