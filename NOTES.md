@@ -1,20 +1,24 @@
 # Notes
 
 ## Open questions
-- **What if the value kept in the calculator is the mistake itself?** Someone who wrongly gets 5.83,
-  writes 5.8 and goes on from 5.83 has made one mistake, but nothing on the page gives the 5.83. A
-  mistaken answer stands only for the number written, so their next part may be wrong too.
+- **What if the mistake itself earns its marks?** On the tank, someone who wrongly gets a radius of
+  5.04, writes 5.0 and goes on from 5.04 has a correct radius, so their area isn't in doubt and is
+  wrong. Every other part that uses that radius directly can be wrong too. The ticket says that a near
+  miss in such a part stays wrong, so it does.
 
 ## Rules that must always hold
 1. An answer that matches the true value earns its marks, whatever else the candidate wrote.
 2. One mistake costs marks only once: an answer that follows from what the candidate wrote earlier
    earns its marks, however long the chain. Within README.md's limit on choices, that holds whichever
    values they retype and whichever they keep in the calculator.
+   Where the page doesn't show the digits that they went on from, rule 7 applies.
 3. An answer that is neither right nor follows from the candidate's own work earns nothing.
 4. A blank, or an earlier value that a formula can't work from, goes to a human. It's never silently
    marked wrong, and the rest is still marked.
 5. A scheme with an unknown name or a circular dependency is refused before anyone is marked.
 6. Nobody loses a mark to the computer's rounding: 2.6 is within 0.1 of 2.5.
+7. An answer that README.md's rule finds close goes to a human, and is never marked wrong.
+8. Being close earns nothing by itself, and takes nothing away.
 
 ## Other rules
 - A blank flags its own part, and each part that uses it directly, unless that one matches the true
@@ -25,6 +29,9 @@
   it shows the matching value that's closest to the answer, or the smaller of two.
 - For the limit on choices, values count as one if they're the same once any that's approximate is
   taken to 13 figures, as 4 and `sqrt(16)` are.
+- Doubt passes through a part that earns its marks, even one that's correct.
+- An answer whose two moves are both impossible adds nothing to a spread. A spread and its ends can be
+  larger than a formula's result can, and are approximate if any value behind them is.
 - Only the first mistake in a file is reported.
 - A scheme is also refused if it has no parts, defines a name twice, has a given that depends on a
   part, or has a formula that can't be worked out from the true values.

@@ -1,4 +1,5 @@
 // Decides what each of a candidate's answers earns.
+import ./doubt
 import ./meanings
 import ./number { Fault, Number }
 import ./ratio { Ratio }
@@ -6,8 +7,9 @@ import ./scheme { Part, Scheme, Working }
 
 pub type Answer = number(Ratio) | blank | unreadable
 
-// Why a part goes to a human. `missing` has the position of a part that it needs a number from.
-pub type Flag = blank | unreadable | missing(Size) | impossible(Fault)
+// Why a part goes to a human. `missing` has the position of a part that it needs a number from, and
+// `close` has what its formula gives from the written answers.
+pub type Flag = blank | unreadable | missing(Size) | impossible(Fault) | close(Number)
 
 // The Number is what the part's formula gives from the candidate's own earlier answers.
 pub type Verdict =
@@ -19,6 +21,11 @@ pub type Verdict =
 
 pub fn Verdict.earns_marks(self) -> Bool {
   self is :correct | :follows_through(_) | :follows_unrounded(_)
+}
+
+// The verdict that it would have had if no part were in doubt.
+pub spec fn Verdict.without_doubt(self) -> Verdict {
+  if self is :flagged(:close(own)) { :wrong(own) } else { self }
 }
 
 pub fn Answer.value(self) -> Number? {
@@ -64,17 +71,19 @@ pub fn mark(scheme: Scheme, answers: [Answer]) -> List<Verdict> {
     }
   }
 
-  // A part goes to a human just when it has no number, or nothing to be compared with.
+  // Unless it's close, a part goes to a human just when it has no number, or nothing to be compared
+  // with.
   claim every at, part in scheme.parts {
-    (result[at] is :flagged(_))
+    (result[at].without_doubt() is :flagged(_))
       == (not matches(part, answers[at], part.true_value)
         and (answers[at] is not :number(_) or own_working(part, answers) is not :value(_)))
   }
 
-  // An answer keeps its first verdict, unless that's wrong and it follows from a mix of values.
+  // Unless it's close, an answer keeps its first verdict, or that's wrong and it follows from a mix
+  // of values.
   claim every at, part in scheme.parts {
     is_reconsidered(
-      result[at],
+      result[at].without_doubt(),
       part,
       answers[at],
       first_verdicts(scheme, answers, unrounded_values(scheme, answers))[at],
@@ -92,6 +101,22 @@ pub fn mark(scheme: Scheme, answers: [Answer]) -> List<Verdict> {
     }
 
     verdicts.push(reconsider(part, answers[at], first[at], values))
+  }
+
+  flag_close_answers(scheme, answers, verdicts)
+}
+
+// Sends a wrong answer to a human if its part is in doubt and it's close.
+fn flag_close_answers(
+  scheme: Scheme,
+  answers: [Answer],
+  take verdicts: List<Verdict>,
+) -> List<Verdict> {
+  in_doubt = doubt.find(scheme, verdicts.map(verdict => verdict.earns_marks()))
+  for at, edit verdict in verdicts {
+    if verdict is :wrong(own) and in_doubt[at] and doubt.is_close(scheme, answers, at, own) {
+      verdict = :flagged(:close(own))
+    }
   }
 
   verdicts

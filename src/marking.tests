@@ -33,7 +33,11 @@ fn outline(scheme: Scheme, row: Str) -> Text {
       :follows_through(_) => "follows"
       :follows_unrounded(_) => "unrounded"
       :wrong(_) => "wrong"
-      :flagged(flag) => "{flag}"
+      :flagged(:blank) => "blank"
+      :flagged(:unreadable) => "unreadable"
+      :flagged(:missing(at)) => "missing({at})"
+      :flagged(:impossible(fault)) => "impossible({fault})"
+      :flagged(:close(_)) => "close"
     })
     .join(" ")
 }
@@ -81,7 +85,8 @@ test "going on from the value in the calculator isn't a second mistake" {
   // A radius of 6 gives an area of 113.097, a volume of 1357.17 and a density of 0.73683.
   expect outline(tank(), "6 113.1 1357 0.7369") == "wrong follows follows follows"
   expect outline(tank(), "6 113.1 1357 0.7368") == "wrong follows follows unrounded"
-  expect outline(tank(), "6 113.1 1357 0.7367") == "wrong follows follows wrong"
+  expect outline(tank(), "6 113.1 1357 0.7367") == "wrong follows follows close"
+  expect outline(tank(), "6 113.1 1357 0.7365") == "wrong follows follows wrong"
 }
 
 test "a wrong answer doesn't stand for the value that it should have been" {
@@ -286,7 +291,7 @@ fn model_part(step: Step, part: Part, written: Ratio?, x: Known, y: Known) -> (V
   } else if (kept else model_closest(given, matched)) is some(value) {
     :follows_unrounded(number.exact(value))
   } else if is_in_doubt and model_is_close(part, given, own, step.spread(x.margin, y.margin)) {
-    :flagged(:blank)
+    :flagged(:close(number.exact(own)))
   } else {
     :wrong(number.exact(own))
   }
@@ -355,9 +360,9 @@ test "every verdict agrees with a plain marker's" (
   question = question_of(steps)
   answers = paper.map(cell => if cell is some(n) { Answer.number(n) } else { :blank })
 
-  // The model doesn't say why a part is flagged.
-  verdicts =
-    mark(question, answers).map(v => if v is :flagged(_) { Verdict.flagged(:blank) } else { v })
+  // The model doesn't say which part is blank.
+  verdicts = mark(question, answers)
+    .map(v => if v is :flagged(:missing(_)) { Verdict.flagged(:blank) } else { v })
   expect verdicts == model_verdicts(steps, paper, question)
 }
 
@@ -387,11 +392,11 @@ test "an answer that follows from keeping every value shows that, even if a mix 
 
 test "a choice that can't be worked out doesn't stop the others" {
   expect after_two_thirds("(3 * b - 3) / (4 - 3 * c); exact", "10") == unrounded(10)
-  expect after_two_thirds("(3 * b - 3) / (4 - 3 * c); exact", "11") is :wrong(_)
+  expect after_two_thirds("(3 * b - 3) / (4 - 3 * c); exact", "11") is :flagged(:close(_))
 }
 
 test "a part has one value, however often a formula mentions it" {
-  expect after_two_thirds("900 * b * b + c - c; exact", "1560") is :wrong(_)
+  expect after_two_thirds("900 * b * b + c - c; exact", "1560") is :flagged(:close(_))
 }
 
 test "a part stays flagged if the written values are impossible, but can be gone on from" {
@@ -422,11 +427,47 @@ test "past the limit, retyping everything and keeping everything still follow th
   row = "4 {"1.3 ".repeat(8)}"
   expect outline(question, "{row} 10.4 1040").ends_with("follows follows")
   expect outline(question, "{row} 10.67 1066.7").ends_with("unrounded unrounded")
-  expect outline(question, "{row} 10.43 1043").ends_with("wrong follows")
+  expect outline(question, "{row} 10.43 1043").ends_with("close follows")
+  expect outline(question, "{row} 10.81 1081").ends_with("wrong follows")
 }
 
 test "values that only differ in being approximate count once for the limit" {
   question = sum_of(["a / 3", "a / 3"] + List.filled(8, each("sqrt(a)", "a * sin(radians(30))")))
   expect outline(question, "4 1.3 1.3 {"2 ".repeat(8)} 18.63 1863.3")
     .ends_with("unrounded unrounded")
+}
+
+test "doubt passes through a part that's correct, but not to a part that doesn't use it" {
+  question = scheme_of(
+    "part a = 2; exact; marks 1; part b = a / 3; uses a; to 1 dp; marks 1;"
+      + "part c = 100 * b; uses b; to 0 dp; marks 1; part d = 2 / 3; to 1 dp; marks 1;"
+      + "part e = 100 * d; uses d; to 0 dp; marks 1"
+  )
+  expect outline(question, "{each("4", "_", "x")} 0.7 72 0.7 72")
+    .ends_with("correct close correct wrong")
+}
+
+// The first part's true value is 7, and the second is worked out from it.
+fn after_a_mistake(tolerance: Str, second_part: Str, row: Str) -> Text {
+  question = scheme_of("part a = 7; {tolerance}; marks 1; part b = {second_part}; uses a; marks 1")
+  outline(question, row).trim_prefix("wrong ")
+}
+
+test "the larger change counts on both sides, and includes its ends" {
+  // From 1, the value goes down by 0.75 and up by 1.25.
+  (answer, verdict) =
+    each(("-0.26", "wrong"), ("-0.25", "close"), ("2.25", "close"), ("2.26", "wrong"))
+  expect after_a_mistake("to 0 dp", "a * a; exact", "{each("1", "-1")} {answer}") == verdict
+}
+
+test "nothing is close if the moves change nothing, or are both impossible" {
+  expect after_a_mistake("to 1 dp", "floor(a); exact", "4.5 4.01") == "wrong"
+  expect after_a_mistake("to 1 dp", "sqrt(a)^2 - a + 1; exact", "2 1.001") == "wrong"
+  expect after_a_mistake("to 1 dp", "(a - 8)^a; exact", "2 36.1") == "wrong"
+}
+
+test "a range can reach past the largest value that a formula can have" {
+  expect after_a_mistake("within 50%", "a * 1; exact", "9e999 1.3e1000") == "close"
+  expect after_a_mistake("within 50%", "a * 1; exact", "9e999 1.4e1000") == "wrong"
+  expect after_a_mistake("within 200%", "a; exact", "1e4000 -1e4000") == "close"
 }

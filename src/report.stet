@@ -71,12 +71,18 @@ fn reason(scheme: Scheme, candidate: Candidate, part: Part, verdict: Verdict) ->
     :wrong(own) if show(part, own) == truth => "expected {truth} ({tolerance})"
     :wrong(own) => "expected {truth}, or {show(part, own)} from their {their_values} ({tolerance})"
     :flagged(flag) => {
-      "{flag_reason(scheme, candidate, flag, their_values)}; the true value is {truth}"
+      "{flag_reason(scheme, candidate, part, flag, their_values)}; the true value is {truth}"
     }
   }
 }
 
-fn flag_reason(scheme: Scheme, candidate: Candidate, flag: Flag, their_values: Str) -> Text {
+fn flag_reason(
+  scheme: Scheme,
+  candidate: Candidate,
+  part: Part,
+  flag: Flag,
+  their_values: Str,
+) -> Text {
   match flag {
     :blank => "left blank"
     :unreadable => "can't be read as a number"
@@ -84,5 +90,6 @@ fn flag_reason(scheme: Scheme, candidate: Candidate, flag: Flag, their_values: S
       "needs {scheme.parts[at].name}, which is blank"
     :missing(at) => "needs {scheme.parts[at].name}, which can't be read"
     :impossible(fault) => "can't be worked out from their {their_values}, as {fault.reason}"
+    :close(own) => "close to {show(part, own)} from their {their_values}, so check their rounding"
   }
 }
