@@ -474,3 +474,70 @@ test "an impossible move is skipped, and a zero has no margin in figures" with s
       """
   })
 }
+
+test "an answer that's close after too many choices goes to a human" with scenarios {
+  question = """
+    given rate = 13.47; given hours = 37.5
+    part basic = rate*hours; to 2 dp; marks 2
+    part over = basic/hours*1.5*6; uses basic; to 2 dp; marks 2
+    part gross = basic + over; uses basic, over; to 2 dp; marks 2
+    part pension = gross*0.055; uses gross; to 2 dp; marks 2
+    part tax = (gross - pension - 242)*0.2; uses gross, pension; to 2 dp; marks 2
+    part ni = (gross - 242)*0.08; uses gross; to 2 dp; marks 2
+    part net = gross - pension - tax - ni; uses gross, pension, tax, ni; to 2 dp; marks 2
+    part year = net*52; uses net; to 2 dp; marks 2
+    """
+  class = """
+    name,basic,over,gross,pension,tax,ni,net,year
+    Abe,505.13,121.23,626.36,34.45,69.98,30.75,491.18,25541.42
+    Bea,505.13,121.23,626.36,34.45,69.98,30.75,491.18,25541.36
+    Cal,505.13,121.23,626.36,34.45,69.98,30.75,491.18,25541.62
+    Dot,505.13,121.23,626.36,34.45,69.98,30.75,491.18,25541.63
+    """
+  with_tool(() => {
+    expect report_on(question, class) == """
+      Abe: 14 of 16, with 2 marks flagged for review
+        basic    505.13    2/2  correct  matches 505.125 (to 2 dp)
+        over     121.23    2/2  correct  matches 121.23 (to 2 dp)
+        gross    626.36    2/2  correct  matches 626.355 (to 2 dp)
+        pension  34.45     2/2  correct  matches 34.4495 (to 2 dp)
+        tax      69.98     2/2  correct  matches 69.9811 (to 2 dp)
+        ni       30.75     2/2  correct  matches 30.7484 (to 2 dp)
+        net      491.18    2/2  correct  matches 491.176 (to 2 dp)
+        year     25541.42  ?/2  FLAGGED  close to 25541.36 from their net = 491.18, so check their rounding; the true value is 25541.15
+
+      Bea: 16 of 16
+        basic    505.13    2/2  correct         matches 505.125 (to 2 dp)
+        over     121.23    2/2  correct         matches 121.23 (to 2 dp)
+        gross    626.36    2/2  correct         matches 626.355 (to 2 dp)
+        pension  34.45     2/2  correct         matches 34.4495 (to 2 dp)
+        tax      69.98     2/2  correct         matches 69.9811 (to 2 dp)
+        ni       30.75     2/2  correct         matches 30.7484 (to 2 dp)
+        net      491.18    2/2  correct         matches 491.176 (to 2 dp)
+        year     25541.36  2/2  follow-through  matches 25541.36 from their net = 491.18 (to 2 dp)
+
+      Cal: 14 of 16, with 2 marks flagged for review
+        basic    505.13    2/2  correct  matches 505.125 (to 2 dp)
+        over     121.23    2/2  correct  matches 121.23 (to 2 dp)
+        gross    626.36    2/2  correct  matches 626.355 (to 2 dp)
+        pension  34.45     2/2  correct  matches 34.4495 (to 2 dp)
+        tax      69.98     2/2  correct  matches 69.9811 (to 2 dp)
+        ni       30.75     2/2  correct  matches 30.7484 (to 2 dp)
+        net      491.18    2/2  correct  matches 491.176 (to 2 dp)
+        year     25541.62  ?/2  FLAGGED  close to 25541.36 from their net = 491.18, so check their rounding; the true value is 25541.15
+
+      Dot: 14 of 16
+        basic    505.13    2/2  correct  matches 505.125 (to 2 dp)
+        over     121.23    2/2  correct  matches 121.23 (to 2 dp)
+        gross    626.36    2/2  correct  matches 626.355 (to 2 dp)
+        pension  34.45     2/2  correct  matches 34.4495 (to 2 dp)
+        tax      69.98     2/2  correct  matches 69.9811 (to 2 dp)
+        ni       30.75     2/2  correct  matches 30.7484 (to 2 dp)
+        net      491.18    2/2  correct  matches 491.176 (to 2 dp)
+        year     25541.63  0/2  wrong    expected 25541.15, or 25541.36 from their net = 491.18 (to 2 dp)
+
+      4 candidates marked, 2 to review
+
+      """
+  })
+}
