@@ -471,3 +471,22 @@ test "a range can reach past the largest value that a formula can have" {
   expect after_a_mistake("within 50%", "a * 1; exact", "9e999 1.4e1000") == "wrong"
   expect after_a_mistake("within 200%", "a; exact", "1e4000 -1e4000") == "close"
 }
+
+// One term of a sum, whose true value is `sevenths` / 7, and whether the candidate keeps that.
+data Term { sevenths: i8, is_kept: Bool }
+type Terms = List<Term> where 6 <= it.size <= 12
+
+test "sound work is never wrong, however many choices there are" (terms: Terms, keeps_sum: Bool) {
+  var written: List<Ratio> = [ratio.whole(2)], sum = ratio.whole(0)
+  for term in terms {
+    value = fraction(term.sevenths, 7)
+    written.push(value.to_places(1))
+    sum = sum.plus(if term.is_kept { value } else { value.to_places(1) })
+  }
+
+  last = ratio.whole(100).times(if keeps_sum { sum } else { sum.to_places(2) })
+  written.extend([sum.to_places(2), last.to_places(1)])
+  formulas = terms.map(term => "a * {term.sevenths} / 14")
+  verdicts = mark(sum_of(formulas.map(text => text[..])), written.map(n => Answer.number(n)))
+  expect not verdicts.any(verdict => verdict is :wrong(_))
+}
