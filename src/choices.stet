@@ -34,6 +34,13 @@ pub fn within_limit(options: [List<Number>]) -> List<List<Number>> {
   if are_few(merged) { combinations(merged) } else { [options.map(values => values[0])] }
 }
 
+// Whether `within_limit` has to give up on them.
+pub fn are_too_many(options: [List<Number>]) -> Bool {
+  not options.any(values => values.is_empty())
+    and not are_few(options)
+    and not are_few(options.map(values => without_lookalikes(values)))
+}
+
 fn are_few(options: [List<Number>]) -> Bool {
   claim if every values in options { values.size > 0 } {
     result == (count(options, options.size) <= max_choices)

@@ -13,3 +13,9 @@ test "a name with no value leaves no choice, and a formula with no names has one
   expect within_limit(options_of([300, 0])).is_empty()
   expect within_limit([]).size == 1
 }
+
+test "there are too many from 201 choices on" {
+  expect not are_too_many(options_of([2, 1, 4, 25, 1]))
+  expect are_too_many(options_of([3, 67]))
+  expect not are_too_many(options_of([300, 0]))
+}

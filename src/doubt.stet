@@ -1,19 +1,22 @@
 // The page doesn't always show the digits that a candidate went on from. This estimates whether an
 // answer could be sound work from those digits, which only a human with the script can settle.
 import ./marking { Answer }
+import ./meanings
 import ./number { Number }
 import ./ratio
 import ./scheme { Part, Scheme }
 
 const zero = number.exact(ratio.whole(0))
 
-// Whether each part is in doubt. A part that isn't `earned` is marked wrong or flagged.
-pub fn find(scheme: Scheme, earned: [Bool]) -> List<Bool> {
+// Whether each part is in doubt. A part that isn't `earned` is marked wrong or flagged. `values` is
+// what the answers can stand for, and only has to cover those that a wrong answer depends on.
+pub fn find(scheme: Scheme, earned: [Bool], values: [List<Number>]) -> List<Bool> {
   require earned.size == scheme.parts.size
 
   var in_doubt = List<Bool>()
   for part in scheme.parts {
-    in_doubt.push(part.method.used_parts().any(used => in_doubt[used] or not earned[used]))
+    inherits = part.method.used_parts().any(used => in_doubt[used] or not earned[used])
+    in_doubt.push(inherits or meanings.has_too_many_choices(part, values))
   }
 
   in_doubt

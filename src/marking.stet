@@ -103,7 +103,7 @@ pub fn mark(scheme: Scheme, answers: [Answer]) -> List<Verdict> {
     verdicts.push(reconsider(part, answers[at], first[at], values))
   }
 
-  flag_close_answers(scheme, answers, verdicts)
+  flag_close_answers(scheme, answers, verdicts, values)
 }
 
 // Sends a wrong answer to a human if its part is in doubt and it's close.
@@ -111,8 +111,9 @@ fn flag_close_answers(
   scheme: Scheme,
   answers: [Answer],
   take verdicts: List<Verdict>,
+  values: [List<Number>],
 ) -> List<Verdict> {
-  in_doubt = doubt.find(scheme, verdicts.map(verdict => verdict.earns_marks()))
+  in_doubt = doubt.find(scheme, verdicts.map(verdict => verdict.earns_marks()), values)
   for at, edit verdict in verdicts {
     if verdict is :wrong(own) and in_doubt[at] and doubt.is_close(scheme, answers, at, own) {
       verdict = :flagged(:close(own))

@@ -490,3 +490,15 @@ test "sound work is never wrong, however many choices there are" (terms: Terms, 
   verdicts = mark(sum_of(formulas.map(text => text[..])), written.map(n => Answer.number(n)))
   expect not verdicts.any(verdict => verdict is :wrong(_))
 }
+
+test "a near miss among right answers is only in doubt past the limit" {
+  // Seven parts make 128 choices, and eight make 256.
+  expect outline(sum_of(List.filled(7, "a / 3")), "2 {"0.7 ".repeat(7)} 4.91 491")
+    .ends_with("correct wrong follows")
+  expect outline(sum_of(List.filled(8, "a / 3")), "2 {"0.7 ".repeat(8)} 5.61 561")
+    .ends_with("correct close follows")
+
+  // Each of these stands for an exact 1 and an approximate one, which count once.
+  expect outline(sum_of(List.filled(8, "sqrt(a / 2)")), "2 {"1 ".repeat(8)} 8.01 801")
+    .ends_with("correct wrong follows")
+}

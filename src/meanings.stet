@@ -177,6 +177,10 @@ pub fn matching_value(part: Part, given: Ratio, arguments: [Number]) -> Number? 
   if part.tolerance.accepts(given, value) { value } else { none }
 }
 
+pub fn has_too_many_choices(part: Part, meanings: [List<Number>]) -> Bool {
+  choices.are_too_many(options(part.method, meanings))
+}
+
 fn options(method: Method, meanings: [List<Number>]) -> List<List<Number>> {
   claim result == options_in(method, meanings)
 
