@@ -13,6 +13,16 @@ const zero = number.exact(ratio.whole(0))
 pub fn find(scheme: Scheme, earned: [Bool], values: [List<Number>]) -> List<Bool> {
   require earned.size == scheme.parts.size
 
+  claim result.size == earned.size
+
+  // Doubt starts at too many choices or at marks that weren't earned, and reaches all that follows.
+  claim every at, part in scheme.parts {
+    result[at]
+      == (meanings.has_too_many_choices(part, values) or any input in part.method.inputs {
+        input is :part(used) and (result[used] or not earned[used])
+      })
+  }
+
   var in_doubt = List<Bool>()
   for part in scheme.parts {
     inherits = part.method.used_parts().any(used => in_doubt[used] or not earned[used])

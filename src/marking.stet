@@ -91,6 +91,19 @@ pub fn mark(scheme: Scheme, answers: [Answer]) -> List<Verdict> {
     )
   }
 
+  // An answer that would be wrong goes to a human just when its part is in doubt and it's close.
+  claim every at, part in scheme.parts {
+    if result[at].without_doubt() is :wrong(own) {
+      own_working(part, answers) == :value(own)
+        and (result[at] is :flagged(_))
+          == (doubt.find(
+            scheme,
+            result.map(verdict => verdict.earns_marks()),
+            meanings_in(scheme, answers),
+          )[at] and doubt.is_close(scheme, answers, at, own))
+    }
+  }
+
   unrounded = unrounded_values(scheme, answers)
   first = first_verdicts(scheme, answers, unrounded)
   values = meanings.find(scheme, answers, unrounded, first.map(verdict => verdict is :wrong(_)))
@@ -103,24 +116,42 @@ pub fn mark(scheme: Scheme, answers: [Answer]) -> List<Verdict> {
     verdicts.push(reconsider(part, answers[at], first[at], values))
   }
 
-  flag_close_answers(scheme, answers, verdicts, values)
+  in_doubt = doubt.find(scheme, verdicts.map(verdict => verdict.earns_marks()), values)
+  checked = flag_close_answers(scheme, answers, verdicts, in_doubt)
+  prove every at, verdict in verdicts { checked[at].without_doubt() == verdict }
+  prove checked.map(verdict => verdict.earns_marks())
+    == verdicts.map(verdict => verdict.earns_marks())
+  checked
 }
 
 // Sends a wrong answer to a human if its part is in doubt and it's close.
 fn flag_close_answers(
   scheme: Scheme,
   answers: [Answer],
-  take verdicts: List<Verdict>,
-  values: [List<Number>],
+  verdicts: [Verdict],
+  in_doubt: [Bool],
 ) -> List<Verdict> {
-  in_doubt = doubt.find(scheme, verdicts.map(verdict => verdict.earns_marks()), values)
-  for at, edit verdict in verdicts {
+  require in_doubt.size == verdicts.size
+
+  claim result.size == verdicts.size
+  claim every at, verdict in verdicts {
     if verdict is :wrong(own) and in_doubt[at] and doubt.is_close(scheme, answers, at, own) {
-      verdict = :flagged(:close(own))
+      result[at] == :flagged(:close(own))
+    } else {
+      result[at] == verdict
     }
   }
 
-  verdicts
+  var checked = List<Verdict>()
+  for at, verdict in verdicts {
+    if verdict is :wrong(own) and in_doubt[at] and doubt.is_close(scheme, answers, at, own) {
+      checked.push(:flagged(:close(own)))
+    } else {
+      checked.push(verdict)
+    }
+  }
+
+  checked
 }
 
 // What `mark` finds that the answers can stand for. Only claims use it, but it isn't a `spec fn`,
@@ -158,6 +189,12 @@ pub fn first_verdicts(scheme: Scheme, answers: [Answer], unrounded: [Number?]) -
         and (answers[at] is not :number(_) or own_working(part, answers) is not :value(_)))
   }
 
+  // A wrong answer is compared with what follows from the numbers written, and none is close yet.
+  claim every at, part in scheme.parts {
+    result[at] is not :flagged(:close(_))
+      and if result[at] is :wrong(own) { own_working(part, answers) == :value(own) }
+  }
+
   written = answers.map(answer => answer.value())
   var verdicts = List<Verdict>()
   for at, part in scheme.parts {
@@ -178,6 +215,8 @@ fn judge(part: Part, answer: Answer, written: [Number?], unrounded: [Number?]) -
   claim (result is :flagged(_))
     == (result is not :correct
       and (answer is not :number(_) or part.method.work_out(written) is not :value(_)))
+  claim result is not :flagged(:close(_))
+  claim if result is :wrong(own) { part.method.work_out(written) == :value(own) }
 
   given = match answer {
     :number(given) => given
