@@ -75,3 +75,22 @@ awk 'BEGIN {
 "$PROGRAM" mark wide class > out
 expect_count 2 ': 101 of 102$'
 expect_count 1 '^Wrong: 100 of 102$'
+
+# That sum's spread is 5, as each of its 100 parts adds 0.05.
+awk 'BEGIN {
+  for (n = 1; n <= 100; n++) { names = names ",p" n; cells = cells ",0.7" }
+  print "name,a" names ",sum\nClose,2" cells ",75\nFar,2" cells ",75.1"
+}' > class
+"$PROGRAM" mark wide class > out
+expect_count 1 '^Close: 101 of 102, with 1 mark flagged for review$'
+expect_count 1 '^Far: 101 of 102$'
+
+# After a wrong start, each of 20,000 parts only just misses what the one before gives.
+sed 's/^exact$/within 0.05/; s/+ 1$/* -1/' chain > flips
+awk 'BEGIN {
+  printf "name"; for (n = 1; n <= 20000; n++) printf ",p%d", n
+  printf "\nAnn"; for (n = 1; n <= 20000; n++) printf (n % 2 ? ",5.0" : ",-5.1")
+  print ""
+}' > paper
+"$PROGRAM" mark flips paper > out
+expect_count 1 '^Ann: 0 of 20000, with 19,999 marks flagged for review$'
