@@ -91,6 +91,7 @@ Each answer gets the first of these verdicts that fits:
 | correct | It matches the true value. |
 | FLAGGED | A part that it uses has no number, or has one that makes the formula impossible. |
 | follow-through | It matches the formula's value from the candidate's earlier answers, each either as it was written or as it was before rounding. |
+| FLAGGED | Its part is in doubt, and it's [close](#answers-that-are-close). |
 | wrong | Otherwise. |
 
 Flagged marks are left out of the score, and counted beside it for a human to decide.
@@ -106,6 +107,34 @@ retyped, and with every value kept. Later parts get only those two of its formul
 Arithmetic is done in exact fractions, so 2.6 is within 0.1 of 2.5. Pi, roots, logarithms and
 trigonometry are approximate, and are trusted to 13 figures. [NOTES.md](NOTES.md) has the details.
 
+### Answers that are close
+
+The page doesn't always show the calculator's digits. Someone who wrongly gets a radius of 4.523 may
+write 4.52 and go on from 4.523, and past the limit on choices a kept value may not be found. The
+answers can't settle whether such work is sound, so it goes to a human with the script:
+
+```
+  area     64.3  ?/2  FLAGGED         close to 64.184 from their radius = 4.52, so check their rounding; the true value is 78.4602
+```
+
+- A part is **in doubt** if it has more than 200 choices, or if a part that it uses is in doubt, marked
+  wrong or flagged.
+- A written answer has a **margin**, from its own part's tolerance. It's 0 for `exact`, the amount for
+  `within 0.05`, and that share of the answer's size for `within 2%`. For `to 2 dp` or `to 3 sf`, it's
+  half a unit in that place or figure of the answer. A zero has no margin under `sf`.
+- A part's **spread** is found from the written answers. Each answer that it uses is moved down by its
+  margin, and then up, with the others left as written. The larger change in the formula's value is
+  taken, skipping a move that makes the formula impossible, and those changes are added up.
+- An answer is **close** if the spread is above zero, and it matches any value within the spread of what
+  its formula gives from the written answers, ends included.
+
+Being close earns nothing by itself, and a near miss in a part that isn't in doubt stays wrong.
+
+**This is an estimate.** A second mistake can be close by luck. Sound work can fall outside the spread
+and be marked wrong, as when a formula turns or jumps within a margin, or multiplies two rounded answers
+that are both near the ends of theirs. A spread works the formula out twice for each part that it uses,
+so it can take seconds or more where one formula uses a thousand parts.
+
 ## What's proved and what's tested
 
 These are proved for every scheme and every set of answers, whenever marking runs to its end:
@@ -115,18 +144,23 @@ These are proved for every scheme and every set of answers, whenever marking run
 - An answer within tolerance of what its formula gives from the written answers earns its marks. So a
   candidate who works soundly from those in every part but one loses at most that part's marks.
 - If they work soundly in every part but one, retyping some values and keeping others, no other part
-  is marked wrong, so long as no part has more than 200 choices. The mistaken answer is taken as
-  written.
+  is marked wrong or flagged as close, so long as no part has more than 200 choices. The mistaken answer
+  is taken as written.
 - The only other answer that earns marks is one that matches its formula, worked from what its earlier
   answers stand for. Each of those stands only for itself, or for a value that it's within tolerance of.
-- A part is flagged exactly when it isn't correct, and it has no number or its formula has no value
-  from the written answers. A part with no number only holds up the formulas that use it.
+- An answer that would be wrong is flagged exactly when its part is in doubt and it's found to be close.
+  That changes no other verdict, and nobody's earned marks. Doubt passes from part to part as the rule
+  says.
+- Any other part is flagged exactly when it isn't correct, and it has no number or its formula has no
+  value from the written answers. A part with no number only holds up the formulas that use it.
 - A score is the sum of the marks earned. With the flagged marks added, it never exceeds the total.
 - In a scheme that's accepted, formulas mention only what's defined above them, or the built-in pi. So
   there's no unknown name and no circular dependency.
 
 Those proofs take a formula's value and a tolerance's decision as given. The arithmetic, the functions
-and the tolerances are only tested. So are finding the values of a candidate who keeps every one,
-counting an exact and an approximate value as one choice, picking the value to show, reading both files,
-accepting good schemes, and printing the report. The tests include generated schemes and candidates that
-are checked against a plain model, a class of 20,000 candidates, and a chain of 20,000 parts.
+and the tolerances are only tested. So are finding whether an answer is close (its margins, its spread
+and the match), whether a part has enough choices to be in doubt, finding the values of a candidate who
+keeps every one, counting an exact and an approximate value as one choice, picking the value to show,
+reading both files, accepting good schemes, and printing the report. The tests include generated schemes
+and candidates that are checked against a plain model, a class of 20,000 candidates, and a chain of
+20,000 parts.
