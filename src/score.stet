@@ -25,10 +25,22 @@ pub spec fn earned_in_first(count: Int, parts: [Part], verdicts: [Verdict]) -> I
   earned_in_first(count - 1, parts, verdicts) + last
 }
 
+// The marks of the parts that go to a human.
+pub spec fn flagged_in(parts: [Part], verdicts: [Verdict]) -> Int {
+  range_list(0, min(parts.size, verdicts.size))
+    .sum(at => if verdicts[at] is :flagged(_) { Int(parts[at].marks) } else { 0 })
+}
+
 pub fn total(scheme: Scheme, verdicts: [Verdict]) -> Score {
   require verdicts.size == scheme.parts.size
 
   claim result.earned == earned_in_first(verdicts.size, scheme.parts, verdicts)
+  claim result.flagged == flagged_in(scheme.parts, verdicts)
+
+  // No mark goes missing: unless an answer is marked wrong, they're all earned or with a human.
+  claim if every verdict in verdicts { verdict is not :wrong(_) } {
+    result.earned + result.flagged == scheme.total_marks()
+  }
 
   // Even if a human awards all that's flagged, nobody gets more than the question is worth.
   claim result.earned >= 0 and result.flagged >= 0
