@@ -27,11 +27,47 @@ pub fn true_values(scheme: Scheme) -> Text {
 
 // Writes a candidate's score, and then a line for each part.
 pub fn marked_paper(scheme: Scheme, candidate: Candidate, verdicts: [Verdict]) -> Text {
+  require verdicts.size == scheme.parts.size
+
+  claim result
+    == score_text(shown_name(candidate), scheme.parts, verdicts)
+      + "\n"
+      + unicode.format_table(part_rows(scheme, candidate, verdicts), [:left, :left, :right])
+
   total = score.total(scheme, verdicts)
-  name = if candidate.name.is_empty() { "Line {candidate.line}" } else { candidate.name }
-  var text = "{printf.replace_control_chars(name)}: {total.earned} of {scheme.total_marks()}"
+  var text = "{shown_name(candidate)}: {total.earned} of {scheme.total_marks()}"
   if verdicts.any(verdict => verdict is :flagged(_)) {
     text += ", with {marks(total.flagged)} flagged for review"
+  }
+
+  rows = part_rows(scheme, candidate, verdicts)
+  "{text}\n{unicode.format_table(rows, [:left, :left, :right])}"
+}
+
+// The line that gives a candidate's score.
+spec fn score_text(name: [u8], parts: [Part], verdicts: [Verdict]) -> [u8] {
+  earned = score.earned_in_first(parts.size, parts, verdicts)
+  out_of = parts.sum(part => Int(part.marks))
+  text = name + ": " + signed_decimal(earned) + " of " + signed_decimal(out_of)
+  if not any verdict in verdicts { verdict is :flagged(_) } { return text }
+
+  flagged = score.flagged_in(parts, verdicts)
+  noun = if flagged == 1 { "mark" } else { "marks" }
+  text + ", with " + decimal_with_commas(flagged) + " " + noun + " flagged for review"
+}
+
+fn shown_name(candidate: Candidate) -> Text {
+  // A name can't start a line of its own, to forge a score.
+  claim not result.has('\n')
+
+  name = if candidate.name.is_empty() { "Line {candidate.line}" } else { candidate.name }
+  printf.replace_control_chars(name)
+}
+
+fn part_rows(scheme: Scheme, candidate: Candidate, verdicts: [Verdict]) -> List<List<Text>> {
+  claim result.size == scheme.parts.size
+  claim every at, part in scheme.parts {
+    is_row_for(result[at], part, candidate.cells[at], verdicts[at])
   }
 
   var rows = List<List<Text>>()
@@ -42,7 +78,20 @@ pub fn marked_paper(scheme: Scheme, candidate: Candidate, verdicts: [Verdict]) -
     rows.push(["  {part.name}", candidate.cells[at], "{earned}/{part.marks}", label(verdict), why])
   }
 
-  "{text}\n{unicode.format_table(rows, [:left, :left, :right])}"
+  rows
+}
+
+// Whether a row has the part's name, what was written, the marks and the verdict, and then a
+// reason.
+spec fn is_row_for(row: [Text], part: Part, cell: Str, verdict: Verdict) -> Bool {
+  worth = signed_decimal(part.marks)
+  row.size == 5 and row[0] == "  " + part.name and row[1] == cell and match verdict {
+    :correct => row[2] == worth + "/" + worth and row[3] == "correct"
+    :follows_through(_) | :follows_unrounded(_) =>
+      row[2] == worth + "/" + worth and row[3] == "follow-through"
+    :wrong(_) => row[2] == "0/" + worth and row[3] == "wrong"
+    :flagged(_) => row[2] == "?/" + worth and row[3] == "FLAGGED"
+  }
 }
 
 fn marks(count: Int) -> Text { count.with_noun("mark", "marks") }
