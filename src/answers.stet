@@ -3,30 +3,86 @@ import csv
 import unicode
 import ./marking { Answer }
 import ./ratio
-import ./scheme { Scheme }
+import ./scheme { Part, Scheme }
 import ./refusal { Refusal }
+
+// A stray quote, as in 12", only makes that answer unreadable.
+const leniency = csv.Leniency { quotes: :allow_bare, trim_around_quotes: true, allow_lone_cr: true }
 
 // `cells` has what they wrote for each part, in the scheme's order.
 pub data Candidate { name: Text, line: Int, cells: List<Text> }
 
-pub fn Candidate.answers(self) -> List<Answer> { @cells.map(cell => read_answer(cell)) }
+pub fn Candidate.answers(self) -> List<Answer> {
+  claim result.size == @cells.size and every at, cell in @cells { result[at] == read_answer(cell) }
+
+  @cells.map(cell => read_answer(cell))
+}
 
 fn read_answer(cell: Str) -> Answer {
+  claim (result is :blank) == cell.is_empty()
+
   if cell.is_empty() { return :blank }
 
   // Word processors turn a hyphen into a true minus sign.
   :number(ratio.read(cell.replace("\u{2212}", "-")) else return :unreadable)
 }
 
+// Whether a row is this candidate's, with each part's answer taken from below the part's name.
+spec fn is_read_from(candidate: Candidate, row: [Text], headings: [Text], parts: [Part]) -> Bool {
+  opaque
+
+  row.size <= headings.size
+    and candidate.name == cell_at(row, 0)
+    and candidate.cells.size == parts.size
+    and every at, part in parts {
+      every column in 1..headings.size {
+        if headings[column] == part.name { candidate.cells[at] == cell_at(row, column) }
+      }
+    }
+}
+
+spec fn trimmed_row(row: [Text]) -> List<Text> { row.map(cell => Text(unicode.trim(cell))) }
+
+// The rows that have something in them, of those below the headings and above the row `end`.
+spec fn filled_rows(table: [List<Text>], end: Int) -> List<List<Text>> {
+  if end <= 1 or end > table.size { return [] }
+  row = trimmed_row(table[end - 1])
+  filled_rows(table, end - 1) + if row.all(cell => cell.is_empty()) { [] } else { [row] }
+}
+
+spec fn are_read_from(
+  candidates: [Candidate],
+  rows: [List<Text>],
+  headings: [Text],
+  parts: [Part],
+) -> Bool {
+  candidates.size == rows.size
+    and every at, row in rows { is_read_from(candidates[at], row, headings, parts) }
+}
+
+// Whether nobody is lost or invented, and nobody's answer is put under the wrong part.
+spec fn are_all_in(table: [List<Text>], candidates: [Candidate], parts: [Part]) -> Bool {
+  if table.is_empty() { return false }
+  headings = trimmed_row(table[0])
+  fit(headings, parts)
+    and are_read_from(candidates, filled_rows(table, table.size), headings, parts)
+}
+
 pub fn read(text: Str, scheme: Scheme) -> List<Candidate> {
-  // A stray quote, as in 12", only makes that answer unreadable.
-  leniency = csv.Leniency { quotes: :allow_bare, trim_around_quotes: true, allow_lone_cr: true }
+  claim if succeeds and csv.rows(csv.repair(text, ',', leniency), ',') returns table {
+    are_all_in(table, result, scheme.parts)
+  }
+
   read_rows(csv.repair(text, ',', leniency), scheme) catch csv.ParseError(e) {
     fail Refusal { line: e.line, message: "{e.kind.message()}" }
   }
 }
 
 fn read_rows(text: Str, scheme: Scheme) -> List<Candidate> {
+  claim if succeeds and csv.rows(text, ',') returns table {
+    are_all_in(table, result, scheme.parts)
+  }
+
   var reader = csv.reader(text, ',')
   if not reader.next() {
     fail Refusal { line: 1, message: "expected a row of headings" }
@@ -36,34 +92,76 @@ fn read_rows(text: Str, scheme: Scheme) -> List<Candidate> {
   columns = find_columns(headings, reader.line, scheme)
 
   var candidates = List<Candidate>()
+  spec whole = csv.table_of(csv.without_bom(text, true), ',')
+  spec var done = 1
   while reader.next() {
-    var row = trimmed(reader.row)
-    if row.all(cell => cell.is_empty()) { continue }
-
-    // An extra comma, as in 1,500, moves every later answer under the wrong part.
-    if row.size > headings.size {
-      message = "this row has {row.size} cells, but there are only {headings.size} headings"
-      fail Refusal { line: reader.line, message }
+    invariant reader.separator_byte() == ',' and not reader.is_exact()
+    invariant 1 <= done <= whole.size and csv.table_of(reader.remaining(), ',') == whole[done..]
+    invariant if csv.rows(text, ',') returns table {
+      are_read_from(candidates, filled_rows(table, done), headings, scheme.parts)
     }
 
-    row.grow_to(headings.size, "")
-    candidates.push(Candidate {
-      name: row[0],
-      line: reader.line,
-      cells: columns.map(at => row[at]),
-    })
+    prove if csv.rows(text, ',') returns table { reader.row == table[done] }
+    spec done += 1
+    row = trimmed(reader.row)
+    if row.all(cell => cell.is_empty()) { continue }
+    candidates.push(read_candidate(row, reader.line, headings, columns))
   }
 
   candidates
 }
 
-fn trimmed(cells: [Text]) -> List<Text> { cells.map(cell => Text(unicode.trim(cell))) }
+fn read_candidate(take row: List<Text>, line: Int, headings: [Text], columns: [Int]) -> Candidate {
+  claim fails == (old row.size > headings.size)
+  claim if succeeds {
+    result.name == cell_at(old row, 0) and result.cells == columns.map(at => cell_at(old row, at))
+  }
+
+  // An extra comma, as in 1,500, moves every later answer under the wrong part.
+  if row.size > headings.size {
+    message = "this row has {row.size} cells, but there are only {headings.size} headings"
+    fail Refusal { line, message }
+  }
+
+  row.grow_to(headings.size, "")
+  Candidate { name: row[0], line, cells: columns.map(at => row[at]) }
+}
+
+// A short row ends in blanks.
+spec fn cell_at(row: [Text], column: Int) -> Text { row.get(column) else "" }
+
+fn trimmed(cells: [Text]) -> List<Text> {
+  claim result == trimmed_row(cells)
+
+  cells.map(cell => Text(unicode.trim(cell)))
+}
+
+// Whether, after the column of names, each part has one column and each column has a part.
+spec fn fit(headings: [Text], parts: [Part]) -> Bool {
+  (every at in 1..headings.size {
+    (any part in parts { part.name == headings[at] })
+      and every earlier in 1..at { headings[earlier] != headings[at] }
+  })
+    and every part in parts {
+      any at in 1..headings.size { headings[at] == part.name }
+    }
+}
 
 // Returns each part's column. A misspelled heading is refused, or everyone would get a blank there.
 fn find_columns(headings: [Text], line: Int, scheme: Scheme) -> List<Int> {
+  claim succeeds == fit(headings, scheme.parts)
+  claim if succeeds {
+    result.size == scheme.parts.size and every at, part in scheme.parts {
+      1 <= result[at] < headings.size and headings[result[at]] == part.name
+    }
+  }
+
   var columns = Map<Text, Int>()
   part_names = Set.of(scheme.parts.map(part => part.name))
   for at in 1..headings.size {
+    invariant every done in 1..at { columns.get(headings[done]) == done }
+    invariant every heading, column in columns { 1 <= column < at and headings[column] == heading }
+
     heading = headings[at]
     if not part_names.has(heading) {
       fail Refusal { line, message: "the heading \"{heading}\" isn't a part of the scheme" }

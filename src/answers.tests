@@ -40,3 +40,13 @@ test "a file whose answers can't be matched to their parts is refused" {
   )
   expect refusal_of(text) == expected
 }
+
+test "each answer stays with its part, in any order of columns and with a row of any length" {
+  question = scheme.read(["a", "b", "c"].map(name => "part {name} = 1\nexact\nmarks 1\n").join(""))
+  order = each("a,b,c", "a,c,b", "b,a,c", "b,c,a", "c,a,b", "c,b,a")
+
+  // Each cell repeats its heading, and so does the candidate's name.
+  written = order.split(',').list().first_items(each(0..=3)).join(",")
+  cells = ["a", "b", "c"].map(name => if written.contains(name) { Text(name) } else { "" })
+  expect read("a,{order}\nb,{written}", question) == [Candidate { name: "b", line: 2, cells }]
+}
