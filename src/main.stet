@@ -2,11 +2,11 @@
 import cli
 import io
 import system
-import ./answers
+import ./answers { Candidate }
 import ./marking
 import ./refusal { Refusal }
 import ./report
-import ./scheme
+import ./scheme { Scheme }
 
 // Marks multipart numeric answers, with credit for work that follows from an earlier mistake.
 type Command =
@@ -22,28 +22,83 @@ fn refused(file: cli.File, refusal: Refusal) -> RefusedFile {
   RefusedFile { message: "{file}:{refusal.line}{column}: {refusal.message}" }
 }
 
-fn read_scheme(file: cli.File) -> scheme.Scheme {
+fn read_scheme(file: cli.File) -> Scheme {
   text = io.read_text(file.path())
   scheme.read(text) catch e { fail refused(file, e) }
 }
 
 fn mark_file(scheme_file: cli.File, answers_file: cli.File) {
+  // Nobody is marked until both files have been accepted, and then it's from what they hold.
+  claim before print_marks(marked_by, class) {
+    (last scheme.read returned accepted and accepted == marked_by)
+      and (last answers.read(_, read_for) returned listed
+        and read_for == marked_by
+        and listed == class)
+  }
+
+  claim never uses Stdout except [print_marks]
+  claim if succeeds { print_marks.calls.size == 1 and print_marks returned _ }
+
   question = read_scheme(scheme_file)
   text = io.read_text(answers_file.path())
   candidates = answers.read(text, question) catch e { fail refused(answers_file, e) }
+  print_marks(question, candidates)
+}
 
-  io.with_stdout(add => {
-    var needing_review = 0
-    for candidate in candidates {
-      verdicts = marking.mark(question, candidate.answers())
-      if verdicts.any(verdict => verdict is :flagged(_)) { needing_review += 1 }
-      add("{report.marked_paper(question, candidate, verdicts)}\n")
-    }
+data Paper { text: Text, needs_review: Bool }
 
-    add(
+fn paper_of(question: Scheme, candidate: Candidate) -> Paper {
+  claim if marking.mark(question, candidate.answers()) returns verdicts {
+    result.text == report.marked_paper(question, candidate, verdicts) + "\n"
+      and result.needs_review == any verdict in verdicts { verdict is :flagged(_) }
+  }
+
+  verdicts = marking.mark(question, candidate.answers())
+  Paper {
+    text: "{report.marked_paper(question, candidate, verdicts)}\n",
+    needs_review: verdicts.any(verdict => verdict is :flagged(_)),
+  }
+}
+
+fn print_marks(question: Scheme, candidates: [Candidate]) {
+  // Each candidate's paper is printed once, in order, and then only the summary.
+  claim if succeeds {
+    io.printed()
+      == candidates.flat_map(candidate => paper_of(question, candidate).text.bytes)
+        + candidates.size.with_noun("candidate", "candidates")
+        + " marked, "
+        + signed_decimal(candidates.count(candidate => paper_of(question, candidate).needs_review))
+        + " to review\n"
+  }
+
+  needing_review = print_papers(question, candidates)
+  io.with_stdout(
+    add => add(
       "{candidates.size.with_noun("candidate", "candidates")} marked, {needing_review} to review\n"
     )
-  })
+  )
+}
+
+// Returns how many of them need a review.
+fn print_papers(question: Scheme, candidates: [Candidate]) -> Int {
+  claim if succeeds {
+    io.printed() == candidates.flat_map(candidate => paper_of(question, candidate).text.bytes)
+  }
+
+  claim if succeeds {
+    result == candidates.count(candidate => paper_of(question, candidate).needs_review)
+  }
+
+  var needing_review = 0
+  io.with_stdout(
+    add => for candidate in candidates {
+      paper = paper_of(question, candidate)
+      if paper.needs_review { needing_review += 1 }
+      add(paper.text)
+    }
+  )
+
+  needing_review
 }
 
 fn run(command: Command) {
