@@ -1,6 +1,7 @@
 // Exact fractions of any size. Everything that a person writes is read as one, so that no
 // comparison depends on how a decimal happens to round in binary.
 import big { Integer, Nat }
+import ./fraction { Fraction }
 
 // The largest power of ten that can be written. Without it, a few bytes such as 1e999999999 would
 // take hours to read.
@@ -8,27 +9,49 @@ const max_exponent = 5_000
 
 // It's always in lowest terms with a positive denominator, so `==` compares values.
 pub type Ratio { numerator: Integer, denominator: Integer }
+  claim @denominator.value() > 0
+
+pub spec fn Ratio.value(self) -> Fraction {
+  Fraction { top: @numerator.value(), bottom: @denominator.value() }
+}
 
 fn reduced(numerator: Integer, denominator: Integer) -> Ratio {
   require not denominator.is_zero()
 
+  claim result.value().top * denominator.value() == numerator.value() * result.value().bottom
+
   common = numerator.magnitude.gcd(denominator.magnitude)
   divisor = Integer.from_sign_and_magnitude(denominator.negative, common)
   Ratio {
-    numerator: quotient(numerator, divisor, :down),
-    denominator: quotient(denominator, divisor, :down),
+    numerator: exact_quotient(numerator, divisor),
+    denominator: exact_quotient(denominator, divisor),
   }
+}
+
+// The library doesn't prove that its gcd is a divisor, so that's checked here.
+fn exact_quotient(dividend: Integer, divisor: Integer) -> Integer {
+  claim result.value() * divisor.value() == dividend.value()
+
+  division = dividend.div_rem_truncated(divisor) else panic("a denominator is never zero")
+  if not division.remainder.is_zero() { panic("a common divisor leaves no remainder") }
+  division.quotient
 }
 
 fn quotient(dividend: Integer, divisor: Integer, rounding: Round) -> Integer {
   dividend.div_rounded(divisor, rounding) else panic("a denominator is never zero")
 }
 
-pub fn whole(n: Int) -> Ratio { of_integer(Integer.from_int(n)) }
+pub fn whole(n: Int) -> Ratio {
+  claim result.value() == fraction.whole(n)
+
+  of_integer(Integer.from_int(n))
+}
 
 fn of_integer(take n: Integer) -> Ratio { Ratio { numerator: n, denominator: Integer.from_int(1) } }
 
 pub fn power_of_ten(exponent: Int) -> Ratio {
+  claim result.value() == fraction.power_of_ten(exponent)
+
   power = Integer.from_int(10).pow(exponent.abs())
   if exponent >= 0 { return of_integer(power) }
   Ratio { numerator: Integer.from_int(1), denominator: power }
@@ -77,35 +100,68 @@ pub fn Ratio.bit_length(self) -> Int {
 
 pub fn Ratio.is_odd(self) -> Bool { @is_whole() and @numerator.magnitude.is_odd() }
 
-pub fn Ratio.is_zero(self) -> Bool { @numerator.is_zero() }
+pub fn Ratio.is_zero(self) -> Bool {
+  claim result == (@value().top == 0)
 
-pub fn Ratio.is_negative(self) -> Bool { @numerator.negative }
+  @numerator.is_zero()
+}
+
+pub fn Ratio.is_negative(self) -> Bool {
+  claim result == (@value().top < 0)
+
+  @numerator.sign() < 0
+}
 
 pub fn Ratio.is_whole(self) -> Bool { @denominator == Integer.from_int(1) }
 
 pub fn Ratio.is_at_most(self, other: Ratio) -> Bool {
+  claim result == @value().is_at_most(other.value())
+
   @numerator.mul(other.denominator).compare(other.numerator.mul(@denominator)) <= 0
 }
 
-pub fn Ratio.negated(self) -> Ratio { Ratio { ..self, numerator: @numerator.neg() } }
+pub fn Ratio.negated(self) -> Ratio {
+  claim result.value() == @value().negated()
 
-pub fn Ratio.abs(self) -> Ratio { Ratio { ..self, numerator: @numerator.abs() } }
+  Ratio { ..self, numerator: @numerator.neg() }
+}
+
+pub fn Ratio.abs(self) -> Ratio {
+  claim result.value() == @value().abs()
+
+  Ratio { ..self, numerator: @numerator.abs() }
+}
 
 pub fn Ratio.plus(self, other: Ratio) -> Ratio {
+  claim result.value().equals(@value().plus(other.value()))
+
   numerator = @numerator.mul(other.denominator).add(other.numerator.mul(@denominator))
   reduced(numerator, @denominator.mul(other.denominator))
 }
 
-pub fn Ratio.minus(self, other: Ratio) -> Ratio { @plus(other.negated()) }
+pub fn Ratio.minus(self, other: Ratio) -> Ratio {
+  claim result.value().equals(@value().minus(other.value()))
 
-pub fn Ratio.distance_to(self, other: Ratio) -> Ratio { @minus(other).abs() }
+  @plus(other.negated())
+}
+
+pub fn Ratio.distance_to(self, other: Ratio) -> Ratio {
+  claim result.value().equals(@value().minus(other.value()).abs())
+
+  @minus(other).abs()
+}
 
 pub fn Ratio.times(self, other: Ratio) -> Ratio {
+  claim result.value().equals(@value().times(other.value()))
+
   reduced(@numerator.mul(other.numerator), @denominator.mul(other.denominator))
 }
 
 // Returns none if the divisor is zero.
 pub fn Ratio.divided_by(self, divisor: Ratio) -> Ratio? {
+  claim (result is none) == (divisor.value().top == 0)
+  claim if result is some(share) { share.value().times(divisor.value()).equals(@value()) }
+
   if divisor.is_zero() { return none }
   reduced(@numerator.mul(divisor.denominator), @denominator.mul(divisor.numerator))
 }
