@@ -33,3 +33,87 @@ pub spec fn Fraction.minus(self, other: Fraction) -> Fraction { @plus(other.nega
 pub spec fn Fraction.times(self, other: Fraction) -> Fraction {
   Fraction { top: @top * other.top, bottom: @bottom * other.bottom }
 }
+
+// Whether the two are at most `distance` apart.
+pub spec fn Fraction.is_within(self, distance: Fraction, other: Fraction) -> Bool {
+  @minus(other).abs().is_at_most(distance)
+}
+
+// A half goes away from zero.
+pub spec fn Fraction.nearest_whole(self) -> Int {
+  opaque
+
+  claim big.is_rounded_quotient(result, @top, @bottom, :half_up)
+
+  size = (2 * @abs().top + @bottom) / (2 * @bottom)
+  if @top < 0 { -size } else { size }
+}
+
+pub proof fn only_one_whole_is_nearest(x: Fraction, n: Int) {
+  require big.is_rounded_quotient(n, x.top, x.bottom, :half_up)
+
+  claim n == x.nearest_whole()
+}
+
+pub spec fn Fraction.to_places(self, places: Int) -> Fraction {
+  whole(@times(power_of_ten(places)).nearest_whole()).times(power_of_ten(-places))
+}
+
+pub spec fn half_a_unit(place: Int) -> Fraction {
+  Fraction { top: 1, bottom: 2 }.times(power_of_ten(-place))
+}
+
+pub proof fn rounding_moves_at_most_half_a_unit(x: Fraction, places: Int) {
+  claim x.to_places(places).is_within(half_a_unit(places), x)
+}
+
+// Whether its first digit that isn't 0 stands for this power of ten.
+pub spec fn Fraction.starts_at(self, exponent: Int) -> Bool {
+  power_of_ten(exponent).is_at_most(@abs()) and not power_of_ten(exponent + 1).is_at_most(@abs())
+}
+
+pub spec fn Fraction.leading_exponent(self) -> Int {
+  opaque
+
+  claim @top == 0 or @starts_at(result) by {
+    if @top != 0 {
+      digits_bound_a_fraction(@abs(), decimal(@abs().top).size - 1, decimal(@bottom).size - 1)
+    }
+  }
+
+  estimate = decimal(@abs().top).size - decimal(@bottom).size
+  if power_of_ten(estimate).is_at_most(@abs()) { estimate } else { estimate - 1 }
+}
+
+pub spec fn Fraction.to_figures(self, figures: Int) -> Fraction {
+  @to_places(figures - 1 - @leading_exponent())
+}
+
+proof fn digits_bound_a_number(n: Int) {
+  require n > 0
+
+  claim decimal(n).size >= 1
+  claim big.power(10, decimal(n).size - 1) <= n < big.power(10, decimal(n).size)
+
+  if n >= 10 { digits_bound_a_number(n / 10) }
+}
+
+proof fn digits_bound_a_fraction(x: Fraction, above: Int, below: Int) {
+  require x.top > 0, above == decimal(x.top).size - 1, below == decimal(x.bottom).size - 1
+
+  claim power_of_ten(above - below - 1).is_at_most(x)
+  claim not power_of_ten(above - below + 1).is_at_most(x)
+
+  digits_bound_a_number(x.top)
+  digits_bound_a_number(x.bottom)
+  exponents_subtract(above, below + 1)
+  exponents_subtract(above + 1, below)
+}
+
+proof fn exponents_subtract(a: Int, b: Int) {
+  require a >= 0, b >= 0
+
+  claim power_of_ten(a - b).equals(Fraction { top: big.power(10, a), bottom: big.power(10, b) })
+
+  if a >= b { big.exponents_add(10, a - b, b) } else { big.exponents_add(10, b - a, a) }
+}

@@ -172,14 +172,19 @@ pub fn Ratio.to_whole(self, rounding: Round) -> Ratio {
 
 // Halves round away from zero, as they do at school. With -2 places, it rounds to hundreds.
 pub fn Ratio.to_places(self, places: Int) -> Ratio {
+  claim result.value().equals(@value().to_places(places))
+
   // The scaled fraction is only divided, so no time is spent on putting it in lowest terms.
   scale = power_of_ten(places)
   units = quotient(@numerator.mul(scale.numerator), @denominator.mul(scale.denominator), :half_up)
+  proof fraction.only_one_whole_is_nearest(@value().times(scale.value()), units.value())
   reduced(units.mul(scale.denominator), scale.numerator)
 }
 
 pub fn Ratio.to_figures(self, figures: Int) -> Ratio {
   require figures > 0
+
+  claim result.value().equals(@value().to_figures(figures))
 
   @to_places(@places_for(figures))
 }
@@ -189,6 +194,8 @@ pub fn Ratio.places_for(self, figures: Int) -> Int { figures - 1 - @leading_expo
 
 // The power of ten of the first digit that isn't 0, such as 2 for 314 and -2 for 0.05.
 fn Ratio.leading_exponent(self) -> Int {
+  claim result == @value().leading_exponent()
+
   estimate = @numerator.magnitude.decimal().size - @denominator.decimal().size
   if power_of_ten(estimate).is_at_most(@abs()) { estimate } else { estimate - 1 }
 }
