@@ -39,6 +39,89 @@ pub spec fn Fraction.is_within(self, distance: Fraction, other: Fraction) -> Boo
   @minus(other).abs().is_at_most(distance)
 }
 
+// Whether it's at most `share` of the other's size away from that.
+pub spec fn Fraction.is_within_share(self, share: Fraction, other: Fraction) -> Bool {
+  opaque
+
+  @is_within(other.abs().times(share), other)
+}
+
+pub proof fn equal_shares_reach_alike(
+  x: Fraction,
+  share: Fraction,
+  same_share: Fraction,
+  other: Fraction,
+) {
+  require share.equals(same_share)
+
+  claim x.is_within_share(share, other) == x.is_within_share(same_share, other)
+
+  equals_compare_alike(
+    x.minus(other).abs(),
+    x.minus(other).abs(),
+    other.abs().times(share),
+    other.abs().times(same_share),
+  )
+}
+
+pub spec fn Fraction.percent(self) -> Fraction { @times(Fraction { top: 1, bottom: 100 }) }
+
+pub proof fn equals_compare_alike(a: Fraction, same_a: Fraction, b: Fraction, same_b: Fraction) {
+  require a.equals(same_a), b.equals(same_b)
+
+  claim a.is_at_most(b) == same_a.is_at_most(same_b)
+  claim a.equals(b) == same_a.equals(same_b)
+}
+
+pub proof fn order_is_transitive(a: Fraction, b: Fraction, c: Fraction) {
+  claim if a.is_at_most(b) and b.is_at_most(c) { a.is_at_most(c) }
+}
+
+pub proof fn equals_are_as_near(
+  x: Fraction,
+  same_x: Fraction,
+  distance: Fraction,
+  other: Fraction,
+) {
+  require x.equals(same_x)
+
+  claim x.is_within(distance, other) == same_x.is_within(distance, other)
+
+  equals_compare_alike(x.minus(other).abs(), same_x.minus(other).abs(), distance, distance)
+}
+
+pub proof fn distances_add(
+  a: Fraction,
+  middle: Fraction,
+  b: Fraction,
+  to_a: Fraction,
+  to_b: Fraction,
+) {
+  require middle.is_within(to_a, a), middle.is_within(to_b, b)
+
+  claim a.is_within(to_a.plus(to_b), b)
+
+  (first, second) = (middle.minus(a), middle.minus(b))
+  sums_keep_order(first.abs(), to_a, second.abs(), to_b)
+  prove second.minus(first).abs().is_at_most(first.abs().plus(second.abs()))
+  order_is_transitive(second.minus(first).abs(), first.abs().plus(second.abs()), to_a.plus(to_b))
+  prove second.minus(first).equals(a.minus(b))
+  equals_compare_alike(
+    second.minus(first).abs(),
+    a.minus(b).abs(),
+    to_a.plus(to_b),
+    to_a.plus(to_b),
+  )
+}
+
+pub proof fn sums_keep_order(a: Fraction, most_a: Fraction, b: Fraction, most_b: Fraction) {
+  require a.is_at_most(most_a), b.is_at_most(most_b)
+
+  claim a.plus(b).is_at_most(most_a.plus(most_b))
+
+  order_is_transitive(a.plus(b), most_a.plus(b), most_a.plus(most_b))
+}
+
 // A half goes away from zero.
 pub spec fn Fraction.nearest_whole(self) -> Int {
   opaque
@@ -56,6 +139,8 @@ pub proof fn only_one_whole_is_nearest(x: Fraction, n: Int) {
 }
 
 pub spec fn Fraction.to_places(self, places: Int) -> Fraction {
+  opaque
+
   whole(@times(power_of_ten(places)).nearest_whole()).times(power_of_ten(-places))
 }
 

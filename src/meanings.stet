@@ -34,8 +34,6 @@ pub spec fn are_meanings(
   unrounded: Number?,
   earlier: [List<Number>],
 ) -> Bool {
-  opaque
-
   :number(given) = answer else return values.is_empty()
   values.all_distinct(value => value)
     and values.has(number.exact(given))

@@ -1,5 +1,6 @@
 // The values that formulas work with. Each is a fraction, which is exact until it meets something
 // like pi or a square root. Those are worked out with floats, and make the value approximate.
+import ./fraction { Fraction }
 import ./ratio { Ratio }
 
 // Repeated squaring doubles a fraction's length each time, so a longer result is rounded.
@@ -20,6 +21,9 @@ const noise = ratio.power_of_ten(-14)
 const agreement = ratio.power_of_ten(-12)
 
 pub type Number { value: Ratio, pub readonly is_exact: Bool }
+
+// All of its figures, even those that aren't trusted.
+pub spec fn Number.in_full(self) -> Fraction { @value.value() }
 
 // Why a formula has no value.
 pub table Fault    | reason: Str {
@@ -72,13 +76,25 @@ pub fn Number.to_float(self) -> F64 {
 // The value to round or compare. Untrusted figures are rounded off, so that 0.49999999999999994 is
 // treated as the half that it stands for.
 pub fn Number.settled(self) -> Ratio {
+  claim if @is_exact {
+    result.value() == @in_full()
+  } else {
+    result.value().equals(@in_full().to_figures(13))
+  }
+
   if @is_exact { @value } else { @value.to_figures(trusted_figures) }
 }
 
 // Whether a written number is this value, as far as the value is known.
 pub fn Number.agrees_with(self, written: Ratio) -> Bool {
-  if written == @value { return true }
-  not @is_exact and written.minus(@value).abs().is_at_most(@value.abs().times(agreement))
+  claim result
+    == if @is_exact {
+      written.value().equals(@in_full())
+    } else {
+      written.value().is_within_share(Fraction { top: 1, bottom: 1_000_000_000_000 }, @in_full())
+    }
+
+  if @is_exact { written.equals(@value) } else { written.is_within_share(agreement, @value) }
 }
 
 pub fn Number.negated(self) -> Number { Number { ..self, value: @value.negated() } }

@@ -114,6 +114,13 @@ pub fn Ratio.is_negative(self) -> Bool {
 
 pub fn Ratio.is_whole(self) -> Bool { @denominator == Integer.from_int(1) }
 
+// It's the same as `==`, but a proof needn't know that the fractions are in lowest terms.
+pub fn Ratio.equals(self, other: Ratio) -> Bool {
+  claim result == @value().equals(other.value())
+
+  @numerator.mul(other.denominator).compare(other.numerator.mul(@denominator)) == 0
+}
+
 pub fn Ratio.is_at_most(self, other: Ratio) -> Bool {
   claim result == @value().is_at_most(other.value())
 
@@ -149,6 +156,18 @@ pub fn Ratio.distance_to(self, other: Ratio) -> Ratio {
   claim result.value().equals(@value().minus(other.value()).abs())
 
   @minus(other).abs()
+}
+
+pub fn Ratio.is_within(self, distance: Ratio, other: Ratio) -> Bool {
+  claim result == @value().is_within(distance.value(), other.value())
+
+  @distance_to(other).is_at_most(distance)
+}
+
+pub fn Ratio.is_within_share(self, share: Ratio, other: Ratio) -> Bool {
+  claim result == @value().is_within_share(share.value(), other.value())
+
+  @is_within(other.abs().times(share), other)
 }
 
 pub fn Ratio.times(self, other: Ratio) -> Ratio {

@@ -32,6 +32,7 @@ test "arithmetic matches the school rules" (a: i16, b: Denominator, c: i16, d: D
   expect x.minus(y) == fraction(ad - bc, bd)
   expect x.times(y) == fraction(Int(a) * c, bd)
   expect x.divided_by(y) == read("{ad}/{bc}")
+  expect x.equals(y) == (ad == bc) and (x == y) == (ad == bc)
   expect x.is_at_most(y) == (F64(a) / F64(b) <= F64(c) / F64(d))
 }
 

@@ -1,5 +1,6 @@
 // How close an answer has to be.
 import scan { Scanner }
+import ./fraction { Fraction }
 import ./line
 import ./number { Number }
 import ./ratio { Ratio }
@@ -9,6 +10,8 @@ const max_digits = 100
 
 // A value is shown to at least this many significant figures.
 const shown_figures = 6
+
+const hundredth = ratio.power_of_ten(-2)
 
 pub type Places = Int where 0 <= it <= max_digits
 pub type Figures = Int where 1 <= it <= max_digits
@@ -33,23 +36,110 @@ pub fn parse_rounding(edit input: Scanner) -> Tolerance {
   fail input.error("expected 0 to {max_digits} dp, or 1 to {max_digits} sf")
 }
 
+// README.md's table of tolerances.
+pub spec fn Tolerance.allows(self, answer: Fraction, value: Fraction) -> Bool {
+  opaque
+
+  match self {
+    :exact => answer.equals(value)
+    :within(amount) => answer.is_within(amount.value(), value)
+    :percent(share) => answer.is_within_share(share.value().percent(), value)
+    :places(n) =>
+      answer.to_places(n).equals(value.to_places(n)) or answer.equals(value.to_places(n + 1))
+    :figures(n) =>
+      answer.to_figures(n).equals(value.to_figures(n)) or answer.equals(value.to_figures(n + 1))
+  }
+}
+
+// However the rounding falls, an answer that's out by more than a unit in the last place is
+// refused.
+pub proof fn a_far_answer_is_refused(places: Places, answer: Fraction, value: Fraction) {
+  require not answer.is_within(fraction.power_of_ten(-places), value)
+
+  claim not Tolerance.places(places).allows(answer, value)
+
+  fraction.rounding_moves_at_most_half_a_unit(value, places + 1)
+  fraction.rounding_moves_at_most_half_a_unit(answer, places)
+  fraction.rounding_moves_at_most_half_a_unit(value, places)
+  half = fraction.half_a_unit(places)
+  if answer.to_places(places).equals(value.to_places(places)) {
+    fraction.equals_are_as_near(answer.to_places(places), value.to_places(places), half, answer)
+    fraction.distances_add(answer, value.to_places(places), value, half, half)
+    gap = answer.minus(value).abs()
+    fraction.equals_compare_alike(gap, gap, half.plus(half), fraction.power_of_ten(-places))
+  } else if answer.equals(value.to_places(places + 1)) {
+    fraction.equals_are_as_near(
+      value.to_places(places + 1),
+      answer,
+      fraction.half_a_unit(places + 1),
+      value,
+    )
+    fraction.order_is_transitive(
+      answer.minus(value).abs(),
+      fraction.half_a_unit(places + 1),
+      fraction.power_of_ten(-places),
+    )
+  }
+}
+
 pub fn Tolerance.accepts(self, answer: Ratio, target: Number) -> Bool {
   // No tolerance is so tight that it refuses the value itself.
   claim if target.agrees_with(answer) { result }
+
+  // Any other answer matches just when the tolerance allows it.
+  claim result
+    == (target.agrees_with(answer)
+      or (self is not :exact and @allows(answer.value(), target.settled().value())))
 
   if target.agrees_with(answer) { return true }
 
   value = target.settled()
   match self {
     :exact => false
-    :within(amount) => answer.distance_to(value).is_at_most(amount)
-    :percent(share) =>
-      answer.distance_to(value).times(ratio.whole(100)).is_at_most(value.abs().times(share))
-    // Someone who gives 2.3449 as 2.345 is right to one more place than was asked, though their
-    // answer rounds to 2.35 and the value to 2.34. Only one extra digit can have that effect.
-    :places(n) => answer.to_places(n) == value.to_places(n) or answer == value.to_places(n + 1)
-    :figures(n) => answer.to_figures(n) == value.to_figures(n) or answer == value.to_figures(n + 1)
+    :within(amount) => answer.is_within(amount, value)
+    :percent(share) => is_within_percent(answer, share, value)
+    :places(n) => rounds_alike(answer, n, value, n)
+    :figures(n) => rounds_alike(answer, answer.places_for(n), value, value.places_for(n))
   }
+}
+
+fn is_within_percent(answer: Ratio, percent: Ratio, value: Ratio) -> Bool {
+  claim result == answer.value().is_within_share(percent.value().percent(), value.value())
+
+  share = percent.times(hundredth)
+  proof fraction.equal_shares_reach_alike(
+    answer.value(),
+    share.value(),
+    percent.value().percent(),
+    value.value(),
+  )
+  answer.is_within_share(share, value)
+}
+
+// Someone who gives 2.3449 as 2.345 is right to one more place than was asked, though their answer
+// rounds to 2.35 and the value to 2.34. Only one extra digit can have that effect.
+fn rounds_alike(answer: Ratio, answer_places: Int, value: Ratio, places: Int) -> Bool {
+  claim result
+    == (answer.value().to_places(answer_places).equals(value.value().to_places(places))
+      or answer.value().equals(value.value().to_places(places + 1)))
+
+  (rounded_answer, rounded) = (answer.to_places(answer_places), value.to_places(places))
+  proof fraction.equals_compare_alike(
+    rounded_answer.value(),
+    answer.value().to_places(answer_places),
+    rounded.value(),
+    value.value().to_places(places),
+  )
+  if rounded_answer.equals(rounded) { return true }
+
+  finer = value.to_places(places + 1)
+  proof fraction.equals_compare_alike(
+    answer.value(),
+    answer.value(),
+    finer.value(),
+    value.value().to_places(places + 1),
+  )
+  answer.equals(finer)
 }
 
 // Whether the answer matches any value that's at most `spread` from `center`.
@@ -68,7 +158,7 @@ pub fn Tolerance.margin(self, answer: Ratio) -> Ratio {
   match self {
     :exact => ratio.whole(0)
     :within(amount) => amount
-    :percent(share) => answer.abs().times(share).times(ratio.power_of_ten(-2))
+    :percent(share) => answer.abs().times(share).times(hundredth)
     :places(n) => half_a_unit(n)
     :figures(_) if answer.is_zero() => ratio.whole(0)
     :figures(n) => half_a_unit(answer.places_for(n))
