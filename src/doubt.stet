@@ -3,15 +3,15 @@
 import ./marking { Answer }
 import ./meanings
 import ./number { Number }
-import ./ratio
-import ./scheme { Part, Scheme }
+import ./ratio { Ratio }
+import ./scheme { Method, Scheme }
 
 const zero = number.exact(ratio.whole(0))
 
 // Whether each part is in doubt. A part that isn't `earned` is marked wrong or flagged. `values` is
 // what the answers can stand for, and only has to cover those that a wrong answer depends on.
 pub fn find(scheme: Scheme, earned: [Bool], values: [List<Number>]) -> List<Bool> {
-  require earned.size == scheme.parts.size
+  require earned.size == scheme.parts.size, values.size == earned.size
 
   claim result.size == earned.size
 
@@ -35,37 +35,151 @@ pub fn find(scheme: Scheme, earned: [Bool], values: [List<Number>]) -> List<Bool
 // Whether a part's answer matches a value within the spread of `own`, which is what its formula
 // gives from the written answers.
 pub fn is_close(scheme: Scheme, answers: [Answer], at: Size, own: Number) -> Bool {
+  claim if answers[at] is :number(given) {
+    method = scheme.parts[at].method
+    if written_arguments(method, answers) returns arguments {
+      reach = spread_of_first(arguments.size, scheme, method, arguments, own)
+      result
+        == (not reach.settled().is_zero()
+          and scheme.parts[at].tolerance.accepts_near(given, own, reach))
+    }
+  } else {
+    not result
+  }
+
+  // Exact answers hide no digits, so they never excuse a miss.
+  claim if uses_only_exact_parts(scheme, scheme.parts[at].method) { not result }
+
   part = scheme.parts[at]
   :number(given) = answers[at] else return false
-  reach = spread(scheme, answers, part, own)
+  reach = spread(scheme, part.method, written_arguments(part.method, answers), own)
   not reach.settled().is_zero() and part.tolerance.accepts_near(given, own, reach)
 }
 
-// Adds up how far each answer that the part uses can move its value from `own`.
-fn spread(scheme: Scheme, answers: [Answer], part: Part, own: Number) -> Number {
-  var arguments = part.method.inputs.map(input => match input {
+spec fn uses_only_exact_parts(scheme: Scheme, method: Method) -> Bool {
+  every input in method.inputs {
+    if input is :part(used) {
+      used < scheme.parts.size and scheme.parts[used].tolerance is :exact
+    }
+  }
+}
+
+fn written_arguments(method: Method, answers: [Answer]) -> List<Number> {
+  claim result.size == method.inputs.size and every at, input in method.inputs {
+    match input {
+      :fixed(value) => result[at] == value
+      :part(used) => answers[used].value() == result[at]
+    }
+  }
+
+  method.inputs.map(input => match input {
     :fixed(value) => value
     :part(used) => answers[used].value() else panic("`own` was worked out from a number")
   })
+}
+
+// README.md's spread, from the first `count` of a formula's names.
+spec fn spread_of_first(
+  count: Int,
+  scheme: Scheme,
+  method: Method,
+  arguments: [Number],
+  own: Number,
+) -> Number {
+  if count <= 0 or count > method.inputs.size or count > arguments.size { return zero }
+  position = count - 1
+  others = spread_of_first(position, scheme, method, arguments, own)
+  :part(used) = method.inputs[position] else return others
+  source = scheme.parts.get(used) else return others
+  margin = source.tolerance.margin(arguments[position].settled())
+  if margin.is_zero() { return others }
+  others.shifted_by(change_within(margin, position, method, arguments, own))
+}
+
+// One argument is moved by `margin` each way, with the others left as they are.
+spec fn change_within(
+  margin: Ratio,
+  position: Int,
+  method: Method,
+  arguments: [Number],
+  own: Number,
+) -> Number {
+  require 0 <= position < arguments.size
+
+  written = arguments[position].settled()
+  larger(
+    change(method, arguments.with_item_at(position, number.exact(written.minus(margin))), own),
+    change(method, arguments.with_item_at(position, number.exact(written.plus(margin))), own),
+  )
+}
+
+// Adds up how far each answer that the formula uses can move its value from `own`.
+fn spread(scheme: Scheme, method: Method, take arguments: List<Number>, own: Number) -> Number {
+  require arguments.size == method.inputs.size
+
+  claim result == spread_of_first(method.inputs.size, scheme, method, old arguments, own)
+  claim if uses_only_exact_parts(scheme, method) { result == zero }
 
   var total = zero
-  for position, input in part.method.inputs {
+  for position, input in method.inputs {
+    invariant arguments == old arguments
+    invariant total == spread_of_first(position, scheme, method, old arguments, own)
+
     :part(used) = input else continue
-    written = arguments[position].settled()
-    margin = scheme.parts[used].tolerance.margin(written)
+    margin = scheme.parts[used].tolerance.margin(arguments[position].settled())
     if margin.is_zero() { continue }
 
-    var larger = zero
-    for moved in [written.minus(margin), written.plus(margin)] {
-      arguments[position] = number.exact(moved)
-      :value(value) = part.method.apply(arguments) else continue
-      change = value.shifted_by(own.negated()).abs()
-      if larger.settled().is_at_most(change.settled()) { larger = change }
-    }
-
-    arguments[position] = number.exact(written)
-    total = total.shifted_by(larger)
+    total = total.shifted_by(larger_change(method, edit arguments, position, margin, own))
   }
 
   total
+}
+
+// Moves one argument down by `margin` and then up. It's put back, as a copy of them all is slow.
+fn larger_change(
+  method: Method,
+  edit arguments: List<Number>,
+  position: Size,
+  margin: Ratio,
+  own: Number,
+) -> Number {
+  require position < arguments.size
+
+  claim arguments == old arguments
+  claim result == change_within(margin, position, method, old arguments, own)
+
+  written = arguments[position].settled()
+  kept = replace(edit arguments[position], number.exact(written.minus(margin)))
+  prove arguments == (old arguments).with_item_at(position, number.exact(written.minus(margin)))
+  down = change(method, arguments, own)
+  arguments[position] = number.exact(written.plus(margin))
+  prove arguments == (old arguments).with_item_at(position, number.exact(written.plus(margin)))
+  up = change(method, arguments, own)
+  arguments[position] = kept
+  larger(down, up)
+}
+
+// How far the formula's value is from `own`, or none if it's impossible.
+fn change(method: Method, arguments: [Number], own: Number) -> Number? {
+  claim if method.apply(arguments) is :value(value) {
+    result == value.shifted_by(own.negated()).abs()
+  } else {
+    result is none
+  }
+
+  :value(value) = method.apply(arguments) else return none
+  value.shifted_by(own.negated()).abs()
+}
+
+// It skips a move that's impossible, and is zero if both are.
+fn larger(take down: Number?, take up: Number?) -> Number {
+  spec changes = [old down, old up].filter_map(each => each)
+  claim if changes.is_empty() { result == zero } else { changes.has(result) }
+  claim if old down is some(first) and old up is some(second) {
+    result
+      == if first.settled().value().is_at_most(second.settled().value()) { second } else { first }
+  }
+
+  first = down else return up else zero
+  if up is some(second) and first.settled().is_at_most(second.settled()) { second } else { first }
 }

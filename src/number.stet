@@ -63,6 +63,13 @@ fn shortened(take value: Ratio, is_exact: Bool) -> Number {
 // Returns zero for a result that's only the rounding error of values as large as `source`. That way
 // sqrt(2)^2 - 2 is zero, and dividing by it is a fault and not a huge number.
 pub fn Number.without_noise(take self, source: Number) -> Number {
+  spec limit = source.in_full().abs().times(Fraction { top: 1, bottom: 100_000_000_000_000 })
+  claim if (old self).is_exact or not (old self).in_full().abs().is_at_most(limit) {
+    result == old self
+  } else {
+    result.in_full().top == 0 and not result.is_exact
+  }
+
   if @is_exact or not @value.abs().is_at_most(source.value.abs().times(noise)) { return self }
   Number { value: ratio.whole(0), is_exact: false }
 }
@@ -111,6 +118,12 @@ pub fn Number.minus(self, other: Number) -> Number { @plus(other.negated()) }
 
 // A sum that isn't part of a formula, and so can't be out of range.
 pub fn Number.shifted_by(self, amount: Number) -> Number {
+  // It's the sum, unless that's too long to keep or is only noise.
+  spec sum = @value.plus(amount.value)
+  claim if sum.bit_length() <= 4_096 {
+    result == Number { value: sum, is_exact: @is_exact and amount.is_exact }.without_noise(self)
+  }
+
   shortened(@value.plus(amount.value), @is_exact and amount.is_exact).without_noise(self)
 }
 

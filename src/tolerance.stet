@@ -155,6 +155,15 @@ pub fn Tolerance.accepts_near(self, answer: Ratio, center: Number, spread: Numbe
 
 // How far a written answer may be from the value that was in the calculator.
 pub fn Tolerance.margin(self, answer: Ratio) -> Ratio {
+  claim result.value().equals(match self {
+    :exact => fraction.whole(0)
+    :within(amount) => amount.value()
+    :percent(share) => answer.value().abs().times(share.value().percent())
+    :places(n) => fraction.half_a_unit(n)
+    :figures(_) if answer.value().top == 0 => fraction.whole(0)
+    :figures(n) => fraction.half_a_unit(n - 1 - answer.value().leading_exponent())
+  })
+
   match self {
     :exact => ratio.whole(0)
     :within(amount) => amount
@@ -165,7 +174,11 @@ pub fn Tolerance.margin(self, answer: Ratio) -> Ratio {
   }
 }
 
-fn half_a_unit(place: Int) -> Ratio { ratio.whole(5).times(ratio.power_of_ten(-place - 1)) }
+fn half_a_unit(place: Int) -> Ratio {
+  claim result.value().equals(fraction.half_a_unit(place))
+
+  ratio.whole(5).times(ratio.power_of_ten(-place - 1))
+}
 
 // Writes a target briefly, but with enough figures that it's a right answer and rounds the same
 // way.
