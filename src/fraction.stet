@@ -18,6 +18,10 @@ pub spec fn Fraction.is_at_most(self, other: Fraction) -> Bool {
   @top * other.bottom <= other.top * @bottom
 }
 
+pub spec fn Fraction.is_between(self, low: Fraction, high: Fraction) -> Bool {
+  low.is_at_most(self) and @is_at_most(high)
+}
+
 pub spec fn Fraction.negated(self) -> Fraction { Fraction { top: -@top, bottom: @bottom } }
 
 pub spec fn Fraction.abs(self) -> Fraction {

@@ -3,6 +3,7 @@ import scan { Scanner }
 import ./fraction { Fraction }
 import ./line
 import ./number { Number }
+import ./ranges
 import ./ratio { Ratio }
 
 // Rounding builds a power of ten this long, so the count needs a limit.
@@ -142,13 +143,35 @@ fn rounds_alike(answer: Ratio, answer_places: Int, value: Ratio, places: Int) ->
   answer.equals(finer)
 }
 
+pub spec fn Tolerance.allows_any_between(
+  self,
+  answer: Fraction,
+  low: Fraction,
+  high: Fraction,
+) -> Bool {
+  opaque
+
+  any value: Fraction {
+    value.is_between(low, high) and (value == answer or @allows(answer, value))
+  }
+}
+
 // Whether the answer matches any value that's at most `spread` from `center`.
 pub fn Tolerance.accepts_near(self, answer: Ratio, center: Number, spread: Number) -> Bool {
+  spec lowest = center.shifted_by(spread.negated())
+  spec highest = center.shifted_by(spread)
+  claim result
+    == (@accepts(answer, lowest)
+      or @accepts(answer, highest)
+      or @allows_any_between(answer.value(), lowest.settled().value(), highest.settled().value()))
+
   (low, high) = (center.shifted_by(spread.negated()), center.shifted_by(spread))
+  (least, most) = (low.settled(), high.settled())
+  proof ranges.the_ends_are_enough(self, answer.value(), least.value(), most.value())
 
   // An answer outside the range can only match a value in it by matching an end. That's usually
   // the nearer end, but a share of over 100% can reach across zero from the farther one.
-  (low.settled().is_at_most(answer) and answer.is_at_most(high.settled()))
+  (least.is_at_most(answer) and answer.is_at_most(most))
     or @accepts(answer, low)
     or @accepts(answer, high)
 }
