@@ -26,19 +26,36 @@ pub fn within_limit(options: [List<Number>]) -> List<List<Number>> {
     }
   }
 
+  // The limit is README.md's: lookalikes count as one, and past it only the first choice is left.
+  claim if merge(options) returns merged {
+    if count(merged, merged.size) <= 200 {
+      every choice: List<Number> {
+        if is_choice(merged, choice) { result.has(choice) }
+      }
+    } else {
+      result.size == 1 and every at, values in options { values.first() == result[0].get(at) }
+    }
+  }
+
+  proof merging_adds_no_choices(options)
   if options.any(values => values.is_empty()) { return [] }
   if are_few(options) { return combinations(options) }
 
   // An exact 4 and an approximate sqrt(16) are both worth trying, but count as one for the limit.
-  merged = options.map(values => without_lookalikes(values))
+  merged = merge(options)
   if are_few(merged) { combinations(merged) } else { [options.map(values => values[0])] }
 }
 
 // Whether `within_limit` has to give up on them.
 pub fn are_too_many(options: [List<Number>]) -> Bool {
+  claim if merge(options) returns merged { result == (count(merged, merged.size) > 200) }
+
+  claim if count(options, options.size) <= 200 { not result }
+
+  proof merging_adds_no_choices(options)
   not options.any(values => values.is_empty())
     and not are_few(options)
-    and not are_few(options.map(values => without_lookalikes(values)))
+    and not are_few(merge(options))
 }
 
 fn are_few(options: [List<Number>]) -> Bool {
@@ -92,14 +109,59 @@ fn combinations(options: [List<Number>]) -> List<List<Number>> {
   choices
 }
 
+fn merge(options: [List<Number>]) -> List<List<Number>> {
+  claim result.size == options.size
+    and every at, values in options { is_merged(result[at], values) }
+  claim every at, values in options { result[at] == without_lookalikes(values) }
+
+  options.map(values => without_lookalikes(values))
+}
+
+spec fn is_merged(kept: [Number], values: [Number]) -> Bool {
+  kept.size <= values.size
+    and kept.is_empty() == values.is_empty()
+    and every value in kept { values.has(value) }
+}
+
+proof fn merging_adds_no_choices(options: [List<Number>]) {
+  claim if merge(options) returns merged {
+    count(merged, merged.size) <= count(options, options.size)
+      and if any values in options { values.is_empty() } { count(merged, merged.size) == 0 }
+  }
+
+  if merge(options) returns merged { shorter_lists_make_fewer(merged, options, options.size) }
+}
+
+proof fn shorter_lists_make_fewer(shorter: [List<Number>], options: [List<Number>], end: Int) {
+  require 0 <= end <= options.size, shorter.size == options.size
+  require every at, values in options { shorter[at].size <= values.size }
+
+  claim count(shorter, end) <= count(options, end)
+  claim if any at in 0..end { options[at].is_empty() } { count(shorter, end) == 0 }
+
+  if end > 0 { shorter_lists_make_fewer(shorter, options, end - 1) }
+}
+
 // Keeps the first of any values that are the same as far as their figures are trusted.
 fn without_lookalikes(values: [Number]) -> List<Number> {
-  claim every value in result { values.has(value) }
+  claim is_merged(result, values)
+  claim result == first_of_each(values, values.map(value => value.settled()), values.size)
 
+  settled = values.map(value => value.settled())
   var seen = Set<Ratio>(), kept = List<Number>()
-  for value in values {
-    if seen.add(value.settled()) { kept.push(value) }
+  for at, value in values {
+    invariant is_merged(kept, values[..at]) and kept == first_of_each(values, settled, at)
+    invariant every key: Ratio { seen.has(key) == settled[..at].has(key) }
+
+    if seen.add(settled[at]) { kept.push(value) }
   }
 
   kept
+}
+
+// Those of the first `end` values whose key no earlier one has.
+spec fn first_of_each(values: [Number], keys: [Ratio], end: Int) -> [Number] {
+  if end <= 0 or end > values.size or end > keys.size { return [] }
+  last = end - 1
+  first_of_each(values, keys, last) + if keys[..last].has(keys[last]) { [] } else { [values[last]] }
 }

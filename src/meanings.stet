@@ -176,6 +176,9 @@ pub fn matching_value(part: Part, given: Ratio, arguments: [Number]) -> Number? 
 }
 
 pub fn has_too_many_choices(part: Part, meanings: [List<Number>]) -> Bool {
+  claim result == choices.are_too_many(options_in(part.method, meanings))
+  claim if has_few_choices(part, meanings) { not result }
+
   choices.are_too_many(options(part.method, meanings))
 }
 
