@@ -19,8 +19,14 @@ pub spec fn are_all_known(definitions: [Definition]) -> Bool {
   }
 }
 
+pub spec fn are_all_different(definitions: [Definition]) -> Bool {
+  every at, definition in definitions {
+    every earlier in 0..at { definitions[earlier].name != definition.name }
+  }
+}
+
 pub fn check(definitions: [Definition]) {
-  claim if succeeds { are_all_known(definitions) }
+  claim succeeds == (are_all_different(definitions) and are_all_known(definitions))
 
   positions = find_positions(definitions)
   for user, definition in definitions {
@@ -35,6 +41,7 @@ pub fn check(definitions: [Definition]) {
 }
 
 fn find_positions(definitions: [Definition]) -> Positions {
+  claim succeeds == are_all_different(definitions)
   claim if succeeds {
     every name, at in result { 0 <= at < definitions.size and definitions[at].name == name }
   }
@@ -45,6 +52,8 @@ fn find_positions(definitions: [Definition]) -> Positions {
 
   var positions = Positions()
   for at, definition in definitions {
+    invariant every name, first in positions { 0 <= first < at and definitions[first].name == name }
+
     if positions.get(definition.name) is some(first) {
       fail definition.refusal(
         "{definition.name} is already defined on line {definitions[first].line}"

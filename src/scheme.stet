@@ -1,4 +1,5 @@
 // A marking scheme that has been checked, and whose true values have been worked out.
+import ./compiling { Compiled }
 import ./formula { Formula }
 import ./functions
 import ./names
@@ -48,8 +49,15 @@ pub fn Method.work_out(self, values: [Number?]) -> Working {
     @inputs.has(:part(at)) and value_of(:part(at), values) is none
   }
 
+  // Otherwise each name gets its own value.
+  claim if result is not :missing(_) {
+    result == @apply(@inputs.filter_map(input => value_of(input, values)))
+  }
+
   var arguments = List<Number>()
-  for input in @inputs {
+  for done, input in @inputs {
+    invariant arguments == @inputs[..done].filter_map(each => value_of(each, values))
+
     match input {
       :fixed(value) => arguments.push(value)
       :part(at) => arguments.push(values[at] else return :missing(at))
@@ -61,35 +69,75 @@ pub fn Method.work_out(self, values: [Number?]) -> Working {
 
 // Works the formula out, with an argument for each of its inputs.
 pub fn Method.apply(self, arguments: [Number]) -> Working {
+  claim if @formula.evaluate(arguments) returns value { result == :value(value) }
+  claim if @formula.evaluate(arguments) fails fault { result == :impossible(fault) }
+
   :value(@formula.evaluate(arguments) catch fault { return :impossible(fault) })
 }
 
 pub fn Scheme.total_marks(self) -> Int { @parts.sum(part => Int(part.marks)) }
 
-pub fn read(text: Str) -> Scheme { compile(syntax.parse(text)) }
+pub spec fn true_values_of(parts: [Part]) -> [Number?] { parts.map(part => some(part.true_value)) }
+
+// Whether each true value is what the part's formula gives from the true values above it.
+pub spec fn are_worked_out(parts: [Part]) -> Bool {
+  every at, part in parts {
+    part.method.work_out(true_values_of(parts[..at])) == :value(part.true_value)
+  }
+}
+
+pub fn read(text: Str) -> Scheme {
+  claim if succeeds and syntax.parse(text) returns definitions {
+    compile(definitions) returns scheme and scheme == result
+  }
+
+  compile(syntax.parse(text))
+}
 
 fn compile(definitions: [Definition]) -> Scheme {
   // A scheme with an unknown name or a circular dependency is refused.
-  claim if succeeds { names.are_all_known(definitions) }
+  claim if succeeds {
+    names.are_all_known(definitions) and names.are_all_different(definitions)
+  }
+
+  claim if succeeds { are_worked_out(result.parts) }
+  claim if succeeds { compiling.is_faithful(definitions, result.parts) }
 
   names.check(definitions)
 
   var meanings = Map<Text, Input>(), parts = List<Part>(), true_values = List<Number?>()
   meanings["pi"] = :fixed(functions.pi())
-  for definition in definitions {
+  spec var compiled = List<Compiled>()
+  for done, definition in definitions {
+    invariant true_values == true_values_of(parts) and are_worked_out(parts)
+    invariant compiled.size == done and compiling.are_compiled(definitions, compiled, parts)
+    invariant every name, input in meanings {
+      compiling.stands_for(name, input, definitions, compiled)
+    }
+
     inputs =
       definition.formula.names.map(name => meanings.get(name) else panic("names were checked"))
     method = Method { formula: definition.formula, inputs }
     check_uses(definition, method.used_parts().map(at => parts[at].name))
     value = true_value(definition, method.work_out(true_values))
-    match definition.kind {
-      :given => meanings[definition.name] = :fixed(value)
-      :part(clauses) => {
-        meanings[definition.name] = :part(parts.size)
-        parts.push(make_part(definition, clauses, method, value))
-        true_values.push(value)
-      }
+    meaning: Input = if definition.kind is :given { :fixed(value) } else { :part(parts.size) }
+    prove compiling.is_method_of(method, definition.formula, definitions, compiled)
+    spec earlier_parts = parts
+    spec next = Compiled { method, meaning }
+    meanings[definition.name] = meaning
+    if definition.kind is :part(clauses) {
+      parts.push(make_part(definition, clauses, method, value))
+      true_values.push(value)
     }
+
+    proof compiling.one_more(definitions, compiled, next, earlier_parts, parts)
+    prove every name, input in meanings {
+      compiling.stands_for(name, input, definitions, compiled + [next])
+    } by {
+      compiling.one_more_name(name, input, definitions, compiled, next)
+    }
+
+    spec compiled = compiled + [next]
   }
 
   if parts.is_empty() { fail Refusal { line: 1, message: "the scheme has no parts" } }
@@ -100,6 +148,13 @@ fn compile(definitions: [Definition]) -> Scheme {
 // The `uses` lines are the examiner's statement of where credit follows through, so they have to
 // list just the parts that the formula mentions.
 fn check_uses(definition: Definition, mentioned: [Text]) {
+  claim if succeeds and definition.kind is :given { mentioned.is_empty() }
+  claim if definition.kind is :part(clauses) {
+    succeeds
+      == ((every part in mentioned { clauses.used.has(part) })
+        and every used in clauses.used { mentioned.has(used) })
+  }
+
   name = definition.name
   :part(clauses) = definition.kind else {
     part = mentioned.first() else return
