@@ -12,6 +12,8 @@ type Step = literal(Number) | name(Size) | negate | operate(Operator) | call(Fun
 
 // `names` has each name that the formula mentions, once.
 pub type Formula { pub readonly names: List<Text> = [], steps: List<Step> = [] }
+  // A name keeps its position, so a step that refers to it goes on doing so.
+  claim every method { (old @names).is_prefix_of(@names) }
 
 // Reads as much of the line as makes a formula.
 pub fn parse(edit input: Scanner) -> Formula {
@@ -100,6 +102,9 @@ fn Formula.parse_arguments(edit self, edit input: Scanner) -> Int {
 }
 
 fn Formula.push_name(edit self, take name: Text) {
+  claim @steps.size == (old @steps).size + 1 and (old @steps).is_prefix_of(@steps)
+  claim @steps.last() is some(:name(at)) and @names.get(at) == old name
+
   @steps.push(:name(@names.find(name) else @names.size))
   @names.push_unique(name)
 }

@@ -1,3 +1,5 @@
+import ./ratio { Ratio }
+
 // Reads a scheme whose lines are separated by semicolons.
 pub fn scheme_of(lines: Str) -> Scheme { read(lines.replace(";", "\n")) }
 
@@ -47,4 +49,100 @@ test "a scheme that's incomplete or has no true values is refused" {
   expect refusal_of("part a = 1; exact").starts_with("1: a needs its marks")
   expect refusal_of("given g = 0; part a = 1 / g; exact; marks 1")
     == "2: a can't be worked out, as it divides by zero"
+}
+
+// A formula as a tree. A name is that of any definition above, counting around.
+type Tree = whole(u8) | name(u8) | negated(Tree) | joined(Tree, Sign, Tree)
+
+table Sign | symbol: Str | binding: Int {
+  plus     | "+"         | 1
+  minus    | "-"         | 1
+  times    | "*"         | 2
+  over     | "/"         | 2
+}
+
+data Line { tree: Tree, is_part: Bool }
+type Lines = List<Line> where 3 <= it.size <= 6
+
+// They're out of order, and some only differ in case or length.
+const line_names: List<Text> = ["b", "ab", "pi", "a", "B", "a_1"]
+
+// Writes it with only the brackets that it needs, beside an operator that binds this tightly.
+fn Tree.text(self, above: Int, binding: Int = 0) -> Text {
+  match self {
+    :name(n) if above > 0 => line_names[Int(n) % above]
+    :whole(n) | :name(n) => "{n}"
+    :negated(inner) => "-{inner.text(above, 3)}"
+    :joined(left, sign, right) => {
+      text = "{left.text(above, sign.binding)} {sign.symbol} {right.text(above, sign.binding + 1)}"
+      if sign.binding < binding { "({text})" } else { text }
+    }
+  }
+}
+
+// Returns none if it divides by zero.
+fn Tree.value(self, above: [Ratio]) -> Ratio? {
+  match self {
+    :name(n) if not above.is_empty() => above[Int(n) % above.size]
+    :whole(n) | :name(n) => ratio.whole(n)
+    :negated(inner) => (try inner.value(above)).negated()
+    :joined(left, sign, right) => {
+      (x, y) = (try left.value(above), try right.value(above))
+      match sign {
+        :plus => x.plus(y)
+        :minus => x.minus(y)
+        :times => x.times(y)
+        :over => x.divided_by(y)
+      }
+    }
+  }
+}
+
+fn Tree.cut_to(self, depth: Int) -> Tree {
+  match self {
+    :negated(inner) | :joined(inner, _, _) if depth == 0 => inner.cut_to(0)
+    :negated(inner) => :negated(inner.cut_to(depth - 1))
+    :joined(left, sign, right) => :joined(left.cut_to(depth - 1), sign, right.cut_to(depth - 1))
+    else => self
+  }
+}
+
+fn Tree.mentions(self, above: Int) -> List<Int> {
+  match self {
+    :name(n) if above > 0 => [Int(n) % above]
+    :whole(_) | :name(_) => []
+    :negated(inner) => inner.mentions(above)
+    :joined(left, _, right) => left.mentions(above) + right.mentions(above)
+  }
+}
+
+test "a good scheme is accepted, and its true values are those of its formulas" (lines: Lines) {
+  var text = "", values = List<Ratio>(), parts = List<Int>()
+  for at, line in lines {
+    // Sixteen values of up to 200 bits can't outgrow an exact fraction, so a longer one is the
+    // last.
+    tree = line.tree.cut_to(4)
+    value = tree.value(values)
+    is_last = at == lines.size - 1 or (value?.bit_length() else 0) > 200
+    used = tree.mentions(at).filter(each => parts.has(each))
+    is_part = line.is_part or is_last or not used.is_empty()
+    text += "{if is_part { "part" } else { "given" }} {line_names[at]} = {tree.text(at)};"
+    if is_part {
+      for each in used { text += "uses {line_names[each]};" }
+      text += "exact; marks {at};"
+      parts.push(at)
+    }
+
+    truth = value else {
+      expect refusal_of(text)
+        .ends_with("{line_names[at]} can't be worked out, as it divides by zero")
+      return
+    }
+
+    values.push(truth)
+    if is_last { break }
+  }
+
+  expect scheme_of(text).parts.map(part => (part.name, part.true_value, Int(part.marks)))
+    == parts.map(at => (line_names[at], number.exact(values[at]), at))
 }
