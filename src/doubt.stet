@@ -35,25 +35,28 @@ pub fn find(scheme: Scheme, earned: [Bool], values: [List<Number>]) -> List<Bool
 // Whether a part's answer matches a value within the spread of `own`, which is what its formula
 // gives from the written answers.
 pub fn is_close(scheme: Scheme, answers: [Answer], at: Size, own: Number) -> Bool {
-  claim if answers[at] is :number(given) {
-    method = scheme.parts[at].method
-    if written_arguments(method, answers) returns arguments {
-      reach = spread_of_first(arguments.size, scheme, method, arguments, own)
-      result
-        == (not reach.settled().is_zero()
-          and scheme.parts[at].tolerance.accepts_near(given, own, reach))
-    }
-  } else {
-    not result
-  }
-
   // Exact answers hide no digits, so they never excuse a miss.
   claim if uses_only_exact_parts(scheme, scheme.parts[at].method) { not result }
 
   part = scheme.parts[at]
   :number(given) = answers[at] else return false
-  reach = spread(scheme, part.method, written_arguments(part.method, answers), own)
+  reach = spread(scheme, answers, part.method, own)
   not reach.settled().is_zero() and part.tolerance.accepts_near(given, own, reach)
+}
+
+pub proof fn close_is_within_the_spread(scheme: Scheme, answers: [Answer], at: Size, own: Number) {
+  require at < scheme.parts.size, at < answers.size
+
+  spec part = scheme.parts[at]
+  claim if is_close(scheme, answers, at, own) returns is_found {
+    if answers[at] is :number(given) {
+      arguments = written_arguments(part.method, answers)
+      reach = spread_of_first(arguments.size, scheme, part.method, arguments, own)
+      is_found == (not reach.settled().is_zero() and part.tolerance.accepts_near(given, own, reach))
+    } else {
+      not is_found
+    }
+  }
 }
 
 spec fn uses_only_exact_parts(scheme: Scheme, method: Method) -> Bool {
@@ -114,16 +117,16 @@ spec fn change_within(
 }
 
 // Adds up how far each answer that the formula uses can move its value from `own`.
-fn spread(scheme: Scheme, method: Method, take arguments: List<Number>, own: Number) -> Number {
-  require arguments.size == method.inputs.size
-
-  claim result == spread_of_first(method.inputs.size, scheme, method, old arguments, own)
+fn spread(scheme: Scheme, answers: [Answer], method: Method, own: Number) -> Number {
+  claim result
+    == spread_of_first(method.inputs.size, scheme, method, written_arguments(method, answers), own)
   claim if uses_only_exact_parts(scheme, method) { result == zero }
 
-  var total = zero
+  var arguments = written_arguments(method, answers), total = zero
+  spec written = arguments
   for position, input in method.inputs {
-    invariant arguments == old arguments
-    invariant total == spread_of_first(position, scheme, method, old arguments, own)
+    invariant arguments == written
+    invariant total == spread_of_first(position, scheme, method, written, own)
 
     :part(used) = input else continue
     margin = scheme.parts[used].tolerance.margin(arguments[position].settled())

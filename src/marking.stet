@@ -275,9 +275,33 @@ pub fn unrounded_values(scheme: Scheme, answers: [Answer]) -> List<Number?> {
   // An answer only ever stands for itself, or for a value that it's within tolerance of.
   claim every at, part in scheme.parts { stands_for(part, answers[at], result[at]) }
 
+  // That's the value that their work leads to, if they keep every one.
+  claim every at, part in scheme.parts { is_kept(result[at], part, answers[at], result[..at]) }
+
   var values = List<Number?>()
-  for at, part in scheme.parts { values.push(unrounded_value(part, answers[at], values)) }
+  for at, part in scheme.parts {
+    invariant values.size == at and every done in 0..at {
+      is_kept(values[done], scheme.parts[done], answers[done], values[..done])
+    }
+
+    values.push(unrounded_value(part, answers[at], values))
+  }
+
   values
+}
+
+// Whether `value` is what's in the calculator after this part, if `earlier` was before it.
+pub spec fn is_kept(value: Number?, part: Part, answer: Answer, earlier: [Number?]) -> Bool {
+  if answer is not :number(_) { return value is none }
+  if part.method.work_out(earlier) is :value(own) and matches(part, answer, own) {
+    return value == own
+  }
+
+  if matches(part, answer, part.true_value) {
+    value == part.true_value
+  } else {
+    value == answer.value()
+  }
 }
 
 pub spec fn stands_for(part: Part, answer: Answer, value: Number?) -> Bool {
@@ -285,6 +309,8 @@ pub spec fn stands_for(part: Part, answer: Answer, value: Number?) -> Bool {
 }
 
 fn unrounded_value(part: Part, answer: Answer, earlier: [Number?]) -> Number? {
+  claim is_kept(result, part, answer, earlier)
+
   :number(given) = answer else return none
   if part.method.work_out(earlier) is :value(own) and part.tolerance.accepts(given, own) {
     return own

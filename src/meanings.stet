@@ -36,7 +36,8 @@ pub spec fn are_meanings(
 ) -> Bool {
   :number(given) = answer else return values.is_empty()
   values.all_distinct(value => value)
-    and values.has(number.exact(given))
+    and values.first() == number.exact(given)
+    and (unrounded is not some(kept) or values.has(kept))
     and (values.has(part.true_value) or not matches(part, answer, part.true_value))
     and (every value in values {
       value == number.exact(given)
@@ -137,7 +138,7 @@ fn meanings_of(
   spec others = values
   matching = matching_values(part, given, earlier)
   for at, value in matching {
-    invariant values.all_distinct(each => each)
+    invariant values.all_distinct(each => each) and values.first() == number.exact(given)
     invariant every each in values { others.has(each) or matching.has(each) }
     invariant every each in others { values.has(each) }
     invariant every done in 0..at { values.has(matching[done]) }
