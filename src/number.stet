@@ -104,17 +104,44 @@ pub fn Number.agrees_with(self, written: Ratio) -> Bool {
   if @is_exact { written.equals(@value) } else { written.is_within_share(agreement, @value) }
 }
 
-pub fn Number.negated(self) -> Number { Number { ..self, value: @value.negated() } }
+pub fn Number.negated(self) -> Number {
+  claim result.in_full() == @in_full().negated() and result.is_exact == @is_exact
 
-pub fn Number.abs(self) -> Number { Number { ..self, value: @value.abs() } }
+  Number { ..self, value: @value.negated() }
+}
+
+pub fn Number.abs(self) -> Number {
+  claim result.in_full() == @in_full().abs() and result.is_exact == @is_exact
+
+  Number { ..self, value: @value.abs() }
+}
 
 pub fn Number.to_whole(self, rounding: Round) -> Number { exact(@settled().to_whole(rounding)) }
 
+// The result of arithmetic on exact numbers is exact, unless it outgrows 4,096 bits.
+pub spec fn Number.loses_nothing_of(self, answer: Ratio, left: Number, right: Number) -> Bool {
+  if left.is_exact and right.is_exact and answer.bit_length() <= 4_096 {
+    @is_exact and @value == answer
+  } else {
+    not @is_exact
+  }
+}
+
 pub fn Number.plus(self, other: Number) -> Number {
+  claim if succeeds {
+    result.loses_nothing_of(@value.plus(other.value), self, other)
+  }
+
   bounded(@value.plus(other.value), @is_exact and other.is_exact).without_noise(self)
 }
 
-pub fn Number.minus(self, other: Number) -> Number { @plus(other.negated()) }
+pub fn Number.minus(self, other: Number) -> Number {
+  claim if succeeds {
+    result.loses_nothing_of(@value.minus(other.value), self, other)
+  }
+
+  @plus(other.negated())
+}
 
 // A sum that isn't part of a formula, and so can't be out of range.
 pub fn Number.shifted_by(self, amount: Number) -> Number {
@@ -128,10 +155,19 @@ pub fn Number.shifted_by(self, amount: Number) -> Number {
 }
 
 pub fn Number.times(self, other: Number) -> Number {
+  claim if succeeds {
+    result.loses_nothing_of(@value.times(other.value), self, other)
+  }
+
   bounded(@value.times(other.value), @is_exact and other.is_exact)
 }
 
 pub fn Number.divided_by(self, divisor: Number) -> Number {
+  claim if succeeds {
+    @value.divided_by(divisor.value) is some(share)
+      and result.loses_nothing_of(share, self, divisor)
+  }
+
   quotient = @value.divided_by(divisor.value) else fail Fault.division_by_zero
   bounded(quotient, @is_exact and divisor.is_exact)
 }
