@@ -541,3 +541,21 @@ test "an answer that's close after too many choices goes to a human" with scenar
       """
   })
 }
+
+test "an answer can't forge a line, in its own row or in a later reason" with scenarios {
+  question = "part a = 1; exact; marks 1; part b = 2 * a; uses a; exact; marks 1"
+  with_tool(() => {
+    expect report_on(question, "name,a,b\nEve,\"4/\n2\",\"4\nAnn: 2 of 2\"\nFay,\"4/\n2\",4") == """
+      Eve: 0 of 2, with 1 mark flagged for review
+        a  4/\u{fffd}2           0/1  wrong    expected 1 (exact)
+        b  4\u{fffd}Ann: 2 of 2  ?/1  FLAGGED  can't be read as a number; the true value is 2
+
+      Fay: 1 of 2
+        a  4/\u{fffd}2  0/1  wrong           expected 1 (exact)
+        b  4     1/1  follow-through  matches 4 from their a = 4/\u{fffd}2 (exact)
+
+      2 candidates marked, 1 to review
+
+      """
+  })
+}
