@@ -99,8 +99,6 @@ pub proof fn one_more(
   require has_meaning(definitions[above.size], next, earlier_parts.size, parts)
 
   claim are_compiled(definitions, above + [next], parts)
-
-  prove every at in 0..=above.size { (above + [next])[..at] == above[..at] }
 }
 
 pub proof fn one_more_name(
@@ -118,7 +116,4 @@ pub proof fn one_more_name(
   }
 
   claim stands_for(name, input, definitions, above + [next])
-
-  prove (above + [next])[above.size] == next
-  prove every at, each in above { (above + [next])[at] == each }
 }

@@ -59,13 +59,6 @@ pub proof fn equal_shares_reach_alike(
   require share.equals(same_share)
 
   claim x.is_within_share(share, other) == x.is_within_share(same_share, other)
-
-  equals_compare_alike(
-    x.minus(other).abs(),
-    x.minus(other).abs(),
-    other.abs().times(share),
-    other.abs().times(same_share),
-  )
 }
 
 pub spec fn Fraction.percent(self) -> Fraction { @times(Fraction { top: 1, bottom: 100 }) }
@@ -108,7 +101,6 @@ pub proof fn distances_add(
   (first, second) = (middle.minus(a), middle.minus(b))
   sums_keep_order(first.abs(), to_a, second.abs(), to_b)
   prove second.minus(first).abs().is_at_most(first.abs().plus(second.abs()))
-  order_is_transitive(second.minus(first).abs(), first.abs().plus(second.abs()), to_a.plus(to_b))
   prove second.minus(first).equals(a.minus(b))
   equals_compare_alike(
     second.minus(first).abs(),
@@ -122,8 +114,6 @@ pub proof fn sums_keep_order(a: Fraction, most_a: Fraction, b: Fraction, most_b:
   require a.is_at_most(most_a), b.is_at_most(most_b)
 
   claim a.plus(b).is_at_most(most_a.plus(most_b))
-
-  order_is_transitive(a.plus(b), most_a.plus(b), most_a.plus(most_b))
 }
 
 // A half goes away from zero.
@@ -203,6 +193,4 @@ proof fn exponents_subtract(a: Int, b: Int) {
   require a >= 0, b >= 0
 
   claim power_of_ten(a - b).equals(Fraction { top: big.power(10, a), bottom: big.power(10, b) })
-
-  if a >= b { big.exponents_add(10, a - b, b) } else { big.exponents_add(10, b - a, a) }
 }

@@ -139,7 +139,6 @@ fn meanings_of(
   matching = matching_values(part, given, earlier)
   for at, value in matching {
     invariant values.all_distinct(each => each) and values.first() == number.exact(given)
-    invariant every each in values { others.has(each) or matching.has(each) }
     invariant every each in others { values.has(each) }
     invariant every done in 0..at { values.has(matching[done]) }
 

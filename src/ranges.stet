@@ -42,12 +42,9 @@ proof fn an_end_is_enough(
 
   if not answer.is_between(low, high) {
     end = if low.is_at_most(answer) { high } else { low }
-    prove end.is_between(answer, value) or end.is_between(value, answer)
-    if rule is :exact {
-      equals_compare_alike(low, low, answer, value)
-      equals_compare_alike(answer, value, high, high)
-    }
 
+    // The nearer end is on the way from the answer to the value.
+    prove end.is_between(answer, value) or end.is_between(value, answer)
     if rule is :within(amount) {
       nearer_is_within(answer, end, value)
       order_is_transitive(answer.minus(end).abs(), answer.minus(value).abs(), amount.value())
@@ -143,13 +140,6 @@ proof fn places_squeeze(answer: Fraction, end: Fraction, value: Fraction, places
   places_keep_order(value.to_places(places), answer, places)
   places_keep_order(answer, value.to_places(places), places)
   rounding_again_changes_nothing(value, places)
-  squeeze(
-    answer,
-    answer.to_places(places),
-    end.to_places(places),
-    value.to_places(places),
-    value.to_places(places).to_places(places),
-  )
 }
 
 proof fn figures_squeeze(answer: Fraction, end: Fraction, value: Fraction, figures: Int) {
@@ -161,10 +151,12 @@ proof fn figures_squeeze(answer: Fraction, end: Fraction, value: Fraction, figur
 
   claim if answer.equals(value.to_figures(figures)) { answer.equals(end.to_figures(figures)) }
 
+  // The end is still between the other two once they're all rounded.
   figures_keep_order(answer, end, figures)
   figures_keep_order(end, answer, figures)
   figures_keep_order(value, end, figures)
   figures_keep_order(end, value, figures)
+
   figures_keep_order(answer, value.to_figures(figures), figures)
   figures_keep_order(value.to_figures(figures), answer, figures)
   figures_again_change_nothing(value, figures)
@@ -222,6 +214,7 @@ proof fn figures_keep_order(x: Fraction, y: Fraction, figures: Int) {
 
   if x.is_at_most(y) {
     if x.top > 0 {
+      // This is the main case, and two negative numbers are its mirror image.
       positive_figures_keep_order(x, y, figures)
     } else if y.top < 0 {
       positive_figures_keep_order(y.negated(), x.negated(), figures)
@@ -252,8 +245,6 @@ proof fn positive_figures_keep_order(x: Fraction, y: Fraction, figures: Int) {
     figures_stay_in_their_decade(x, figures)
     figures_stay_in_their_decade(y, figures)
     powers_keep_order(first + 1, last)
-    order_is_transitive(x.to_figures(figures), power_of_ten(first + 1), power_of_ten(last))
-    order_is_transitive(x.to_figures(figures), power_of_ten(last), y.to_figures(figures))
   }
 }
 
@@ -264,10 +255,7 @@ proof fn figures_again_change_nothing(x: Fraction, figures: Int) {
 
   if x.top != 0 {
     positive_figures_again(x.abs(), figures)
-    figures_ignore_sign(x, figures)
     figures_ignore_sign(x.to_figures(figures), figures)
-  } else {
-    prove x.to_figures(figures).top == 0
   }
 }
 
@@ -278,12 +266,10 @@ proof fn positive_figures_again(x: Fraction, figures: Int) {
 
   (exponent, rounded) = (x.leading_exponent(), x.to_figures(figures))
   figures_stay_in_their_decade(x, figures)
-  prove rounded.top > 0
   next = power_of_ten(exponent + 1)
   if next.is_at_most(rounded) {
     // It went up to a power of ten, as 9.996 does to three figures.
     prove not power_of_ten(exponent + 2).is_at_most(next)
-    order_is_transitive(power_of_ten(exponent + 2), rounded, next)
     only_one_exponent_leads(rounded, exponent + 1)
     places = figures - 2 - exponent
     places_keep_order(rounded, next, places)
@@ -308,8 +294,6 @@ proof fn figures_stay_in_their_decade(x: Fraction, figures: Int) {
   places_keep_order(x, high, places)
   a_power_is_round(exponent, places)
   a_power_is_round(exponent + 1, places)
-  equals_compare_alike(low.to_places(places), low, x.to_places(places), x.to_places(places))
-  equals_compare_alike(x.to_places(places), x.to_places(places), high.to_places(places), high)
 }
 
 proof fn a_power_is_round(exponent: Int, places: Int) {
@@ -352,8 +336,6 @@ proof fn only_one_exponent_leads(x: Fraction, exponent: Int) {
   found = x.leading_exponent()
   powers_keep_order(exponent + 1, found)
   powers_keep_order(found + 1, exponent)
-  order_is_transitive(power_of_ten(exponent + 1), power_of_ten(found), x)
-  order_is_transitive(power_of_ten(found + 1), power_of_ten(exponent), x)
 }
 
 proof fn exponents_keep_order(x: Fraction, y: Fraction) {
@@ -364,5 +346,4 @@ proof fn exponents_keep_order(x: Fraction, y: Fraction) {
   (first, last) = (x.leading_exponent(), y.leading_exponent())
   powers_keep_order(last + 1, first)
   order_is_transitive(power_of_ten(first), x, y)
-  order_is_transitive(power_of_ten(last + 1), power_of_ten(first), y)
 }

@@ -60,11 +60,11 @@ pub proof fn a_far_answer_is_refused(places: Places, answer: Fraction, value: Fr
   claim not Tolerance.places(places).allows(answer, value)
 
   fraction.rounding_moves_at_most_half_a_unit(value, places + 1)
-  fraction.rounding_moves_at_most_half_a_unit(answer, places)
-  fraction.rounding_moves_at_most_half_a_unit(value, places)
   half = fraction.half_a_unit(places)
   if answer.to_places(places).equals(value.to_places(places)) {
-    fraction.equals_are_as_near(answer.to_places(places), value.to_places(places), half, answer)
+    // Each is at most half a unit from what they both round to.
+    fraction.rounding_moves_at_most_half_a_unit(answer, places)
+    fraction.rounding_moves_at_most_half_a_unit(value, places)
     fraction.distances_add(answer, value.to_places(places), value, half, half)
     gap = answer.minus(value).abs()
     fraction.equals_compare_alike(gap, gap, half.plus(half), fraction.power_of_ten(-places))
@@ -133,14 +133,7 @@ fn rounds_alike(answer: Ratio, answer_places: Int, value: Ratio, places: Int) ->
   )
   if rounded_answer.equals(rounded) { return true }
 
-  finer = value.to_places(places + 1)
-  proof fraction.equals_compare_alike(
-    answer.value(),
-    answer.value(),
-    finer.value(),
-    value.value().to_places(places + 1),
-  )
-  answer.equals(finer)
+  answer.equals(value.to_places(places + 1))
 }
 
 pub spec fn Tolerance.allows_any_between(
