@@ -137,30 +137,74 @@ so it can take seconds or more where one formula uses a thousand parts.
 
 ## What's proved and what's tested
 
-These are proved for every scheme and every set of answers, whenever marking runs to its end:
+These are proved for every scheme and every set of answers, whenever the command runs to its end. That
+it never crashes on the way is only tested.
 
-- An answer within tolerance of the true value is marked correct, whatever else was written. No
-  tolerance refuses the value itself.
-- An answer within tolerance of what its formula gives from the written answers earns its marks. So a
+**The scheme**
+
+- In a scheme that's accepted, no name is defined twice, and formulas mention only what's defined above
+  them, or the built-in pi. So there's no unknown name and no circular dependency.
+- Its parts are just those that were defined, in order, each with its own formula, tolerance and marks.
+  Each name in a formula stands for the given or the part that has that name.
+- A given has its formula's value, and a part's true value is what its formula gives from the true
+  values above it.
+
+These start from the definitions that were read, and take a formula's value from its arguments as
+given. Reading the text, working a formula out and accepting every good scheme are only tested.
+
+**Numbers and tolerances**
+
+- Adding, subtracting, multiplying or dividing exact numbers gives the exact result, if that's in range
+  and fits in 4,096 bits. Rounding to places or figures sends a half away from zero.
+- An answer matches an exact value just when the table of tolerances says so, or it's the value itself.
+  Under `to 2 dp`, one that's more than 0.01 out never does.
+- An approximate value is taken to 13 figures first. It also matches any answer within 1 part in 1e12
+  of it, and under `exact` only those.
+
+That a common divisor leaves no remainder is checked on every call. Reading a number, keeping fractions
+in lowest terms, powers, the functions and how accurate an approximate value is are only tested.
+
+**Verdicts**
+
+- An answer that matches the true value is marked correct, whatever else was written.
+- An answer that matches what its formula gives from the written answers earns its marks. So a
   candidate who works soundly from those in every part but one loses at most that part's marks.
 - If they work soundly in every part but one, retyping some values and keeping others, no other part
-  is marked wrong or flagged as close, so long as no part has more than 200 choices. The mistaken answer
-  is taken as written.
+  is marked wrong or flagged as close. The mistaken answer is taken as written, and no part may have
+  more than 200 choices, counting even values that are the same to 13 figures.
+- If they answer every part and keep every sound value, no sound part is marked wrong or flagged as
+  close, however many choices there are. Each mistake is taken as written, and has to match neither the
+  true value nor what their own work gives.
 - The only other answer that earns marks is one that matches its formula, worked from what its earlier
-  answers stand for. Each of those stands only for itself, or for a value that it's within tolerance of.
-- An answer that would be wrong is flagged exactly when its part is in doubt and it's found to be close.
-  That changes no other verdict, and nobody's earned marks. Doubt passes from part to part as the rule
-  says.
+  answers stand for. Each of those stands only for itself, for its true value if it matches that, or
+  for a value that it matches and that the candidate's own work leads to.
+- An answer that would be wrong is flagged exactly when its part is in doubt and it's close. That
+  changes no other verdict, and nobody's earned marks. Doubt, margins, spreads and matching a value
+  within the spread are each as [the rule](#answers-that-are-close) says. A part that uses only `exact`
+  parts is never close.
+- A part has too many choices exactly when the values that were found for the answers that it uses make
+  more than 200, counting those that are the same to 13 figures once.
 - Any other part is flagged exactly when it isn't correct, and it has no number or its formula has no
   value from the written answers. A part with no number only holds up the formulas that use it.
-- A score is the sum of the marks earned. With the flagged marks added, it never exceeds the total.
-- In a scheme that's accepted, formulas mention only what's defined above them, or the built-in pi. So
-  there's no unknown name and no circular dependency.
 
-Those proofs take a formula's value and a tolerance's decision as given. The arithmetic, the functions
-and the tolerances are only tested. So are finding whether an answer is close (its margins, its spread
-and the match), whether a part has enough choices to be in doubt, finding the values of a candidate who
-keeps every one, counting an exact and an approximate value as one choice, picking the value to show,
-reading both files, accepting good schemes, and printing the report. The tests include generated schemes
-and candidates that are checked against a plain model, a class of 20,000 candidates, and a chain of
-20,000 parts.
+Where a part is only within the limit because some values count as one, that it finds all of its values
+is only tested. So is rounding a spread that outgrows 4,096 bits. The rule for close answers is an
+estimate, so no proof says that it catches all sound work.
+
+**The answers and the report**
+
+- In a file that's accepted, each row that isn't empty is one candidate, in order, and each answer is
+  taken from the column that has its part's name.
+- A score is the sum of the marks earned, and the flagged total is the sum of the flagged parts' marks.
+  Together they never exceed the total, and they reach it if nothing is marked wrong.
+- `mark` prints no marks until both files are accepted. Then it prints each candidate's paper once, in
+  order, and how many were marked and need a review.
+- A paper gives that score and that flagged total, and then a row for each part, with what was written,
+  its marks and its verdict.
+
+Opening the files, splitting the CSV into cells and lining up the rows are left to libraries. Those,
+the reasons and the values that they show, the output of `check`, the messages and the exit codes are
+only tested.
+
+The tests include generated schemes and candidates that are checked against plain models, a class of
+20,000 candidates, and a chain of 20,000 parts.
