@@ -559,3 +559,32 @@ test "an answer can't forge a line, in its own row or in a later reason" with sc
       """
   })
 }
+
+test "nobody loses a mark when nearly equal values are subtracted" with scenarios {
+  question = """
+    part pull = 5000 * cos(radians(60)) - 2499.9; exact; marks 1
+    part slope = 1000 * sin(radians(30)) - 499.5; to 0 dp; marks 1
+    part lag = (1 / sqrt(1 - (30 / 3e8)^2) - 1) * 3600; to 2 sf; marks 1
+    """
+  class = """
+    name,pull,slope,lag
+    Ann,0.1,1,1.8e-11
+    Ben,0.1000000000005,0,0
+    """
+  with_tool(() => {
+    expect report_on(question, class) == """
+      Ann: 3 of 3
+        pull   0.1      1/1  correct  matches 0.1 (exact)
+        slope  1        1/1  correct  matches 0.5 (to 0 dp)
+        lag    1.8e-11  1/1  correct  matches 1.8e-11 (to 2 sf)
+
+      Ben: 0 of 3
+        pull   0.1000000000005  0/1  wrong  expected 0.1 (exact)
+        slope  0                0/1  wrong  expected 0.5 (to 0 dp)
+        lag    0                0/1  wrong  expected 1.8e-11 (to 2 sf)
+
+      2 candidates marked, 0 to review
+
+      """
+  })
+}
