@@ -146,3 +146,40 @@ test "a good scheme is accepted, and its true values are those of its formulas" 
   expect scheme_of(text).parts.map(part => (part.name, part.true_value, Int(part.marks)))
     == parts.map(at => (line_names[at], number.exact(values[at]), at))
 }
+
+// Each of these is just x, if that's from 0 to 1. Between them they use pi, powers, and every
+// function that's approximate or that picks a value.
+const ways_to_write_x: List<Text> = [
+  "sqrt(x)^2",
+  "cbrt(x)^3",
+  "(x^0.7)^(1 / 0.7)",
+  "exp(ln(x))",
+  "ln(exp(x))",
+  "10^log10(x)",
+  "sin(asin(x))",
+  "cos(acos(x))",
+  "tan(atan(x))",
+  "x * (sin(1 / x)^2 + cos(1 / x)^2)",
+  "2 * x * sin(radians(30))",
+  "x * degrees(atan(1)) / 45",
+  "x * acos(-1) / pi",
+  "max(sqrt(x)^2, x - gap)",
+  "min(x + gap, sqrt(x)^2)",
+  "x * 2^(1 + sqrt(gap)^2) / 2 / 2^gap",
+]
+
+type TenThousandths = Int where 1 <= it <= 10_000
+type SharedFigures = Int where 0 <= it <= 29
+
+test "a difference is right to 13 figures, though the figures before those cancel" (
+  size: TenThousandths,
+  shared: SharedFigures,
+) {
+  gap = ratio.whole(size).times(ratio.power_of_ten(-4 - shared)).text()
+  for way in ways_to_write_x {
+    question = scheme_of(
+      "given x = {size}e-4; given gap = {gap}; part a = {way} - (x - gap); exact; marks 1"
+    )
+    expect "{way}: {question.parts[0].true_value.settled().text()}" == "{way}: {gap}"
+  }
+}
