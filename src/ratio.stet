@@ -88,6 +88,22 @@ pub fn of_float(x: F64) -> Ratio? {
 // Returns the nearest float, or none if the number is too large for one.
 pub fn Ratio.to_float(self) -> F64? { @numerator.divide_to_float(@denominator) }
 
+// Returns `units` times 2 to this power.
+pub fn of_binary(units: Integer, exponent: Int) -> Ratio {
+  if exponent >= 0 { return of_integer(units.shl(exponent)) }
+  reduced(units, Integer.from_int(1).shl(-exponent))
+}
+
+// Returns the whole number that's nearest to it, once it's multiplied by 2 to this power.
+pub fn Ratio.to_binary(self, exponent: Int) -> Integer {
+  quotient(@numerator.shl(max(exponent, 0)), @denominator.shl(max(-exponent, 0)), :half_up)
+}
+
+// A power of 2 that's more than half its size and less than twice it, unless it's zero.
+pub fn Ratio.binary_exponent(self) -> Int {
+  @numerator.magnitude.bit_length() - @denominator.magnitude.bit_length()
+}
+
 // Returns none unless it's a whole number that fits.
 pub fn Ratio.to_int(self) -> Int? {
   if @is_whole() { @numerator.to_int() } else { none }
