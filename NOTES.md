@@ -46,11 +46,11 @@
   up to 100 places or figures, and a formula can nest 500 deep.
 - A result above 1e1000 in size makes a formula impossible. A fraction that outgrows 4,096 bits
   becomes approximate, or zero if it's below 1e-1000.
-- Functions and fractional powers work in 64-bit floats, from about 1e-308 to 1e308. An argument
-  outside that range, a result above it or an angle above 1e9 makes a formula impossible, and a result
-  below it is zero.
+- Functions and fractional powers work to 50 figures, from 1e-308 to 1e308. An argument outside that
+  range, a result above it or an angle above 1e9 makes a formula impossible, and a result below it is
+  zero.
+- `floor`, `ceil` and `round` take an approximate value to 13 figures first.
 - An answer within 1 part in 1e12 of an approximate value matches it, whatever the tolerance.
-- An approximate sum, sine or cosine that's under 1e-14 of what it came from is zero, so
-  `tan(radians(90))` is impossible. Subtracting nearly equal approximate values leaves fewer than 13
-  good figures, as it does on a calculator.
+- An approximate sum, sine or cosine that's at most 1e-30 of what it came from is zero, so
+  `tan(radians(90))` is impossible.
 - `0^0` and a fractional power of a negative number are impossible. `cbrt` takes negative numbers.

@@ -105,7 +105,8 @@ part that a formula uses, so two parts that can stand for 3 and 4 values make 12
 retyped, and with every value kept. Later parts get only those two of its formula's values.
 
 Arithmetic is done in exact fractions, so 2.6 is within 0.1 of 2.5. Pi, roots, logarithms and
-trigonometry are approximate, and are trusted to 13 figures. [NOTES.md](NOTES.md) has the details.
+trigonometry are approximate. They're worked out to 50 figures and trusted to 13, so a formula can
+subtract nearly equal values that share up to 29. [NOTES.md](NOTES.md) has the details.
 
 ### Answers that are close
 

@@ -77,6 +77,21 @@ test "rounding error doesn't push a value over an edge" {
   expect value_of(each("floor(sqrt(3)^2)", "ceil(sqrt(2)^2) + 1")) == "3"
 }
 
+test "a huge power of a base that's near 1 is accurate" {
+  expect value_of(each("(1 + 1e-20)^1e20", "(1 + 1e-15)^(1e15 + 0.5)")) == "2.718281828459"
+}
+
+test "a negative base can have an exponent that's whole but for rounding error" {
+  expect value_of("(-2)^(sqrt(3)^2)") == "-8"
+}
+
+test "functions reach from 1e-308 to 1e308, and a result below that is zero" {
+  expect value_of("sqrt(1e308) * sqrt(1e-308)") == "1"
+  expect value_of("exp(709) * exp(-709)") == "1"
+  expect value_of(each("exp(-709.2)", "exp(-1e300)", "0.5^1e30", "0^0.5", "cbrt(0)")) == "0"
+  expect value_of(each("exp(709.2)", "exp(1e300)", "ln(2e308)", "ln(9e-309)")) fails :out_of_range
+}
+
 test "a function outside its domain says why" {
   expect value_of("sqrt(-1e-30)") fails :negative_root
   expect value_of(each("ln(0)", "log10(-1)")) fails :bad_logarithm

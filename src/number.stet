@@ -1,21 +1,32 @@
 // The values that formulas work with. Each is a fraction, which is exact until it meets something
-// like pi or a square root. Those are worked out with floats, and make the value approximate.
+// like pi or a square root. Those can only be worked out so far, and make the value approximate.
 import ./fraction { Fraction }
 import ./ratio { Ratio }
+import ./series
 
 // Repeated squaring doubles a fraction's length each time, so a longer result is rounded.
 const max_bits = 4_096
+
+// What's kept of such a result, of pi, and of a function's value.
 const kept_figures = 50
 
 // As on a calculator, a result above this range is an error, and one below it is zero.
 const largest = ratio.power_of_ten(1_000)
 const smallest = ratio.power_of_ten(-1_000)
 
-// A float has about 16 figures, and the last few hold the rounding errors of earlier steps.
+// Functions and fractional powers have a narrower range, from 1e-308 to 1e308.
+const largest_for_functions = ratio.power_of_ten(308)
+const smallest_for_functions = ratio.power_of_ten(-308)
+
+// A power of e that's past this either way is outside that range.
+const largest_logarithm = ratio.whole(710)
+
+// The other kept figures are spare. A subtraction can cancel the first ones, and the last few hold
+// the rounding errors of earlier steps.
 const trusted_figures = 13
 
 // An approximate result this small, as a share of the values that it came from, is only error.
-const noise = ratio.power_of_ten(-14)
+const noise = ratio.power_of_ten(-30)
 
 // How far a written number may be from an approximate value, as a share of it, and count as equal.
 const agreement = ratio.power_of_ten(-12)
@@ -39,8 +50,20 @@ pub table Fault    | reason: Str {
 
 pub fn exact(take value: Ratio) -> Number { Number { value, is_exact: true } }
 
-pub fn of_float(x: F64) -> Number {
-  Number { value: ratio.of_float(x) else fail Fault.out_of_range, is_exact: false }
+pub fn approximate(value: Ratio) -> Number {
+  Number { value: value.to_figures(kept_figures), is_exact: false }
+}
+
+// Makes the result of a function or a fractional power.
+pub fn of_function(value: Ratio) -> Number {
+  size = value.abs()
+  if not size.is_at_most(largest_for_functions) { fail Fault.out_of_range }
+  approximate(if smallest_for_functions.is_at_most(size) { value } else { ratio.whole(0) })
+}
+
+pub fn exp(x: Ratio) -> Number {
+  if x.abs().is_at_most(largest_logarithm) { return of_function(series.exp(x)) }
+  if x.is_negative() { approximate(ratio.whole(0)) } else { fail Fault.out_of_range }
 }
 
 // Makes the result of an operation in a formula.
@@ -63,7 +86,7 @@ fn shortened(take value: Ratio, is_exact: Bool) -> Number {
 // Returns zero for a result that's only the rounding error of values as large as `source`. That way
 // sqrt(2)^2 - 2 is zero, and dividing by it is a fault and not a huge number.
 pub fn Number.without_noise(take self, source: Number) -> Number {
-  spec limit = source.in_full().abs().times(Fraction { top: 1, bottom: 100_000_000_000_000 })
+  spec limit = source.in_full().abs().times(fraction.power_of_ten(-30))
   claim if (old self).is_exact or not (old self).in_full().abs().is_at_most(limit) {
     result == old self
   } else {
@@ -74,11 +97,15 @@ pub fn Number.without_noise(take self, source: Number) -> Number {
   Number { value: ratio.whole(0), is_exact: false }
 }
 
-pub fn Number.to_float(self) -> F64 {
-  x = @value.to_float() else fail Fault.out_of_range
-  if x.abs() < F64.smallest_normal() and not @value.is_zero() { fail Fault.out_of_range }
-  x
+// All of its figures, for a function or a fractional power to work from.
+pub fn Number.argument(self) -> Ratio {
+  size = @value.abs()
+  is_in_range = smallest_for_functions.is_at_most(size) and size.is_at_most(largest_for_functions)
+  if is_in_range or size.is_zero() { @value } else { fail Fault.out_of_range }
 }
+
+// It compares all of their figures, since a later subtraction may leave only the last ones.
+pub fn Number.is_at_most(self, other: Number) -> Bool { @value.is_at_most(other.value) }
 
 // The value to round or compare. Untrusted figures are rounded off, so that 0.49999999999999994 is
 // treated as the half that it stands for.
@@ -173,7 +200,8 @@ pub fn Number.divided_by(self, divisor: Number) -> Number {
 }
 
 pub fn Number.power(self, exponent: Number) -> Number {
-  times = exponent.settled()
+  // A negative base needs a whole exponent, and rounding error mustn't hide that it has one.
+  times = if @value.is_negative() { exponent.settled() } else { exponent.value }
   if @value.is_zero() and times.is_zero() { fail Fault.zero_to_the_zero }
   if @value.is_negative() and not times.is_whole() { fail Fault.negative_base }
   if times.is_negative() {
@@ -182,9 +210,10 @@ pub fn Number.power(self, exponent: Number) -> Number {
 
   if times.to_int() is some(n) { return @whole_power(n) }
 
-  // The sign is worked out here, since a float can't say whether a long exponent is odd.
-  size = @to_float().abs().pow(exponent.to_float())
-  of_float(if @value.is_negative() and times.is_odd() { -size } else { size })
+  (base, power) = (@argument(), exponent.argument())
+  if base.is_zero() { return approximate(base) }
+  size = exp(series.ln(base.abs()).times(power))
+  if base.is_negative() and times.is_odd() { size.negated() } else { size }
 }
 
 fn Number.whole_power(self, exponent: Int) -> Number {

@@ -11,7 +11,7 @@ test "decimal arithmetic is exact" {
   expect exactly("-2").power(exactly("-3")) == exactly("-1/8")
 }
 
-test "a float's rounding error doesn't show" {
+test "a root's rounding error doesn't show" {
   two = exactly("2").power(exactly("0.5")).power(exactly("2"))
   expect two.value != written("2")
   expect two.settled() == written("2")
@@ -20,7 +20,7 @@ test "a float's rounding error doesn't show" {
 }
 
 test "a value agrees with its own settled form" (x: Finite) {
-  value = of_float(x)
+  value = approximate(written("{x}"))
   expect value.agrees_with(value.settled())
 }
 

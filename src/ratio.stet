@@ -79,15 +79,6 @@ pub fn read(text: Str) -> Ratio? {
   (try read_decimal(top.trim())).divided_by(try read_decimal(bottom.trim()))
 }
 
-// Returns the shortest decimal that reads back as this float, or none if it isn't finite.
-pub fn of_float(x: F64) -> Ratio? {
-  (digits, exponent) = try x.decimal_digits()
-  whole(digits).times(power_of_ten(exponent))
-}
-
-// Returns the nearest float, or none if the number is too large for one.
-pub fn Ratio.to_float(self) -> F64? { @numerator.divide_to_float(@denominator) }
-
 // Returns `units` times 2 to this power.
 pub fn of_binary(units: Integer, exponent: Int) -> Ratio {
   if exponent >= 0 { return of_integer(units.shl(exponent)) }

@@ -30,6 +30,12 @@ pub fn sqrt(x: Ratio) -> Ratio {
   ratio.of_binary(x.to_binary(2 * shift).magnitude.sqrt().to_integer(), -shift)
 }
 
+pub fn cbrt(x: Ratio) -> Ratio {
+  if x.is_zero() { return x }
+  root = exp(over(ln(x.abs()), ratio.whole(3)))
+  if x.is_negative() { root.negated() } else { root }
+}
+
 // The result has about as many digits as x is large, so the caller has to limit that.
 pub fn exp(x: Ratio) -> Ratio {
   (doublings, rest) = divide(fixed(x), fixed(ln_2))

@@ -45,12 +45,13 @@ test "giving more digits than were asked for is never punished" (
 
 test "exact means exact, as far as the value is known" {
   expect accepted("exact", exactly("1/3"), "0.333333333333333333 2/6") == "2/6"
-  expect accepted("exact", number.of_float(0.49999999999999994), "0.5 0.5000000001") == "0.5"
-  expect accepted("to 0 dp", number.of_float(0.49999999999999994), "0 1") == "1"
+  expect accepted("exact", number.approximate(written("0.49999999999999994")), "0.5 0.5000000001")
+    == "0.5"
+  expect accepted("to 0 dp", number.approximate(written("0.49999999999999994")), "0 1") == "1"
 }
 
-test "a tolerance that's finer than a float still accepts the right answer" {
-  target = number.of_float(31415926535.89793)
+test "a tolerance that's finer than the trusted figures still accepts the right answer" {
+  target = number.approximate(written("31415926535.89793"))
   expect accepted("to 6 dp", target, "31415926535.897932 31415926536") == "31415926535.897932"
 }
 
@@ -110,7 +111,7 @@ test "a share of over 100% can match only the far end of a range" {
 }
 
 test "the end of an approximate range isn't lost to the computer's rounding" {
-  center = number.of_float(0.29999999999999993)
+  center = number.approximate(written("0.29999999999999993"))
   expect read("exact").accepts_near(written("0.4"), center, exactly("0.1"))
   expect not read("exact").accepts_near(written("0.4000000001"), center, exactly("0.1"))
 }
