@@ -165,16 +165,24 @@ pub fn Ratio.distance_to(self, other: Ratio) -> Ratio {
   @minus(other).abs()
 }
 
+// Every answer is put to these two tests many times, so they spend no time on lowest terms.
 pub fn Ratio.is_within(self, distance: Ratio, other: Ratio) -> Bool {
   claim result == @value().is_within(distance.value(), other.value())
 
-  @distance_to(other).is_at_most(distance)
+  gap = @numerator.mul(other.denominator).sub(other.numerator.mul(@denominator)).abs()
+  reach = distance.numerator.mul(@denominator.mul(other.denominator))
+  gap.mul(distance.denominator).compare(reach) <= 0
 }
 
 pub fn Ratio.is_within_share(self, share: Ratio, other: Ratio) -> Bool {
   claim result == @value().is_within_share(share.value(), other.value())
 
-  @is_within(other.abs().times(share), other)
+  distance = Ratio {
+    numerator: other.numerator.abs().mul(share.numerator),
+    denominator: other.denominator.mul(share.denominator),
+  }
+
+  @is_within(distance, other)
 }
 
 pub fn Ratio.times(self, other: Ratio) -> Ratio {
