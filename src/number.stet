@@ -66,8 +66,17 @@ pub fn exp(x: Ratio) -> Number {
   if x.is_negative() { approximate(ratio.whole(0)) } else { fail Fault.out_of_range }
 }
 
+// Only a result above 1e1000 in size is too large for a formula.
+pub spec fn is_in_range(answer: Ratio) -> Bool {
+  opaque
+
+  answer.value().abs().is_at_most(fraction.power_of_ten(1_000))
+}
+
 // Makes the result of an operation in a formula.
 fn bounded(take value: Ratio, is_exact: Bool) -> Number {
+  claim succeeds == is_in_range(old value)
+
   if not value.abs().is_at_most(largest) { fail Fault.out_of_range }
   shortened(value, is_exact)
 }
@@ -100,8 +109,8 @@ pub fn Number.without_noise(take self, source: Number) -> Number {
 // All of its figures, for a function or a fractional power to work from.
 pub fn Number.argument(self) -> Ratio {
   size = @value.abs()
-  is_in_range = smallest_for_functions.is_at_most(size) and size.is_at_most(largest_for_functions)
-  if is_in_range or size.is_zero() { @value } else { fail Fault.out_of_range }
+  is_allowed = smallest_for_functions.is_at_most(size) and size.is_at_most(largest_for_functions)
+  if is_allowed or size.is_zero() { @value } else { fail Fault.out_of_range }
 }
 
 // It compares all of their figures, since a later subtraction may leave only the last ones.
@@ -155,6 +164,7 @@ pub spec fn Number.loses_nothing_of(self, answer: Ratio, left: Number, right: Nu
 }
 
 pub fn Number.plus(self, other: Number) -> Number {
+  claim succeeds == is_in_range(@value.plus(other.value))
   claim if succeeds {
     result.loses_nothing_of(@value.plus(other.value), self, other)
   }
@@ -163,6 +173,7 @@ pub fn Number.plus(self, other: Number) -> Number {
 }
 
 pub fn Number.minus(self, other: Number) -> Number {
+  claim succeeds == is_in_range(@value.minus(other.value))
   claim if succeeds {
     result.loses_nothing_of(@value.minus(other.value), self, other)
   }
@@ -182,6 +193,7 @@ pub fn Number.shifted_by(self, amount: Number) -> Number {
 }
 
 pub fn Number.times(self, other: Number) -> Number {
+  claim succeeds == is_in_range(@value.times(other.value))
   claim if succeeds {
     result.loses_nothing_of(@value.times(other.value), self, other)
   }
@@ -190,6 +202,7 @@ pub fn Number.times(self, other: Number) -> Number {
 }
 
 pub fn Number.divided_by(self, divisor: Number) -> Number {
+  claim succeeds == (@value.divided_by(divisor.value) is some(share) and is_in_range(share))
   claim if succeeds {
     @value.divided_by(divisor.value) is some(share)
       and result.loses_nothing_of(share, self, divisor)
