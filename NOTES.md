@@ -1,10 +1,22 @@
 # Notes
 
 ## Open questions
+- **Should `exact` still hold after a mistake makes the value untidy?** Take `h = sqrt(a^2 + 16)`,
+  marked `exact` as it's 5. Someone who gets a = 4 and soundly writes 5.657, or even 5.656854249, is
+  marked wrong a second time, with no flag. So is 4.29 for 30/7. That's README.md's rule for `exact`,
+  but it charges one mistake twice. Their value correctly rounded could be flagged, or earn the marks.
 - **What if the mistake itself earns its marks?** On the tank, someone who wrongly gets a radius of
   5.04, writes 5.0 and goes on from 5.04 has a correct radius, so their area isn't in doubt and is
   wrong. Every other part that uses that radius directly can be wrong too. The ticket says that a near
   miss in such a part stays wrong, so it does.
+- **Should the spread be wider?** Sound work outside it is marked wrong, with no flag. With a wrong
+  radius marked `to 3 sf`, someone who writes 4.5 and goes on from 4.523 loses the area too, as the
+  margin comes from the tolerance and not from the digits written. With a and b wrong and `to 1 dp`,
+  1.0 and 1.0 kept as 1.0499 give a product of 1.102, just past the spread's 1.1.
+- **Should a cell be allowed to span lines?** CSV allows it, so it is. But in a file typed by hand, a
+  ditto mark in `Ann,",2` and another in `Ben,",2` below it make one row. Ben gets no paper, and Ann's
+  has one flagged cell and then Ben's answers. Refusing such a file would stop that, but would also
+  refuse a spreadsheet that has a line break in one cell.
 
 ## Rules that must always hold
 1. An answer that matches the true value earns its marks, whatever else the candidate wrote.

@@ -64,6 +64,9 @@ Every part also needs one tolerance:
 | `within 2%` | is at most that share of the value away from it. |
 | `to 2 dp`, `to 3 sf` | rounds to the same as the value, with halves going away from zero, or is the value correctly rounded to more digits. |
 
+Follow-through has the same tolerance. So avoid `exact` where an earlier mistake could lead to a value
+such as `sqrt(32)` or `30/7`, since a rounded answer would then be wrong too.
+
 Formulas have numbers such as `2.5` and `6.02e23`, names, `pi`, brackets, and `+ - * / ^`. The
 functions are `sqrt cbrt exp ln log10 sin cos tan asin acos atan radians degrees abs floor ceil round`,
 `min(a, b)` and `max(a, b)`. **Angles are in radians,** so write `sin(radians(30))`. For e, write
@@ -169,7 +172,8 @@ in lowest terms, powers, the functions and how accurate an approximate value is 
 
 - An answer that matches the true value is marked correct, whatever else was written.
 - An answer that matches what its formula gives from the written answers earns its marks. So a
-  candidate who works soundly from those in every part but one loses at most that part's marks.
+  candidate who works soundly from those in every part but one loses at most that part's marks. Here
+  and below, work is only sound if its answer is within the part's tolerance.
 - If they work soundly in every part but one, retyping some values and keeping others, no other part
   is marked wrong or flagged as close. The mistaken answer is taken as written, and no part may have
   more than 200 choices, counting even values that are the same to 13 figures.
@@ -203,9 +207,10 @@ estimate, so no proof says that it catches all sound work.
 - A paper gives that score and that flagged total, and then a row for each part, with what was written,
   its marks and its verdict.
 
-Opening the files, splitting the CSV into cells and lining up the rows are left to libraries. Those,
-the reasons and the values that they show, the output of `check`, the messages and the exit codes are
-only tested.
+Opening the files, splitting the CSV into rows and cells and lining up the report are left to
+libraries. Those, accepting every good file, the reasons and the values that they show, the output of
+`check`, the messages and the exit codes are only tested.
 
-The tests include generated schemes and candidates that are checked against plain models, a class of
-20,000 candidates, and a chain of 20,000 parts.
+The tests include generated schemes and candidates that are checked against plain models, differences
+of nearly equal values from the approximate functions, a class of 20,000 candidates, and a chain of
+20,000 parts.
