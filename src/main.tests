@@ -588,3 +588,144 @@ test "nobody loses a mark when nearly equal values are subtracted" with scenario
       """
   })
 }
+
+test "under exact, a follow-through value can be correctly rounded" with scenarios {
+  question = """
+    part a = 12 / 4; exact; marks 1
+    part h = sqrt(a^2 + 16); uses a; exact; marks 2
+    part cost = 120 * h; uses h; exact; marks 2
+    """
+  class = """
+    name,a,h,cost
+    Ada,4,5.657,678.84
+    Bob,4,5.66,678.82
+    Cy,4,5.656854249,679
+    Di,4,5.65,678
+    Ed,4,5.7,684
+    """
+  with_tool(() => {
+    expect report_on(question, class) == """
+      Ada: 4 of 5
+        a     4       0/1  wrong           expected 3 (exact)
+        h     5.657   2/2  follow-through  matches 5.656854249492 from their a = 4 (correctly rounded)
+        cost  678.84  2/2  follow-through  matches 678.84 from their h = 5.657 (exact)
+
+      Bob: 4 of 5
+        a     4       0/1  wrong           expected 3 (exact)
+        h     5.66    2/2  follow-through  matches 5.656854249492 from their a = 4 (correctly rounded)
+        cost  678.82  2/2  follow-through  matches 678.8225099391 from their h = 5.66, before rounding (correctly rounded)
+
+      Cy: 4 of 5
+        a     4            0/1  wrong           expected 3 (exact)
+        h     5.656854249  2/2  follow-through  matches 5.656854249492 from their a = 4 (correctly rounded)
+        cost  679          2/2  follow-through  matches 678.82250988 from their h = 5.656854249 (correctly rounded)
+
+      Di: 2 of 5
+        a     4     0/1  wrong           expected 3 (exact)
+        h     5.65  0/2  wrong           expected 5, or 5.656854249492 from their a = 4 (exact)
+        cost  678   2/2  follow-through  matches 678 from their h = 5.65 (exact)
+
+      Ed: 2 of 5
+        a     4    0/1  wrong           expected 3 (exact)
+        h     5.7  0/2  wrong           expected 5, or 5.656854249492 from their a = 4 (exact)
+        cost  684  2/2  follow-through  matches 684 from their h = 5.7 (exact)
+
+      5 candidates marked, 0 to review
+
+      """
+  })
+}
+
+test "a correct rounding keeps three figures and every whole digit" with scenarios {
+  question = """
+    part n = 6; exact; marks 1
+    part each = 30 / n; uses n; exact; marks 2
+    part total = 1003 * n; uses n; exact; marks 1
+    part change = -3 / (10 * n); uses n; exact; marks 1
+    """
+  class = """
+    name,n,each,total,change
+    Fay,7,4.29,7021,-0.0429
+    Gus,7,4.3,7020,-0.043
+    Hal,16,1.88,16048,-0.0188
+    Ida,16,1.87,16048,-0.0187
+    Jo,9.99,3,10020,-0.03
+    """
+  with_tool(() => {
+    expect report_on(question, class) == """
+      Fay: 4 of 5
+        n       7        0/1  wrong           expected 6 (exact)
+        each    4.29     2/2  follow-through  matches 30/7 from their n = 7 (correctly rounded)
+        total   7021     1/1  follow-through  matches 7021 from their n = 7 (exact)
+        change  -0.0429  1/1  follow-through  matches -3/70 from their n = 7 (correctly rounded)
+
+      Gus: 0 of 5
+        n       7       0/1  wrong  expected 6 (exact)
+        each    4.3     0/2  wrong  expected 5, or 30/7 from their n = 7 (exact)
+        total   7020    0/1  wrong  expected 6018, or 7021 from their n = 7 (exact)
+        change  -0.043  0/1  wrong  expected -0.05, or -3/70 from their n = 7 (exact)
+
+      Hal: 4 of 5
+        n       16       0/1  wrong           expected 6 (exact)
+        each    1.88     2/2  follow-through  matches 1.875 from their n = 16 (correctly rounded)
+        total   16048    1/1  follow-through  matches 16048 from their n = 16 (exact)
+        change  -0.0188  1/1  follow-through  matches -0.01875 from their n = 16 (correctly rounded)
+
+      Ida: 1 of 5
+        n       16       0/1  wrong           expected 6 (exact)
+        each    1.87     0/2  wrong           expected 5, or 1.875 from their n = 16 (exact)
+        total   16048    1/1  follow-through  matches 16048 from their n = 16 (exact)
+        change  -0.0187  0/1  wrong           expected -0.05, or -0.01875 from their n = 16 (exact)
+
+      Jo: 4 of 5
+        n       9.99   0/1  wrong           expected 6 (exact)
+        each    3      2/2  follow-through  matches 1000/333 from their n = 9.99 (correctly rounded)
+        total   10020  1/1  follow-through  matches 10019.97 from their n = 9.99 (correctly rounded)
+        change  -0.03  1/1  follow-through  matches -10/333 from their n = 9.99 (correctly rounded)
+
+      5 candidates marked, 0 to review
+
+      """
+  })
+}
+
+test "rounding is still wrong for the true value, or where a fraction is asked for" with scenarios {
+  question = """
+    part red = 2; exact; marks 1
+    part chance = red / 21; uses red; exact; marks 2
+    part square = red^2 / 128; uses red; exact; marks 2
+    """
+  class = """
+    name,red,chance,square
+    Kit,3,1/7,0.0703
+    Lee,3,0.143,0.0703125
+    May,2,0.0952,0.0313
+    Ned,-2,-2/21,0.0313
+    """
+  with_tool(() => {
+    expect report_on(question, class) == """
+      Kit: 4 of 5
+        red     3       0/1  wrong           expected 2 (exact)
+        chance  1/7     2/2  follow-through  matches 1/7 from their red = 3 (exact)
+        square  0.0703  2/2  follow-through  matches 0.0703125 from their red = 3 (correctly rounded)
+
+      Lee: 2 of 5
+        red     3          0/1  wrong           expected 2 (exact)
+        chance  0.143      0/2  wrong           expected 2/21, or 1/7 from their red = 3 (exact)
+        square  0.0703125  2/2  follow-through  matches 0.0703125 from their red = 3 (exact)
+
+      May: 1 of 5
+        red     2       1/1  correct  matches 2 (exact)
+        chance  0.0952  0/2  wrong    expected 2/21 (exact)
+        square  0.0313  0/2  wrong    expected 0.03125 (exact)
+
+      Ned: 2 of 5
+        red     -2      0/1  wrong           expected 2 (exact)
+        chance  -2/21   2/2  follow-through  matches -2/21 from their red = -2 (exact)
+        square  0.0313  0/2  wrong           expected 0.03125 (exact)
+
+      4 candidates marked, 0 to review
+
+      """
+  })
+}
