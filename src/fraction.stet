@@ -138,6 +138,13 @@ pub spec fn Fraction.to_places(self, places: Int) -> Fraction {
   whole(@times(power_of_ten(places)).nearest_whole()).times(power_of_ten(-places))
 }
 
+// Whether some decimal equals it.
+pub spec fn Fraction.is_decimal(self) -> Bool {
+  opaque
+
+  any places: Int { places >= 0 and @equals(@to_places(places)) }
+}
+
 pub spec fn half_a_unit(place: Int) -> Fraction {
   Fraction { top: 1, bottom: 2 }.times(power_of_ten(-place))
 }

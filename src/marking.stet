@@ -3,6 +3,7 @@ import ./doubt
 import ./meanings
 import ./number { Fault, Number }
 import ./ratio { Ratio }
+import ./rounded
 import ./scheme { Part, Scheme, Working }
 
 pub type Answer = number(Ratio) | blank | unreadable
@@ -38,7 +39,9 @@ pub spec fn own_working(part: Part, answers: [Answer]) -> Working {
 }
 
 pub spec fn matches(part: Part, answer: Answer, target: Number) -> Bool {
-  answer is :number(written) and part.tolerance.accepts(written, target)
+  :number(written) = answer else return false
+  part.tolerance.accepts(written, target)
+    or (part.tolerance is :exact and rounded.allows(written.value(), target, part.true_value))
 }
 
 pub spec fn follows(part: Part, answer: Answer, written: [Number?], unrounded: [Number?]) -> Bool {
