@@ -1,10 +1,6 @@
 # Notes
 
 ## Open questions
-- **Should `exact` still hold after a mistake makes the value untidy?** Take `h = sqrt(a^2 + 16)`,
-  marked `exact` as it's 5. Someone who gets a = 4 and soundly writes 5.657, or even 5.656854249, is
-  marked wrong a second time, with no flag. So is 4.29 for 30/7. That's README.md's rule for `exact`,
-  but it charges one mistake twice. Their value correctly rounded could be flagged, or earn the marks.
 - **What if the mistake itself earns its marks?** On the tank, someone who wrongly gets a radius of
   5.04, writes 5.0 and goes on from 5.04 has a correct radius, so their area isn't in doubt and is
   wrong. Every other part that uses that radius directly can be wrong too. The ticket says that a near
@@ -31,6 +27,8 @@
 6. Nobody loses a mark to the computer's rounding: 2.6 is within 0.1 of 2.5.
 7. An answer that README.md's rule finds close goes to a human, and is never marked wrong.
 8. Being close earns nothing by itself, and takes nothing away.
+9. Under `exact`, a correctly rounded follow-through value earns its marks, with just README.md's two
+   exceptions. No other answer that differs from its value matches by this rule.
 
 ## Other rules
 - A blank flags its own part, and each part that uses it directly, unless that one matches the true

@@ -64,8 +64,8 @@ Every part also needs one tolerance:
 | `within 2%` | is at most that share of the value away from it. |
 | `to 2 dp`, `to 3 sf` | rounds to the same as the value, with halves going away from zero, or is the value correctly rounded to more digits. |
 
-Follow-through has the same tolerance. So avoid `exact` where an earlier mistake could lead to a value
-such as `sqrt(32)` or `30/7`, since a rounded answer would then be wrong too.
+Follow-through has the same tolerance. Under `exact`, a follow-through value can also be
+[correctly rounded](#rounding-under-exact).
 
 Formulas have numbers such as `2.5` and `6.02e23`, names, `pi`, brackets, and `+ - * / ^`. The
 functions are `sqrt cbrt exp ln log10 sin cos tan asin acos atan radians degrees abs floor ceil round`,
@@ -110,6 +110,29 @@ retyped, and with every value kept. Later parts get only those two of its formul
 Arithmetic is done in exact fractions, so 2.6 is within 0.1 of 2.5. Pi, roots, logarithms and
 trigonometry are approximate. They're worked out to 50 figures and trusted to 13, so a formula can
 subtract nearly equal values that share up to 29. [NOTES.md](NOTES.md) has the details.
+
+### Rounding under `exact`
+
+An earlier mistake can turn a tidy value into one such as `sqrt(32)`. So under `exact`, an answer also
+matches a follow-through value if it's that value **correctly rounded**: to a whole number or to any
+number of decimal places, so long as that keeps at least three of the value's significant figures.
+
+```
+  h     5.66    2/2  follow-through  matches 5.656854249492 from their a = 4 (correctly rounded)
+```
+
+Halves go away from zero, and an approximate value is taken to 13 figures first. So 4.29 matches 30/7,
+but 4.3 doesn't, and 7020 doesn't match 7021. Only the answer's value counts, so 3 is as good as 3.00.
+This holds for each value that follow-through tries, and the answer can then stand for that value in
+later parts. There are two exceptions:
+
+- **Rounding the true value stays wrong.** So the rule doesn't hold for a value that's the same as the
+  true value, once any that's approximate is taken to 13 figures.
+- **It doesn't hold where the true value is an exact fraction that no decimal equals,** such as 2/21.
+  That part asks everyone for a fraction.
+
+The rule gives an `exact` answer no margin, and plays no part in what's close. So past the limit on
+choices, sound work that retypes some rounded `exact` answers and keeps others can be marked wrong.
 
 ### Answers that are close
 

@@ -18,7 +18,7 @@ pub fn Candidate.answers(self) -> List<Answer> {
   @cells.map(cell => read_answer(cell))
 }
 
-fn read_answer(cell: Str) -> Answer {
+pub fn read_answer(cell: Str) -> Answer {
   claim (result is :blank) == cell.is_empty()
 
   if cell.is_empty() { return :blank }

@@ -35,7 +35,7 @@ pub fn find(scheme: Scheme, earned: [Bool], values: [List<Number>]) -> List<Bool
 // Whether a part's answer matches a value within the spread of `own`, which is what its formula
 // gives from the written answers.
 pub fn is_close(scheme: Scheme, answers: [Answer], at: Size, own: Number) -> Bool {
-  // Exact answers hide no digits, so they never excuse a miss.
+  // Answers to `exact` parts have no margin, so they never excuse a miss.
   claim if uses_only_exact_parts(scheme, scheme.parts[at].method) { not result }
 
   part = scheme.parts[at]

@@ -235,8 +235,8 @@ fn judge(part: Part, answer: Answer, written: [Number?], unrounded: [Number?]) -
     :impossible(fault) => return :flagged(:impossible(fault))
   }
 
-  if part.tolerance.accepts(given, own) { return :follows_through(own) }
-  if part.method.work_out(unrounded) is :value(precise) and part.tolerance.accepts(given, precise) {
+  if part.accepts_own(given, own) { return :follows_through(own) }
+  if part.method.work_out(unrounded) is :value(precise) and part.accepts_own(given, precise) {
     return :follows_unrounded(precise)
   }
 
@@ -315,9 +315,7 @@ fn unrounded_value(part: Part, answer: Answer, earlier: [Number?]) -> Number? {
   claim is_kept(result, part, answer, earlier)
 
   :number(given) = answer else return none
-  if part.method.work_out(earlier) is :value(own) and part.tolerance.accepts(given, own) {
-    return own
-  }
+  if part.method.work_out(earlier) is :value(own) and part.accepts_own(given, own) { return own }
 
   if part.tolerance.accepts(given, part.true_value) { part.true_value } else { answer.value() }
 }

@@ -390,6 +390,19 @@ test "an answer that follows from keeping every value shows that, even if a mix 
   expect after_two_thirds("420 * b + 480 * c - 170; within 15", "1016") == unrounded(1030)
 }
 
+test "a correctly rounded answer can come from a mix, and stands for that value" {
+  question = scheme_of(
+    "part a = 21; exact; marks 1; part b = a / 3; uses a; exact; marks 1;"
+      + "part c = a / 7; uses a; exact; marks 1; part d = b * c; uses b, c; exact; marks 1;"
+      + "part e = 3 * d; uses d; exact; marks 1"
+  )
+
+  // Keeping b and retyping c gives 0.761333, and keeping both gives 0.761905.
+  expect outline(question, "4 1.33 0.571 0.761 2.284").ends_with("follows unrounded unrounded")
+  expect outline(question, "4 1.33 0.571 0.762 16/7").ends_with("follows unrounded unrounded")
+  expect outline(question, "4 1.33 0.571 0.761 16/7").ends_with("follows unrounded wrong")
+}
+
 test "a choice that can't be worked out doesn't stop the others" {
   expect after_two_thirds("(3 * b - 3) / (4 - 3 * c); exact", "10") == unrounded(10)
   expect after_two_thirds("(3 * b - 3) / (4 - 3 * c); exact", "11") is :flagged(:close(_))

@@ -164,15 +164,15 @@ pub fn matching_values(part: Part, given: Ratio, meanings: [List<Number>]) -> Li
 // The formula's value from these arguments, if it has one and `given` matches it.
 pub fn matching_value(part: Part, given: Ratio, arguments: [Number]) -> Number? {
   claim if result is some(value) {
-    part.method.apply(arguments) == :value(value) and part.tolerance.accepts(given, value)
+    part.method.apply(arguments) == :value(value) and part.accepts_own(given, value)
   }
 
-  claim if part.method.apply(arguments) is :value(value) and part.tolerance.accepts(given, value) {
+  claim if part.method.apply(arguments) is :value(value) and part.accepts_own(given, value) {
     result == value
   }
 
   :value(value) = part.method.apply(arguments) else return none
-  if part.tolerance.accepts(given, value) { value } else { none }
+  if part.accepts_own(given, value) { value } else { none }
 }
 
 pub fn has_too_many_choices(part: Part, meanings: [List<Number>]) -> Bool {

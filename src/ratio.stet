@@ -226,6 +226,27 @@ pub fn Ratio.to_figures(self, figures: Int) -> Ratio {
 // The decimal place that this many figures reach, such as 1 for three figures of 78.54.
 pub fn Ratio.places_for(self, figures: Int) -> Int { figures - 1 - @leading_exponent() }
 
+// The decimal place where the gap between them starts, such as 3 for 4.29 and 30/7. Every wrong
+// `exact` answer is put to this, so it spends no time on lowest terms.
+pub fn Ratio.place_of_gap(self, other: Ratio) -> Int {
+  claim result == -@value().minus(other.value()).leading_exponent()
+
+  gap = Ratio {
+    numerator: @numerator.mul(other.denominator).sub(other.numerator.mul(@denominator)),
+    denominator: @denominator.mul(other.denominator),
+  }
+
+  gap.places_for(1)
+}
+
+// Whether some decimal equals it.
+pub fn Ratio.is_decimal(self) -> Bool {
+  claim result == @value().is_decimal()
+
+  // If any number of places is enough, this one is.
+  @equals(@to_places(@denominator.magnitude.bit_length()))
+}
+
 // The power of ten of the first digit that isn't 0, such as 2 for 314 and -2 for 0.05.
 fn Ratio.leading_exponent(self) -> Int {
   claim result == @value().leading_exponent()

@@ -74,7 +74,7 @@ fn part_rows(scheme: Scheme, candidate: Candidate, verdicts: [Verdict]) -> List<
   for at, part in scheme.parts {
     verdict = verdicts[at]
     earned = if verdict is :flagged(_) { "?" } else { "{score.earned_by(part, verdict)}" }
-    why = reason(scheme, candidate, part, verdict)
+    why = reason(scheme, candidate, at, verdict)
     rows.push(["  {part.name}", candidate.cells[at], "{earned}/{part.marks}", label(verdict), why])
   }
 
@@ -107,22 +107,35 @@ fn label(verdict: Verdict) -> Str {
   }
 }
 
-fn reason(scheme: Scheme, candidate: Candidate, part: Part, verdict: Verdict) -> Text {
+fn reason(scheme: Scheme, candidate: Candidate, position: Size, verdict: Verdict) -> Text {
+  part = scheme.parts[position]
+  cell = candidate.cells[position]
   truth = show(part, part.true_value)
   tolerance = part.tolerance.description()
   used = part.method.used_parts()
   their_values = used.map(at => "{scheme.parts[at].name} = {candidate.cells[at]}").join(", ")
   match verdict {
     :correct => "matches {truth} ({tolerance})"
-    :follows_through(own) => "matches {show(part, own)} from their {their_values} ({tolerance})"
-    :follows_unrounded(own) =>
-      "matches {show(part, own)} from their {their_values}, before rounding ({tolerance})"
+    :follows_through(own) =>
+      "matches {show(part, own)} from their {their_values} ({matched_by(part, cell, own)})"
+    :follows_unrounded(own) => {
+      rule = matched_by(part, cell, own)
+      "matches {show(part, own)} from their {their_values}, before rounding ({rule})"
+    }
     :wrong(own) if show(part, own) == truth => "expected {truth} ({tolerance})"
     :wrong(own) => "expected {truth}, or {show(part, own)} from their {their_values} ({tolerance})"
     :flagged(flag) => {
       "{flag_reason(scheme, candidate, part, flag, their_values)}; the true value is {truth}"
     }
   }
+}
+
+// Names the rule by which a follow-through answer matches `own`.
+fn matched_by(part: Part, cell: Str, own: Number) -> Text {
+  is_rounded = part.tolerance is :exact
+    and answers.read_answer(cell) is :number(given)
+    and not part.tolerance.accepts(given, own)
+  if is_rounded { "correctly rounded" } else { part.tolerance.description() }
 }
 
 fn flag_reason(

@@ -1,5 +1,4 @@
 import ./marking { Answer }
-import ./ratio { Ratio }
 import ./scheme { Scheme }
 
 fn written(text: Str) -> Ratio { ratio.read(text) else panic("the test wrote a number") }
@@ -7,6 +6,55 @@ fn written(text: Str) -> Ratio { ratio.read(text) else panic("the test wrote a n
 fn earned(question: Str, paper: [Ratio]) -> List<Bool> {
   marking.mark(scheme.read(question.replace(";", "\n")), paper.map(n => Answer.number(n)))
     .map(verdict => verdict.earns_marks())
+}
+
+// Those of the answers that earn an `exact` part's marks, if its formula has a = 4 in place of 3.
+fn accepted(formula: Str, answers: Str) -> Text {
+  question = "part a = 3; exact; marks 1; part b = {formula}; uses a; exact; marks 1"
+  answers.words().filter(answer => earned(question, [written("4"), written(answer)])[1]).join(" ")
+}
+
+test "only the answer's value counts, and it can have any number of places" {
+  expect accepted("a / 3", "1.3 1.30 1.330 133/100 133e-2 1.34 399/299") == "1.330 133/100 133e-2"
+  long = "1.{"3".repeat(4_000)}"
+  expect accepted("a / 3", "{long} {long}4") == long
+}
+
+test "a half goes away from zero, unless the answer is also right to fewer places" {
+  expect accepted("a - 5.235", "-1.23 -1.24 1.24") == "-1.24"
+  expect accepted("a - 2.7695", "1.230 1.231 1.232") == "1.230 1.231"
+  expect accepted("a - 2.795", "1.20 1.21") == "1.21"
+}
+
+test "the three figures are the value's, even if it rounds up to a power of ten" {
+  expect accepted("a * 24.99", "100 99.9") == "100"
+  expect accepted("a * 24.9", "100 99.6") == "99.6"
+  expect accepted("a / 3e9", "0 1.3e-9 1.33e-9") == "1.33e-9"
+}
+
+test "an approximate value is taken to 13 figures first" {
+  expect accepted("sqrt(a) - 0.765 - 1e-20", "1.23 1.24") == "1.24"
+  expect accepted("a / 2 - 0.765 - 1e-20", "1.23 1.24") == "1.23"
+
+  // So these are the same as the true value, unless they're exact.
+  expect accepted("sqrt(2) + a * 1e-20", "1.41 1.414") == ""
+  expect accepted("1.4142 + a * 1e-20", "1.41 1.414") == "1.41 1.414"
+}
+
+test "a true value that's approximate doesn't ask for a fraction" {
+  expect accepted("a * pi", "12.6 12.57 13") == "12.6 12.57"
+  expect accepted("a / 7", "0.571 4/7") == "4/7"
+}
+
+test "no other tolerance accepts more than it did, and no more is close" {
+  rule = each("within 0", "within 0.001%", "to 4 dp", "to 5 sf")
+  question = "part a = 3; to 4 dp; marks 1; part b = a / 3; uses a; {rule}; marks 1"
+  expect earned(question, [written("4"), written("1.33")]) == [false, false]
+
+  // This is only a correct rounding of the spread's upper end.
+  exact = scheme.read(question.replace("a; {rule}", "a; exact").replace(";", "\n"))
+  expect marking.mark(exact, [:number(written("4.00499")), :number(written("1.34"))])[1]
+    is :wrong(_)
 }
 
 type WrongSide = Int where 4 <= it <= 500

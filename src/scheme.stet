@@ -4,6 +4,8 @@ import ./formula { Formula }
 import ./functions
 import ./names
 import ./number { Fault, Number }
+import ./ratio { Ratio }
+import ./rounded
 import ./syntax { Clauses, Definition, Marks }
 import ./tolerance { Tolerance }
 import ./refusal { Refusal }
@@ -73,6 +75,16 @@ pub fn Method.apply(self, arguments: [Number]) -> Working {
   claim if @formula.evaluate(arguments) fails fault { result == :impossible(fault) }
 
   :value(@formula.evaluate(arguments) catch fault { return :impossible(fault) })
+}
+
+// Whether an answer matches a value that the candidate's own work gives for this part.
+pub fn Part.accepts_own(self, answer: Ratio, own: Number) -> Bool {
+  claim result
+    == (@tolerance.accepts(answer, own)
+      or (@tolerance is :exact and rounded.allows(answer.value(), own, @true_value)))
+
+  @tolerance.accepts(answer, own)
+    or (@tolerance is :exact and rounded.accepts(answer, own, @true_value))
 }
 
 pub fn Scheme.total_marks(self) -> Int { @parts.sum(part => Int(part.marks)) }

@@ -94,3 +94,25 @@ awk 'BEGIN {
 }' > paper
 "$PROGRAM" mark flips paper > out
 expect_count 1 '^Ann: 0 of 20000, with 19,999 marks flagged for review$'
+
+# 20,000 candidates each have a different side. They round its root, and go on from the calculator.
+cat > triangle <<'END'
+part a = 3
+  exact
+  marks 1
+part h = sqrt(a^2 + 16)
+  uses a
+  exact
+  marks 2
+part cost = 120 * h
+  uses h
+  exact
+  marks 2
+END
+awk 'BEGIN {
+  print "name,a,h,cost"
+  for (a = 1; a <= 20000; a++) { h = sqrt(a * a + 16); printf "c%d,%d,%.2f,%.0f\n", a, a, h, 120 * h }
+}' > class
+"$PROGRAM" mark triangle class > out
+expect_count 1 '^c3: 5 of 5$'
+expect_count 19999 ': 4 of 5$'
