@@ -729,3 +729,48 @@ test "rounding is still wrong for the true value, or where a fraction is asked f
       """
   })
 }
+
+test "ditto marks that would move answers are refused before anyone is marked" with scenarios {
+  line_break = "a cell in this row holds a line break"
+  (rows, problem) = each(
+    ("Ann,5.0,78.5,942,796\nBen,\",78.5,942,796\nCho,\",31.4,377,1990\n", "3: {line_break}"),
+    ("\"Ann\nLee\",5.0,78.5,942,796\n", "2: {line_break}"),
+    (
+      "Ann,5.0,78.5,942,796\n\nBen,\",\",942,796\n",
+      "4: this row has only 4 cells for 5 headings, and an answer holds a comma",
+    ),
+  )
+  with_tool(() => {
+    write_file("a.csv", "name,radius,area,volume,density\n{rows}")
+    expect run_command("mark tank a.csv") == CommandResult {
+      exit_code: 1,
+      stderr: "a.csv:{problem}; a stray \" or a ditto mark can cause this\n",
+    }
+  })
+}
+
+test "a comma is allowed in a name, or in a full row" with scenarios {
+  class = """
+    name,radius,area,volume,density
+    "Lee, Ann",5.0,"78.5"
+    Ben,4,50.3,603,"1,244"
+    """
+  with_tool(() => {
+    expect report_on(tank_scheme, class) == """
+      Lee, Ann: 4 of 8, with 4 marks flagged for review
+        radius   5.0   2/2  correct  matches 4.99747 (within 0.05)
+        area     78.5  2/2  correct  matches 78.4602 (to 3 sf)
+        volume         ?/1  FLAGGED  left blank; the true value is 941.522
+        density        ?/3  FLAGGED  left blank; the true value is 796.582
+
+      Ben: 3 of 8, with 3 marks flagged for review
+        radius   4      0/2  wrong           expected 4.99747 (within 0.05)
+        area     50.3   2/2  follow-through  matches 50.2655 from their radius = 4 (to 3 sf)
+        volume   603    1/1  follow-through  matches 603.186 from their area = 50.3, before rounding (to 3 sf)
+        density  1,244  ?/3  FLAGGED         can't be read as a number; the true value is 796.582
+
+      2 candidates marked, 2 to review
+
+      """
+  })
+}
