@@ -60,11 +60,20 @@ spec fn are_read_from(
     and every at, row in rows { is_read_from(candidates[at], row, headings, parts) }
 }
 
+// Whether a row has taken in a line's end, or may have lost cells inside one of its answers.
+spec fn is_run_together(row: [Text], width: Int) -> Bool {
+  opaque
+
+  (any cell in row { cell.has('\n') or cell.has('\r') })
+    or (row.size < width and any at in 1..row.size { row[at].has(',') })
+}
+
 // Whether nobody is lost or invented, and nobody's answer is put under the wrong part.
 spec fn are_all_in(table: [List<Text>], candidates: [Candidate], parts: [Part]) -> Bool {
   if table.is_empty() { return false }
   headings = trimmed_row(table[0])
   fit(headings, parts)
+    and (every at in 1..table.size { not is_run_together(table[at], headings.size) })
     and are_read_from(candidates, filled_rows(table, table.size), headings, parts)
 }
 

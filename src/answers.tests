@@ -50,3 +50,39 @@ test "each answer stays with its part, in any order of columns and with a row of
   cells = ["a", "b", "c"].map(name => if written.contains(name) { Text(name) } else { "" })
   expect read("a,{order}\nb,{written}", question) == [Candidate { name: "b", line: 2, cells }]
 }
+
+table Ending | text: Str {
+  lf         | "\n"
+  crlf       | "\r\n"
+  cr         | "\r"
+}
+
+// A line that's typed by hand, with up to four answers after the name.
+data Typed { dittos: Dittos, ending: Ending }
+type Dittos = List<Bool> where it.size <= 4
+type Sheet = List<Typed> where it.size <= 4
+
+test "a typed file is refused, or else each line is a candidate with the answers typed there" (
+  first_ending: Ending,
+  sheet: Sheet,
+) {
+  parts = ["a", "b", "c", "d"]
+  question = scheme.read(parts.map(name => "part {name} = 1\nexact\nmarks 1\n").join(""))
+  var text = "name,a,b,c,d{first_ending.text}", expected = List<Candidate>()
+  for row, typed in sheet {
+    var cells =
+      List.filled_by(typed.dittos.size, at => if typed.dittos[at] { "\"" } else { "{row}.{at}" })
+    text += "c{row}{cells.map(cell => ",{cell}").join("")}{typed.ending.text}"
+    cells.grow_to(parts.size, "")
+    expected.push(Candidate { name: "c{row}", line: row + 2, cells })
+  }
+
+  candidates = read(text, question) catch _ {
+    expect sheet.any(
+      typed => typed.dittos.has(true) or (typed.ending is :cr and first_ending is not :cr)
+    )
+    return
+  }
+
+  expect candidates == expected
+}
