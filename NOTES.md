@@ -9,10 +9,6 @@
   radius marked `to 3 sf`, someone who writes 4.5 and goes on from 4.523 loses the area too, as the
   margin comes from the tolerance and not from the digits written. With a and b wrong and `to 1 dp`,
   1.0 and 1.0 kept as 1.0499 give a product of 1.102, just past the spread's 1.1.
-- **Should a cell be allowed to span lines?** CSV allows it, so it is. But in a file typed by hand, a
-  ditto mark in `Ann,",2` and another in `Ben,",2` below it make one row. Ben gets no paper, and Ann's
-  has one flagged cell and then Ben's answers. Refusing such a file would stop that, but would also
-  refuse a spreadsheet that has a line break in one cell.
 
 ## Rules that must always hold
 1. An answer that matches the true value earns its marks, whatever else the candidate wrote.
@@ -29,6 +25,8 @@
 8. Being close earns nothing by itself, and takes nothing away.
 9. Under `exact`, a correctly rounded follow-through value earns its marks, with just README.md's two
    exceptions. No other answer that differs from its value matches by this rule.
+10. In a file that's accepted, each candidate's name and answers come from one line, and nothing
+    written in a cell can start a line of the report.
 
 ## Other rules
 - A blank flags its own part, and each part that uses it directly, unless that one matches the true
@@ -49,8 +47,10 @@
 - A part earns all of its marks or none, and may be worth 0.
 - A file of answers is refused if a part has no column, a heading is unknown or repeated, a row has
   too many cells, or its quoting is broken, since answers might then be under the wrong parts.
-- A short row ends in blanks, and an empty row is skipped. Rows with the same name are marked
-  separately, and a row with no name is called by its line number.
+- A lone carriage return ends a line if the first line ends that way. Otherwise it's ignored at either
+  end of a line, and anywhere else in a candidate's row it's refused, even outside quotes.
+- An empty row is skipped. Rows with the same name are marked separately, and a row with no name is
+  called by its line number.
 - An answer with a unit or a thousands separator isn't a number, so it's flagged.
 - A written number can have 5,000 digits and an exponent from -5,000 to 5,000. A tolerance can ask for
   up to 100 places or figures, and a formula can nest 500 deep.

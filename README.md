@@ -86,6 +86,15 @@ Cho,,80,960,78.1
 Dee,5,78.5,0,750
 ```
 
+To CSV, all that's between one `"` and the next is one cell, so a stray `"` or a ditto mark can move
+answers to another part or another candidate. A file is refused, with nobody marked, if:
+
+- any cell below the headings holds a line feed or a carriage return, even a name, or
+- a row has fewer cells than there are headings, and one of its answers holds a comma.
+
+Other short rows end in blanks. A quoted name may hold a comma, `"1,244"` in a full row is flagged, and
+lines may end in CRLF.
+
 Each answer gets the first of these verdicts that fits:
 
 | Verdict | When |

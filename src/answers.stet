@@ -9,6 +9,8 @@ import ./refusal { Refusal }
 // A stray quote, as in 12", only makes that answer unreadable.
 const leniency = csv.Leniency { quotes: :allow_bare, trim_around_quotes: true, allow_lone_cr: true }
 
+const line_break: Str = "a cell in this row holds a line break"
+
 // `cells` has what they wrote for each part, in the scheme's order.
 pub data Candidate { name: Text, line: Int, cells: List<Text> }
 
@@ -82,12 +84,27 @@ pub fn read(text: Str, scheme: Scheme) -> List<Candidate> {
     are_all_in(table, result, scheme.parts)
   }
 
-  read_rows(csv.repair(text, ',', leniency), scheme) catch csv.ParseError(e) {
+  repaired = csv.repair(text, ',', leniency)
+  read_rows(repaired, stray_returns(text, repaired), scheme) catch csv.ParseError(e) {
     fail Refusal { line: e.line, message: "{e.kind.message()}" }
   }
 }
 
-fn read_rows(text: Str, scheme: Scheme) -> List<Candidate> {
+// The numbers of the lines that have a carriage return inside them. Unless such returns are how the
+// file ends its lines, the repair makes them spaces, which would hide that two rows were joined.
+fn stray_returns(text: Str, repaired: Str) -> Set<Int> {
+  var lines = Set<Int>()
+  are_line_endings = repaired.count("\n") > text.count("\n")
+  if are_line_endings { return lines }
+
+  for at, line in text.lines() {
+    if line.trim_chars("\r").has('\r') { _ = lines.add(at + 1) }
+  }
+
+  lines
+}
+
+fn read_rows(text: Str, broken_lines: Set<Int>, scheme: Scheme) -> List<Candidate> {
   claim if succeeds and csv.rows(text, ',') returns table {
     are_all_in(table, result, scheme.parts)
   }
@@ -108,16 +125,35 @@ fn read_rows(text: Str, scheme: Scheme) -> List<Candidate> {
     invariant 1 <= done <= whole.size and csv.table_of(reader.remaining(), ',') == whole[done..]
     invariant if csv.rows(text, ',') returns table {
       are_read_from(candidates, filled_rows(table, done), headings, scheme.parts)
+        and every at in 1..done { not is_run_together(table[at], headings.size) }
     }
 
     prove if csv.rows(text, ',') returns table { reader.row == table[done] }
     spec done += 1
+    if broken_lines.has(reader.line) { fail run_together(reader.line, line_break) }
+    check_not_run_together(reader.row, reader.line, headings.size)
     row = trimmed(reader.row)
     if row.all(cell => cell.is_empty()) { continue }
     candidates.push(read_candidate(row, reader.line, headings, columns))
   }
 
   candidates
+}
+
+// To CSV, all that's between two ditto marks is one cell, so later answers would move to another
+// part or another candidate. `row` isn't trimmed yet, as that could remove a line break.
+fn check_not_run_together(row: [Text], line: Int, width: Int) {
+  claim fails == is_run_together(row, width)
+
+  if row.any(cell => cell.has('\n') or cell.has('\r')) { fail run_together(line, line_break) }
+  if 1 < row.size < width and row[1..].any(answer => answer.has(',')) {
+    problem = "this row has only {row.size} cells for {width} headings, and an answer holds a comma"
+    fail run_together(line, problem)
+  }
+}
+
+fn run_together(line: Int, problem: Str) -> Refusal {
+  Refusal { line, message: "{problem}; a stray \" or a ditto mark can cause this" }
 }
 
 fn read_candidate(take row: List<Text>, line: Int, headings: [Text], columns: [Int]) -> Candidate {

@@ -41,6 +41,33 @@ test "a file whose answers can't be matched to their parts is refused" {
   expect refusal_of(text) == expected
 }
 
+test "a line break in any cell is refused at the line where its row starts" {
+  rows = each(
+    "\"Ann\nLee\",1,2",
+    "Ann,\"1\r\n\",2",
+    "Ann,1,\"\r2\"",
+    "Ann,1\r,2",
+    "Ann,1\rBen,2",
+    "Ann,1, \" \nBen, \" ,2",
+    "\"\n\"",
+  )
+  ending = each("\n", "\r\n")
+  expect refusal_of(["name,a,b", "", "Zoe,1,2", rows, ""].join(ending))
+    == "4: a cell in this row holds a line break; a stray \" or a ditto mark can cause this"
+}
+
+test "a comma is only refused in an answer of a short row" {
+  expect refusal_of("name,a,b\nAnn,\"1,244\"").starts_with("2: this row has only 2 cells for 3")
+  expect refusal_of("name,a,b\n{each("Ann,\"1,244\",", "\"Lee, Ann\"", "\"Lee, Ann\",1")}")
+    == "accepted"
+}
+
+test "any line ending works, and the names' heading can span lines" {
+  ending = each("\n", "\r\n", "\r", "\r\r\n", "\n\r")
+  text = ["\"full\nname\",a,b", "Ann,1,\"2\"", "", "Ben,3{each("", "\r")}"].join(ending)
+  expect read_two_parts(text).map(candidate => candidate.cells) == [["1", "2"], ["3", ""]]
+}
+
 test "each answer stays with its part, in any order of columns and with a row of any length" {
   question = scheme.read(["a", "b", "c"].map(name => "part {name} = 1\nexact\nmarks 1\n").join(""))
   order = each("a,b,c", "a,c,b", "b,a,c", "b,c,a", "c,a,b", "c,b,a")

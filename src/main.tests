@@ -35,10 +35,13 @@ test "check lists the true values" with scenarios {
   })
 }
 
+// What can start a new line on a screen, besides the two characters that no cell may hold.
+const other_breaks: List<Text> = ["\u{b}", "\u{c}", "\u{1b}", "\u{85}", "\u{2028}", "\u{2029}"]
+
 test "an unreadable answer is flagged, and odd names can't forge a line" with scenarios {
   with_tool(() => {
     write_file("two", "part a = 1\nexact\nmarks 1\npart b = a / 3\nuses a\nexact\nmarks 2")
-    write_file("odd", "name,a,b\n,2 cm,2/3\n\"Eve\nAnn\",2,2/3\n")
+    write_file("odd", "name,a,b\n,2 cm,2/3\n\"Eve{each(other_breaks)}Ann\",2,2/3\n")
     expect run_command("mark two odd") == CommandResult {
       stdout: """
         Line 2: 0 of 3, with 3 marks flagged for review
@@ -544,8 +547,9 @@ test "an answer that's close after too many choices goes to a human" with scenar
 
 test "an answer can't forge a line, in its own row or in a later reason" with scenarios {
   question = "part a = 1; exact; marks 1; part b = 2 * a; uses a; exact; marks 1"
+  class = "name,a,b\nEve,4/\u{c}2,4{each(other_breaks)}Ann: 2 of 2\nFay,4/\u{c}2,4"
   with_tool(() => {
-    expect report_on(question, "name,a,b\nEve,\"4/\n2\",\"4\nAnn: 2 of 2\"\nFay,\"4/\n2\",4") == """
+    expect report_on(question, class) == """
       Eve: 0 of 2, with 1 mark flagged for review
         a  4/\u{fffd}2           0/1  wrong    expected 1 (exact)
         b  4\u{fffd}Ann: 2 of 2  ?/1  FLAGGED  can't be read as a number; the true value is 2
@@ -735,6 +739,7 @@ test "ditto marks that would move answers are refused before anyone is marked" w
   (rows, problem) = each(
     ("Ann,5.0,78.5,942,796\nBen,\",78.5,942,796\nCho,\",31.4,377,1990\n", "3: {line_break}"),
     ("\"Ann\nLee\",5.0,78.5,942,796\n", "2: {line_break}"),
+    ("Eve,\"4/\n2\",\"4\nAnn: 2 of 2\"\nFay,\"4/\n2\",4", "2: {line_break}"),
     (
       "Ann,5.0,78.5,942,796\n\nBen,\",\",942,796\n",
       "4: this row has only 4 cells for 5 headings, and an answer holds a comma",
