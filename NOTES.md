@@ -1,14 +1,10 @@
 # Notes
 
 ## Open questions
-- **What if the mistake itself earns its marks?** On the tank, someone who wrongly gets a radius of
-  5.04, writes 5.0 and goes on from 5.04 has a correct radius, so their area isn't in doubt and is
-  wrong. Every other part that uses that radius directly can be wrong too. The ticket says that a near
-  miss in such a part stays wrong, so it does.
-- **Should the spread be wider?** Sound work outside it is marked wrong, with no flag. With a wrong
-  radius marked `to 3 sf`, someone who writes 4.5 and goes on from 4.523 loses the area too, as the
-  margin comes from the tolerance and not from the digits written. With a and b wrong and `to 1 dp`,
-  1.0 and 1.0 kept as 1.0499 give a product of 1.102, just past the spread's 1.1.
+- **Should two ditto marks on one line always be refused?** Two forms get past both refusals, and move
+  that candidate's later answers to the wrong parts. In `",",78.5,942,796` the comma is in the name.
+  In `Ben,",",942,796,` a comma at the end fills the row. Both are accepted, as the ticket allows a
+  comma in a name or a full row. Refusing a cell that starts and ends with a comma would catch them.
 
 ## Rules that must always hold
 1. An answer that matches the true value earns its marks, whatever else the candidate wrote.

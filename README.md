@@ -171,6 +171,14 @@ and be marked wrong, as when a formula turns or jumps within a margin, or multip
 that are both near the ends of theirs. A spread works the formula out twice for each part that it uses,
 so it can take seconds or more where one formula uses a thousand parts.
 
+Two more limits can leave sound work marked wrong, with no flag:
+
+- **A mistake that earns its own marks casts no doubt.** On the tank, someone who wrongly gets a radius
+  of 5.04, writes 5.0 and goes on from 5.04 has a correct radius. So their area isn't in doubt, and is
+  wrong. So can be any other part that uses that radius directly.
+- **The spread comes from the tolerance, and not from the digits written.** With a wrong radius marked
+  `to 3 sf`, someone who writes 4.5 and goes on from 4.523 loses the area too.
+
 ## What's proved and what's tested
 
 These are proved for every scheme and every set of answers, whenever the command runs to its end. That
