@@ -200,20 +200,25 @@ given. Reading the text, working a formula out and accepting every good scheme a
 
 - Adding, subtracting, multiplying or dividing exact numbers gives the exact result, if that's in range
   and fits in 4,096 bits. Rounding to places or figures sends a half away from zero.
-- An answer matches an exact value just when the table of tolerances says so, or it's the value itself.
-  Under `to 2 dp`, one that's more than 0.01 out never does.
-- An approximate value is taken to 13 figures first. It also matches any answer within 1 part in 1e12
-  of it, and under `exact` only those.
+- An answer is within tolerance of an exact value just when the table of tolerances says so, or it's the
+  value itself. Under `to 2 dp`, one that's more than 0.01 out never is.
+- An approximate value is taken to 13 figures first. Any answer within 1 part in 1e12 of it is also
+  within tolerance, and under `exact` only those.
+- An answer outside the tolerance matches a follow-through value just when the part is `exact`, it's
+  that value [correctly rounded](#rounding-under-exact), and neither exception applies. Such an answer
+  is never more than 0.5 or 0.5% from the value, once any that's approximate is taken to 13 figures.
 
 That a common divisor leaves no remainder is checked on every call. Reading a number, keeping fractions
 in lowest terms, powers, the functions and how accurate an approximate value is are only tested.
 
 **Verdicts**
 
-- An answer that matches the true value is marked correct, whatever else was written.
+- An answer is marked correct just when it's within tolerance of the true value, whatever else was
+  written.
 - An answer that matches what its formula gives from the written answers earns its marks. So a
   candidate who works soundly from those in every part but one loses at most that part's marks. Here
-  and below, work is only sound if its answer is within the part's tolerance.
+  and below, work is only sound if its answer is within the part's tolerance, or is correctly rounded
+  where `exact` allows that.
 - If they work soundly in every part but one, retyping some values and keeping others, no other part
   is marked wrong or flagged as close. The mistaken answer is taken as written, and no part may have
   more than 200 choices, counting even values that are the same to 13 figures.
@@ -239,7 +244,8 @@ estimate, so no proof says that it catches all sound work.
 **The answers and the report**
 
 - In a file that's accepted, each row that isn't empty is one candidate, in order, and each answer is
-  taken from the column that has its part's name.
+  taken from the column that has its part's name. Below the headings, no cell that was read holds a
+  line feed or a carriage return, and no short row has a comma in an answer.
 - A score is the sum of the marks earned, and the flagged total is the sum of the flagged parts' marks.
   Together they never exceed the total, and they reach it if nothing is marked wrong.
 - `mark` prints no marks until both files are accepted. Then it prints each candidate's paper once, in
@@ -249,7 +255,8 @@ estimate, so no proof says that it catches all sound work.
 
 Opening the files, splitting the CSV into rows and cells and lining up the report are left to
 libraries. Those, accepting every good file, the reasons and the values that they show, the output of
-`check`, the messages and the exit codes are only tested.
+`check`, the messages and the exit codes are only tested. So are refusing a carriage return outside
+quotes, and that no other character in a cell can start a line of the report.
 
 The tests include generated schemes and candidates that are checked against plain models, differences
 of nearly equal values from the approximate functions, a class of 20,000 candidates, and a chain of

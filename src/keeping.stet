@@ -1,6 +1,6 @@
 // The proof that a candidate who keeps every value in the calculator loses only the marks for their
 // mistakes, however many choices there are. It describes what they did, and none of it runs.
-import ./marking { Answer, matches }
+import ./marking { Answer, is_true, matches }
 import ./number { Number }
 import ./scheme { Part, Scheme }
 
@@ -23,7 +23,7 @@ pub spec fn goes_on_from_a_mistake(
 ) -> Bool {
   answer is :number(_)
     and kept == answer.value()
-    and not matches(part, answer, part.true_value)
+    and not is_true(part, answer)
     and not (part.method.work_out(earlier) is :value(own) and matches(part, answer, own))
 }
 

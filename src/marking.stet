@@ -3,7 +3,6 @@ import ./doubt
 import ./meanings
 import ./number { Fault, Number }
 import ./ratio { Ratio }
-import ./rounded
 import ./scheme { Part, Scheme, Working }
 
 pub type Answer = number(Ratio) | blank | unreadable
@@ -38,10 +37,13 @@ pub spec fn own_working(part: Part, answers: [Answer]) -> Working {
   part.method.work_out(answers.map(answer => answer.value()))
 }
 
-pub spec fn matches(part: Part, answer: Answer, target: Number) -> Bool {
-  :number(written) = answer else return false
-  part.tolerance.accepts(written, target)
-    or (part.tolerance is :exact and rounded.allows(written.value(), target, part.true_value))
+pub spec fn is_true(part: Part, answer: Answer) -> Bool {
+  answer is :number(written) and part.tolerance.accepts(written, part.true_value)
+}
+
+// `own` is a value from the candidate's work, which under `exact` may be correctly rounded.
+pub spec fn matches(part: Part, answer: Answer, own: Number) -> Bool {
+  answer is :number(written) and part.accepts_own(written, own)
 }
 
 pub spec fn follows(part: Part, answer: Answer, written: [Number?], unrounded: [Number?]) -> Bool {
@@ -63,9 +65,7 @@ pub fn mark(scheme: Scheme, answers: [Answer]) -> List<Verdict> {
   claim result.size == answers.size
 
   // The true value earns its marks, whatever else was written.
-  claim every at, part in scheme.parts {
-    (result[at] is :correct) == matches(part, answers[at], part.true_value)
-  }
+  claim every at, part in scheme.parts { (result[at] is :correct) == is_true(part, answers[at]) }
 
   // So does an answer that follows from the numbers written.
   claim every at, part in scheme.parts {
@@ -78,7 +78,7 @@ pub fn mark(scheme: Scheme, answers: [Answer]) -> List<Verdict> {
   // with.
   claim every at, part in scheme.parts {
     (result[at].without_doubt() is :flagged(_))
-      == (not matches(part, answers[at], part.true_value)
+      == (not is_true(part, answers[at])
         and (answers[at] is not :number(_) or own_working(part, answers) is not :value(_)))
   }
 
@@ -174,21 +174,19 @@ pub fn first_verdicts(scheme: Scheme, answers: [Answer], unrounded: [Number?]) -
   claim result.size == answers.size
 
   // The true value earns its marks, whatever else was written.
-  claim every at, part in scheme.parts {
-    (result[at] is :correct) == matches(part, answers[at], part.true_value)
-  }
+  claim every at, part in scheme.parts { (result[at] is :correct) == is_true(part, answers[at]) }
 
   // An answer earns its marks if it's true or follows from their own work, and only then.
   claim every at, part in scheme.parts {
     result[at].earns_marks()
-      == (matches(part, answers[at], part.true_value)
+      == (is_true(part, answers[at])
         or follows(part, answers[at], answers.map(answer => answer.value()), unrounded))
   }
 
   // A part goes to a human just when it has no number, or nothing to be compared with.
   claim every at, part in scheme.parts {
     (result[at] is :flagged(_))
-      == (not matches(part, answers[at], part.true_value)
+      == (not is_true(part, answers[at])
         and (answers[at] is not :number(_) or own_working(part, answers) is not :value(_)))
   }
 
@@ -213,7 +211,7 @@ pub fn first_verdicts(scheme: Scheme, answers: [Answer], unrounded: [Number?]) -
 }
 
 fn judge(part: Part, answer: Answer, written: [Number?], unrounded: [Number?]) -> Verdict {
-  claim (result is :correct) == matches(part, answer, part.true_value)
+  claim (result is :correct) == is_true(part, answer)
   claim result.earns_marks() == (result is :correct or follows(part, answer, written, unrounded))
   claim (result is :flagged(_))
     == (result is not :correct
@@ -300,15 +298,13 @@ pub spec fn is_kept(value: Number?, part: Part, answer: Answer, earlier: [Number
     return value == own
   }
 
-  if matches(part, answer, part.true_value) {
-    value == part.true_value
-  } else {
-    value == answer.value()
-  }
+  if is_true(part, answer) { value == part.true_value } else { value == answer.value() }
 }
 
 pub spec fn stands_for(part: Part, answer: Answer, value: Number?) -> Bool {
-  value == answer.value() or (value is some(precise) and matches(part, answer, precise))
+  value == answer.value()
+    or (value == part.true_value and is_true(part, answer))
+    or (value is some(precise) and matches(part, answer, precise))
 }
 
 fn unrounded_value(part: Part, answer: Answer, earlier: [Number?]) -> Number? {

@@ -1,7 +1,7 @@
 // What a candidate's answers can stand for. At each step they may retype an earlier answer from the
 // page, or go on from the value that's still in their calculator.
 import ./choices
-import ./marking { Answer, matches }
+import ./marking { Answer, is_true }
 import ./number { Number }
 import ./ratio { Ratio }
 import ./scheme { Method, Part, Scheme }
@@ -38,11 +38,11 @@ pub spec fn are_meanings(
   values.all_distinct(value => value)
     and values.first() == number.exact(given)
     and (unrounded is not some(kept) or values.has(kept))
-    and (values.has(part.true_value) or not matches(part, answer, part.true_value))
+    and (values.has(part.true_value) or not is_true(part, answer))
     and (every value in values {
       value == number.exact(given)
         or unrounded == value
-        or (value == part.true_value and matches(part, answer, value))
+        or (value == part.true_value and is_true(part, answer))
         or can_reach(part, given, earlier, value)
     })
     and (not has_few_choices(part, earlier) or every value: Number {

@@ -308,7 +308,7 @@ proof fn a_power_is_round(exponent: Int, places: Int) {
   )
 }
 
-proof fn exponents_add(a: Int, b: Int) {
+pub proof fn exponents_add(a: Int, b: Int) {
   require a + b >= 0
 
   claim power_of_ten(a).times(power_of_ten(b)).equals(fraction.whole(big.power(10, a + b)))
@@ -322,7 +322,7 @@ proof fn exponents_add(a: Int, b: Int) {
   }
 }
 
-proof fn powers_keep_order(a: Int, b: Int) {
+pub proof fn powers_keep_order(a: Int, b: Int) {
   claim if a <= b { power_of_ten(a).is_at_most(power_of_ten(b)) }
 
   if a <= b { exponents_add(-a, b) }

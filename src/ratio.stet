@@ -1,6 +1,7 @@
 // Exact fractions of any size. Everything that a person writes is read as one, so that no
 // comparison depends on how a decimal happens to round in binary.
 import big { Integer, Nat }
+import ./decimals
 import ./fraction { Fraction }
 
 // The largest power of ten that can be written. Without it, a few bytes such as 1e999999999 would
@@ -243,8 +244,9 @@ pub fn Ratio.place_of_gap(self, other: Ratio) -> Int {
 pub fn Ratio.is_decimal(self) -> Bool {
   claim result == @value().is_decimal()
 
-  // If any number of places is enough, this one is.
-  @equals(@to_places(@denominator.magnitude.bit_length()))
+  places = @denominator.magnitude.bit_length()
+  proof decimals.a_place_for_each_bit_is_enough(@value(), places)
+  @equals(@to_places(places))
 }
 
 // The power of ten of the first digit that isn't 0, such as 2 for 314 and -2 for 0.05.
