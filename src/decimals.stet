@@ -13,19 +13,14 @@ pub proof fn a_rounding_reaches_its_gap(answer: Fraction, value: Fraction, place
   claim places < gap
   claim if places <= gap - 2 { answer.equals(value.to_places(gap - 2)) }
 
-  distance = answer.minus(value).abs()
   fraction.rounding_moves_at_most_half_a_unit(value, places)
   fraction.equals_are_as_near(value.to_places(places), answer, half_a_unit(places), value)
-  fraction.order_is_transitive(power_of_ten(-gap), distance, half_a_unit(places))
   ranges.powers_keep_order(-places, -gap)
-  fraction.order_is_transitive(power_of_ten(-places), power_of_ten(-gap), half_a_unit(places))
-  prove places < gap
   if places <= gap - 2 {
     more = gap - 2
     units = value.times(power_of_ten(places)).nearest_whole()
     prove answer.top * big.power(10, places) == units * answer.bottom
     more_places_fit(answer, places, units, more)
-    prove not power_of_ten(-more - 1).is_at_most(distance)
     the_nearest_is_the_rounding(answer, value, more, units * big.power(10, more - places))
   }
 }
@@ -39,8 +34,6 @@ proof fn more_places_fit(x: Fraction, places: Int, units: Int, more: Int) {
   require 0 <= places <= more, has_units(x, places, units)
 
   claim has_units(x, more, units * big.power(10, more - places))
-
-  big.exponents_add(10, places, more - places)
 }
 
 proof fn the_nearest_is_the_rounding(answer: Fraction, value: Fraction, places: Int, units: Int) {
@@ -51,9 +44,7 @@ proof fn the_nearest_is_the_rounding(answer: Fraction, value: Fraction, places: 
 
   scale = big.power(10, places)
   error = units * value.bottom - value.top * scale
-  prove error * answer.bottom == answer.minus(value).top * scale
   prove 10 * error.abs() * answer.bottom < value.bottom * answer.bottom
-  prove 10 * error.abs() < value.bottom
   fraction.only_one_whole_is_nearest(value.times(power_of_ten(places)), units)
 }
 
@@ -77,7 +68,6 @@ pub proof fn a_place_for_each_bit_is_enough(x: Fraction, bits: Int) {
     if places >= 0 and x.equals(x.to_places(places)) { x.equals(x.to_places(bits)) }
   } by {
     units = x.times(power_of_ten(places)).nearest_whole()
-    prove has_units(x, places, units)
     the_nearest_is_the_rounding(x, x, bits, units_at(bits, x, places, units))
   }
 }

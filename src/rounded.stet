@@ -106,14 +106,7 @@ proof fn three_figures_are_near(places: Int, answer: Fraction, value: Fraction) 
   if value.top != 0 {
     // The value is at least 100 units of the last place.
     ranges.powers_keep_order(2 - places, value.leading_exponent())
-    hundred_units = fraction.power_of_ten(2 - places)
-    fraction.order_is_transitive(
-      hundred_units,
-      fraction.power_of_ten(value.leading_exponent()),
-      value.abs(),
-    )
     ranges.exponents_add(2 - places, places)
     prove most.is_at_most(value.abs().times(half.percent()))
-    fraction.order_is_transitive(gap, most, value.abs().times(half.percent()))
   }
 }
