@@ -1,10 +1,11 @@
 # Notes
 
 ## Open questions
-- **Should two ditto marks on one line always be refused?** Two forms get past both refusals, and move
-  that candidate's later answers to the wrong parts. In `",",78.5,942,796` the comma is in the name.
-  In `Ben,",",942,796,` a comma at the end fills the row. Both are accepted, as the ticket allows a
-  comma in a name or a full row. Refusing a cell that starts and ends with a comma would catch them.
+- **Should a decision tell namesakes apart by more than their line?** If two candidates called Sam swap
+  lines, and a part has the same reason for both, as a blank does, each gets the other's decision. So
+  can two rows with no name, and if one Sam is deleted, the other can get their decision. That's how the
+  ticket finds a candidate, and nothing in a worksheet shows the change, but it strains rule 11. Names
+  that are all different, as with a candidate number, avoid it.
 
 ## Rules that must always hold
 1. An answer that matches the true value earns its marks, whatever else the candidate wrote.
@@ -23,6 +24,13 @@
    exceptions. No other answer that differs from its value matches by this rule.
 10. In a file that's accepted, each candidate's name and answers come from one line, and nothing
     written in a cell can start a line of the report.
+11. A decision changes only the part that it was made for, and only while that part's reason and worth
+    are as the examiner saw them. It never takes away an earned mark. Rules 3, 4, 7 and 8 are about
+    parts with no decision.
+12. `results` gives a total just when that candidate has no undecided flag. It's their row's sum, and
+    `mark`'s score.
+13. Any worksheet, filled with allowed marks, is accepted for the same files, whatever the names and
+    answers hold.
 
 ## Other rules
 - A blank flags its own part, and each part that uses it directly, unless that one matches the true
@@ -40,9 +48,17 @@
 - A scheme is also refused if it has no parts, defines a name twice, has a given that depends on a
   part, or has a formula that can't be worked out from the true values.
 - Names are case-sensitive. A scheme may define its own `pi`, which replaces the built-in one.
-- A part earns all of its marks or none, and may be worth 0.
+- Unless it's decided, a part earns all of its marks or none. It may be worth 0.
 - A file of answers is refused if a part has no column, a heading is unknown or repeated, a row has
   too many cells, or its quoting is broken, since answers might then be under the wrong parts.
+- A cell that starts and ends with a comma is reported after its row's other signs of a ditto mark, and
+  before too many cells. A worksheet isn't refused for any comma in a cell.
+- A worksheet's headings have to be `review`'s six, in order. Its quotes and carriage returns are read
+  as in a file of answers. A row with too many cells is refused even if they're all empty.
+- A worksheet's first bad row is the one reported, whether its fault is in the CSV or in the decision.
+- Candidates share a name if `review` writes theirs the same, as it does `=A` and `'=A`.
+- A decision's `marks` and `line` may have leading zeros. Its `out of` is compared as text.
+- Giving an option twice is a wrong command line, so no file of decisions is silently left out.
 - A lone carriage return ends a line if the first line ends that way. Otherwise it's ignored at either
   end of a line, and anywhere else in a candidate's row it's refused, even outside quotes.
 - An empty row is skipped. Rows with the same name are marked separately, and a row with no name is
