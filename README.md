@@ -89,7 +89,8 @@ Dee,5,78.5,0,750
 To CSV, all that's between one `"` and the next is one cell, so a stray `"` or a ditto mark can move
 answers to another part or another candidate. A file is refused, with nobody marked, if:
 
-- any cell below the headings holds a line feed or a carriage return, even a name, or
+- any cell below the headings holds a line feed or a carriage return, even a name,
+- any such cell starts and ends with a comma once it's trimmed, as a lone comma does, or
 - a row has fewer cells than there are headings, and one of its answers holds a comma.
 
 Other short rows end in blanks. A quoted name may hold a comma, `"1,244"` in a full row is flagged, and

@@ -62,12 +62,15 @@ spec fn are_read_from(
     and every at, row in rows { is_read_from(candidates[at], row, headings, parts) }
 }
 
-// Whether a row has taken in a line's end, or may have lost cells inside one of its answers.
+// Whether a row has taken in a line's end, or may have lost cells inside another.
 spec fn is_run_together(row: [Text], width: Int) -> Bool {
   opaque
 
   (any cell in row { cell.has('\n') or cell.has('\r') })
     or (row.size < width and any at in 1..row.size { row[at].has(',') })
+    or (any cell in row {
+      unicode.trim(cell).starts_with(",") and unicode.trim(cell).ends_with(",")
+    })
 }
 
 // Whether nobody is lost or invented, and nobody's answer is put under the wrong part.
@@ -150,7 +153,13 @@ fn check_not_run_together(row: [Text], line: Int, width: Int) {
     problem = "this row has only {row.size} cells for {width} headings, and an answer holds a comma"
     fail run_together(line, problem)
   }
+
+  if row.any(cell => has_comma_at_each_end(unicode.trim(cell))) {
+    fail run_together(line, "a cell in this row starts and ends with a comma")
+  }
 }
+
+fn has_comma_at_each_end(cell: Str) -> Bool { cell.starts_with(",") and cell.ends_with(",") }
 
 fn run_together(line: Int, problem: Str) -> Refusal {
   Refusal { line, message: "{problem}; a stray \" or a ditto mark can cause this" }

@@ -56,10 +56,20 @@ test "a line break in any cell is refused at the line where its row starts" {
     == "4: a cell in this row holds a line break; a stray \" or a ditto mark can cause this"
 }
 
-test "a comma is only refused in an answer of a short row" {
+test "a comma inside a cell is only refused in an answer of a short row" {
   expect refusal_of("name,a,b\nAnn,\"1,244\"").starts_with("2: this row has only 2 cells for 3")
   expect refusal_of("name,a,b\n{each("Ann,\"1,244\",", "\"Lee, Ann\"", "\"Lee, Ann\",1")}")
     == "accepted"
+}
+
+test "a cell that starts and ends with a comma is refused, even in a name or a full row" {
+  row = each(`",",2`, `Ann,",",`, `Ann, " , " ,`, `",1,"`, "Ann,1,\"\u{a0},2,\t\"", `Ann,",",1,2`)
+  expect refusal_of("name,a,b\nZoe,1,2\n{row}")
+    == "3: a cell in this row starts and ends with a comma; a stray \" or a ditto mark can cause this"
+}
+
+test "a comma at just one end of a cell is allowed, and so is any in the names' heading" {
+  expect refusal_of("\",\",a,b\n\"Lee,\",\",5\",\"5,\"") == "accepted"
 }
 
 test "any line ending works, and the names' heading can span lines" {

@@ -744,6 +744,10 @@ test "ditto marks that would move answers are refused before anyone is marked" w
       "Ann,5.0,78.5,942,796\n\nBen,\",\",942,796\n",
       "4: this row has only 4 cells for 5 headings, and an answer holds a comma",
     ),
+    (
+      "Ann,5.0,78.5,942,796\nBen,\",\",942,796,\n",
+      "3: a cell in this row starts and ends with a comma",
+    ),
   )
   with_tool(() => {
     write_file("a.csv", "name,radius,area,volume,density\n{rows}")
