@@ -5,11 +5,7 @@ import ./marking { Answer }
 import ./ratio
 import ./scheme { Part, Scheme }
 import ./refusal { Refusal }
-
-// A stray quote, as in 12", only makes that answer unreadable.
-const leniency = csv.Leniency { quotes: :allow_bare, trim_around_quotes: true, allow_lone_cr: true }
-
-const line_break: Str = "a cell in this row holds a line break"
+import ./sheet { cell_at, leniency, line_break, stray_returns, trimmed, trimmed_row }
 
 // `cells` has what they wrote for each part, in the scheme's order.
 pub data Candidate { name: Text, line: Int, cells: List<Text> }
@@ -42,8 +38,6 @@ spec fn is_read_from(candidate: Candidate, row: [Text], headings: [Text], parts:
       }
     }
 }
-
-spec fn trimmed_row(row: [Text]) -> List<Text> { row.map(cell => Text(unicode.trim(cell))) }
 
 // The rows that have something in them, of those below the headings and above the row `end`.
 spec fn filled_rows(table: [List<Text>], end: Int) -> List<List<Text>> {
@@ -91,20 +85,6 @@ pub fn read(text: Str, scheme: Scheme) -> List<Candidate> {
   read_rows(repaired, stray_returns(text, repaired), scheme) catch csv.ParseError(e) {
     fail Refusal { line: e.line, message: "{e.kind.message()}" }
   }
-}
-
-// The numbers of the lines that have a carriage return inside them. Unless such returns are how the
-// file ends its lines, the repair makes them spaces, which would hide that two rows were joined.
-fn stray_returns(text: Str, repaired: Str) -> Set<Int> {
-  var lines = Set<Int>()
-  are_line_endings = repaired.count("\n") > text.count("\n")
-  if are_line_endings { return lines }
-
-  for at, line in text.lines() {
-    if line.trim_chars("\r").has('\r') { _ = lines.add(at + 1) }
-  }
-
-  lines
 }
 
 fn read_rows(text: Str, broken_lines: Set<Int>, scheme: Scheme) -> List<Candidate> {
@@ -179,15 +159,6 @@ fn read_candidate(take row: List<Text>, line: Int, headings: [Text], columns: [I
 
   row.grow_to(headings.size, "")
   Candidate { name: row[0], line, cells: columns.map(at => row[at]) }
-}
-
-// A short row ends in blanks.
-spec fn cell_at(row: [Text], column: Int) -> Text { row.get(column) else "" }
-
-fn trimmed(cells: [Text]) -> List<Text> {
-  claim result == trimmed_row(cells)
-
-  cells.map(cell => Text(unicode.trim(cell)))
 }
 
 // Whether, after the column of names, each part has one column and each column has a part.
