@@ -7,13 +7,24 @@ import ./marking
 import ./refusal { Refusal }
 import ./report
 import ./scheme { Scheme }
+import ./sheet
+import ./worksheet
 
 // Marks multipart numeric answers, with credit for work that follows from an earlier mistake.
 type Command =
-  | check(scheme: cli.File)                    // check a scheme, and list its true values
-  | mark(scheme: cli.File, answers: cli.File)  // mark a CSV file of candidates' answers
+  | check(scheme: cli.File)                              // check a scheme, and list its true values
+  | mark(scheme: cli.File, answers: cli.File)            // mark a CSV file of candidates' answers
+  | review(scheme: cli.File, answers: cli.File, Review)  // print a worksheet of flagged parts
+
+data Review {
+  wrong: Bool,  // list the wrong parts too
+}
 
 Command is cli.Cli
+Review is cli.Cli
+
+// What's printed about a class.
+type Output = report | worksheet(with_wrong: Bool)
 
 data RefusedFile { message: Text }
 
@@ -27,22 +38,39 @@ fn read_scheme(file: cli.File) -> Scheme {
   scheme.read(text) catch e { fail refused(file, e) }
 }
 
-fn mark_file(scheme_file: cli.File, answers_file: cli.File) {
+fn mark_file(scheme_file: cli.File, answers_file: cli.File, output: Output) {
   // Nobody is marked until both files have been accepted, and then it's from what they hold.
-  claim before print_marks(marked_by, class) {
+  claim before print_output(_, marked_by, class) {
     (last scheme.read returned accepted and accepted == marked_by)
       and (last answers.read(_, read_for) returned listed
         and read_for == marked_by
         and listed == class)
   }
 
-  claim never uses Stdout except [print_marks]
-  claim if succeeds { print_marks.calls.size == 1 and print_marks returned _ }
+  claim never uses Stdout except [print_output]
+  claim if succeeds {
+    print_output.calls.size == 1 and print_output(output) returned _
+  }
 
   question = read_scheme(scheme_file)
   text = io.read_text(answers_file.path())
   candidates = answers.read(text, question) catch e { fail refused(answers_file, e) }
-  print_marks(question, candidates)
+  print_output(output, question, candidates)
+}
+
+fn print_output(output: Output, question: Scheme, candidates: [Candidate]) {
+  claim before print_marks(marked_by, class) { marked_by == question and class == candidates }
+  claim before print_worksheet(marked_by, class, with_wrong) {
+    output == :worksheet(with_wrong) and marked_by == question and class == candidates
+  }
+
+  claim never uses Stdout except [print_marks, print_worksheet]
+  claim if succeeds and output is :report { print_marks.calls.size == 1 and print_marks returned _ }
+
+  match output {
+    :report => print_marks(question, candidates)
+    :worksheet(with_wrong) => print_worksheet(question, candidates, with_wrong)
+  }
 }
 
 data Paper { text: Text, needs_review: Bool }
@@ -101,10 +129,24 @@ fn print_papers(question: Scheme, candidates: [Candidate]) -> Int {
   needing_review
 }
 
+fn print_worksheet(question: Scheme, candidates: [Candidate], with_wrong: Bool) {
+  io.with_stdout(add => {
+    add(sheet.line(worksheet.headings))
+    for candidate in candidates { add(worksheet_lines(question, candidate, with_wrong)) }
+  })
+}
+
+fn worksheet_lines(question: Scheme, candidate: Candidate, with_wrong: Bool) -> Text {
+  verdicts = marking.mark(question, candidate.answers())
+  worksheet.rows(question, candidate, verdicts, with_wrong).map(row => row.text()).join("")
+}
+
 fn run(command: Command) {
   match command {
     :check(file) => io.write_stdout(report.true_values(read_scheme(file)))
-    :mark(scheme_file, answers_file) => mark_file(scheme_file, answers_file)
+    :mark(scheme_file, answers_file) => mark_file(scheme_file, answers_file, :report)
+    :review(scheme_file, answers_file, options) =>
+      mark_file(scheme_file, answers_file, :worksheet(options.wrong))
   }
 }
 

@@ -70,7 +70,7 @@ test "a bad scheme is refused before anyone is marked" with scenarios {
   )
   with_tool(() => {
     write_file("bad", text)
-    expect run_command(each("check bad", "mark bad class"))
+    expect run_command(each("check bad", "mark bad class", "review bad class"))
       == CommandResult { exit_code: 1, stderr: message }
   })
 }
@@ -781,5 +781,66 @@ test "a comma is allowed in a name, or in a full row" with scenarios {
       2 candidates marked, 2 to review
 
       """
+  })
+}
+
+const tank_headings: Str = "name,radius,area,volume,density\n"
+const worksheet_headings: Str = "name,line,part,reason,out of,marks\n"
+
+// Runs a command that has to succeed, and returns what it prints.
+fn output_of(command: Str) -> Text {
+  run = run_command(command)
+  expect run.stderr == "" and run.exit_code == 0
+  run.stdout
+}
+
+const four_scripts: Str = """
+  name,radius,area,volume,density
+  Ann,5.0,78.5,942,796
+  Ben,4,50.3,603,1244
+  Cho,,80,960,78.1
+  Eve,4.52,64.3,772,972
+
+  """
+
+const odd_scripts: Str = """
+  "Lee, Kim",5.0,78.5,942,"1,244"
+  =2+2,5",78.5,942,796
+
+  ,5.0,78.5,942
+
+  """
+
+test "review lists each flagged part" with scenarios {
+  with_tool(() => {
+    write_file("a.csv", "{four_scripts}{odd_scripts}")
+    expect output_of("review tank a.csv") == """
+      name,line,part,reason,out of,marks
+      Cho,4,radius,left blank; the true value is 4.99747,2,
+      Cho,4,area,"wrote 80: needs radius, which is blank; the true value is 78.4602",2,
+      Eve,5,area,"wrote 64.3: close to 64.184 from their radius = 4.52, so check their rounding; the true value is 78.4602",2,
+      "Lee, Kim",6,density,"wrote 1,244: can't be read as a number; the true value is 796.582",3,
+      '=2+2,7,radius,"wrote 5"": can't be read as a number; the true value is 4.99747",2,
+      Line 9,9,density,left blank; the true value is 796.582,3,
+
+      """
+  })
+}
+
+test "review always has its headings, and lists wrong parts on request" with scenarios {
+  with_tool(() => {
+    write_file("a.csv", "{tank_headings}Ben,4,50.3,603,1244")
+    expect output_of("review tank a.csv") == worksheet_headings
+    expect output_of("review tank a.csv --wrong")
+      == "{worksheet_headings}Ben,2,radius,wrote 4: expected 4.99747 (within 0.05),2,\n"
+  })
+}
+
+test "review shows names and answers as the report does, and never as a formula" with scenarios {
+  (name, shown) = each(("+A", "'+A"), (" -A", "'-A"), ("@A", "'@A"), ("A=\u{200e}", "A=\u{fffd}"))
+  with_tool(() => {
+    write_file("a.csv", "{tank_headings}{name},5.0,78.5,942,7\t9\u{200e}6")
+    reason = "wrote 7\u{fffd}96: can't be read as a number; the true value is 796.582"
+    expect output_of("review tank a.csv") == "{worksheet_headings}{shown},2,density,{reason},3,\n"
   })
 }

@@ -56,13 +56,17 @@ spec fn score_text(name: [u8], parts: [Part], verdicts: [Verdict]) -> [u8] {
   text + ", with " + decimal_with_commas(flagged) + " " + noun + " flagged for review"
 }
 
-fn shown_name(candidate: Candidate) -> Text {
+pub fn shown_name(candidate: Candidate) -> Text {
   // A name can't start a line of its own, to forge a score.
   claim not result.has('\n')
 
   name = if candidate.name.is_empty() { "Line {candidate.line}" } else { candidate.name }
   printf.replace_control_chars(name)
 }
+
+// Text as a paper's table shows it. That leaves out some invisible marks that a name keeps as
+// U+FFFD.
+pub fn shown_cell(text: Str) -> Text { unicode.format_table([[text]], []).trim_suffix("\n") }
 
 fn part_rows(scheme: Scheme, candidate: Candidate, verdicts: [Verdict]) -> List<List<Text>> {
   claim result.size == scheme.parts.size
@@ -107,7 +111,7 @@ fn label(verdict: Verdict) -> Str {
   }
 }
 
-fn reason(scheme: Scheme, candidate: Candidate, position: Size, verdict: Verdict) -> Text {
+pub fn reason(scheme: Scheme, candidate: Candidate, position: Size, verdict: Verdict) -> Text {
   part = scheme.parts[position]
   cell = candidate.cells[position]
   truth = show(part, part.true_value)
