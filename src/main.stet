@@ -6,6 +6,7 @@ import ./answers { Candidate }
 import ./marking
 import ./refusal { Refusal }
 import ./report
+import ./results
 import ./scheme { Scheme }
 import ./sheet
 import ./worksheet
@@ -15,6 +16,7 @@ type Command =
   | check(scheme: cli.File)                              // check a scheme, and list its true values
   | mark(scheme: cli.File, answers: cli.File)            // mark a CSV file of candidates' answers
   | review(scheme: cli.File, answers: cli.File, Review)  // print a worksheet of flagged parts
+  | results(scheme: cli.File, answers: cli.File)         // print everyone's marks and total as CSV
 
 data Review {
   wrong: Bool,  // list the wrong parts too
@@ -24,7 +26,7 @@ Command is cli.Cli
 Review is cli.Cli
 
 // What's printed about a class.
-type Output = report | worksheet(with_wrong: Bool)
+type Output = report | worksheet(with_wrong: Bool) | results
 
 data RefusedFile { message: Text }
 
@@ -60,16 +62,18 @@ fn mark_file(scheme_file: cli.File, answers_file: cli.File, output: Output) {
 
 fn print_output(output: Output, question: Scheme, candidates: [Candidate]) {
   claim before print_marks(marked_by, class) { marked_by == question and class == candidates }
+  claim before print_results(marked_by, class) { marked_by == question and class == candidates }
   claim before print_worksheet(marked_by, class, with_wrong) {
     output == :worksheet(with_wrong) and marked_by == question and class == candidates
   }
 
-  claim never uses Stdout except [print_marks, print_worksheet]
+  claim never uses Stdout except [print_marks, print_worksheet, print_results]
   claim if succeeds and output is :report { print_marks.calls.size == 1 and print_marks returned _ }
 
   match output {
     :report => print_marks(question, candidates)
     :worksheet(with_wrong) => print_worksheet(question, candidates, with_wrong)
+    :results => print_results(question, candidates)
   }
 }
 
@@ -141,12 +145,24 @@ fn worksheet_lines(question: Scheme, candidate: Candidate, with_wrong: Bool) -> 
   worksheet.rows(question, candidate, verdicts, with_wrong).map(row => row.text()).join("")
 }
 
+fn print_results(question: Scheme, candidates: [Candidate]) {
+  io.with_stdout(add => {
+    add(sheet.line(results.headings(question)))
+    for candidate in candidates { add(results_line(question, candidate)) }
+  })
+}
+
+fn results_line(question: Scheme, candidate: Candidate) -> Text {
+  sheet.line(results.row(question, candidate, marking.mark(question, candidate.answers())))
+}
+
 fn run(command: Command) {
   match command {
     :check(file) => io.write_stdout(report.true_values(read_scheme(file)))
     :mark(scheme_file, answers_file) => mark_file(scheme_file, answers_file, :report)
     :review(scheme_file, answers_file, options) =>
       mark_file(scheme_file, answers_file, :worksheet(options.wrong))
+    :results(scheme_file, answers_file) => mark_file(scheme_file, answers_file, :results)
   }
 }
 

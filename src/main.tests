@@ -70,7 +70,7 @@ test "a bad scheme is refused before anyone is marked" with scenarios {
   )
   with_tool(() => {
     write_file("bad", text)
-    expect run_command(each("check bad", "mark bad class", "review bad class"))
+    expect run_command(each("check bad", "mark bad class", "review bad class", "results bad class"))
       == CommandResult { exit_code: 1, stderr: message }
   })
 }
@@ -842,5 +842,32 @@ test "review shows names and answers as the report does, and never as a formula"
     write_file("a.csv", "{tank_headings}{name},5.0,78.5,942,7\t9\u{200e}6")
     reason = "wrote 7\u{fffd}96: can't be read as a number; the true value is 796.582"
     expect output_of("review tank a.csv") == "{worksheet_headings}{shown},2,density,{reason},3,\n"
+  })
+}
+
+test "results gives a total to each candidate who has no flag" with scenarios {
+  with_tool(() => {
+    write_file("a.csv", "{four_scripts}{odd_scripts}")
+    expect output_of("results tank a.csv") == """
+      name,radius,area,volume,density,total marks
+      Ann,2,2,1,3,8
+      Ben,0,2,1,3,6
+      Cho,?,?,1,0,?
+      Eve,0,?,1,3,?
+      "Lee, Kim",2,2,1,?,?
+      '=2+2,?,2,1,3,?
+      Line 9,2,2,1,?,?
+
+      """
+  })
+}
+
+test "results keeps the scheme's order, and a flag that's worth 0 holds up a total" with scenarios {
+  with_tool(() => {
+    write_file("two", "part b = 1\nexact\nmarks 0\npart a = 2\nexact\nmarks 1500")
+    write_file("a.csv", "name,a,b\n")
+    expect output_of("results two a.csv") == "name,b,a,total marks\n"
+    write_file("a.csv", "name,a,b\nAnn,2,\nBen,2,1")
+    expect output_of("results two a.csv") == "name,b,a,total marks\nAnn,?,1500,?\nBen,0,1500,1500\n"
   })
 }

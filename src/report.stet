@@ -77,7 +77,7 @@ fn part_rows(scheme: Scheme, candidate: Candidate, verdicts: [Verdict]) -> List<
   var rows = List<List<Text>>()
   for at, part in scheme.parts {
     verdict = verdicts[at]
-    earned = if verdict is :flagged(_) { "?" } else { "{score.earned_by(part, verdict)}" }
+    earned = shown_marks(part, verdict)
     why = reason(scheme, candidate, at, verdict)
     rows.push(["  {part.name}", candidate.cells[at], "{earned}/{part.marks}", label(verdict), why])
   }
@@ -96,6 +96,10 @@ spec fn is_row_for(row: [Text], part: Part, cell: Str, verdict: Verdict) -> Bool
     :wrong(_) => row[2] == "0/" + worth and row[3] == "wrong"
     :flagged(_) => row[2] == "?/" + worth and row[3] == "FLAGGED"
   }
+}
+
+pub fn shown_marks(part: Part, verdict: Verdict) -> Text {
+  if verdict is :flagged(_) { "?" } else { "{score.earned_by(part, verdict)}" }
 }
 
 fn marks(count: Int) -> Text { count.with_noun("mark", "marks") }
