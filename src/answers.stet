@@ -6,9 +6,11 @@ import ./ratio
 import ./scheme { Part, Scheme }
 import ./refusal { Refusal }
 import ./sheet { cell_at, leniency, line_break, stray_returns, trimmed, trimmed_row }
+import ./syntax { Marks }
 
-// `cells` has what they wrote for each part, in the scheme's order.
-pub data Candidate { name: Text, line: Int, cells: List<Text> }
+// `cells` has what they wrote for each part, in the scheme's order. `decided` has the marks that an
+// examiner gave, by the part's position.
+pub data Candidate { name: Text, line: Int, cells: List<Text>, decided: Map<Size, Marks> = Map() }
 
 pub fn Candidate.answers(self) -> List<Answer> {
   claim result.size == @cells.size and every at, cell in @cells { result[at] == read_answer(cell) }
@@ -31,6 +33,7 @@ spec fn is_read_from(candidate: Candidate, row: [Text], headings: [Text], parts:
 
   row.size <= headings.size
     and candidate.name == cell_at(row, 0)
+    and candidate.decided.is_empty()
     and candidate.cells.size == parts.size
     and every at, part in parts {
       every column in 1..headings.size {
@@ -148,7 +151,9 @@ fn run_together(line: Int, problem: Str) -> Refusal {
 fn read_candidate(take row: List<Text>, line: Int, headings: [Text], columns: [Int]) -> Candidate {
   claim fails == (old row.size > headings.size)
   claim if succeeds {
-    result.name == cell_at(old row, 0) and result.cells == columns.map(at => cell_at(old row, at))
+    result.decided.is_empty()
+      and result.name == cell_at(old row, 0)
+      and result.cells == columns.map(at => cell_at(old row, at))
   }
 
   // An extra comma, as in 1,500, moves every later answer under the wrong part.

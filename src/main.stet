@@ -3,7 +3,7 @@ import cli
 import io
 import system
 import ./answers { Candidate }
-import ./marking
+import ./decisions
 import ./refusal { Refusal }
 import ./report
 import ./results
@@ -80,12 +80,12 @@ fn print_output(output: Output, question: Scheme, candidates: [Candidate]) {
 data Paper { text: Text, needs_review: Bool }
 
 fn paper_of(question: Scheme, candidate: Candidate) -> Paper {
-  claim if marking.mark(question, candidate.answers()) returns verdicts {
+  claim if decisions.final_verdicts(question, candidate) returns verdicts {
     result.text == report.marked_paper(question, candidate, verdicts) + "\n"
       and result.needs_review == any verdict in verdicts { verdict is :flagged(_) }
   }
 
-  verdicts = marking.mark(question, candidate.answers())
+  verdicts = decisions.final_verdicts(question, candidate)
   Paper {
     text: "{report.marked_paper(question, candidate, verdicts)}\n",
     needs_review: verdicts.any(verdict => verdict is :flagged(_)),
@@ -141,7 +141,7 @@ fn print_worksheet(question: Scheme, candidates: [Candidate], with_wrong: Bool) 
 }
 
 fn worksheet_lines(question: Scheme, candidate: Candidate, with_wrong: Bool) -> Text {
-  verdicts = marking.mark(question, candidate.answers())
+  verdicts = decisions.final_verdicts(question, candidate)
   worksheet.rows(question, candidate, verdicts, with_wrong).map(row => row.text()).join("")
 }
 
@@ -153,7 +153,7 @@ fn print_results(question: Scheme, candidates: [Candidate]) {
 }
 
 fn results_line(question: Scheme, candidate: Candidate) -> Text {
-  sheet.line(results.row(question, candidate, marking.mark(question, candidate.answers())))
+  sheet.line(results.row(question, candidate, decisions.final_verdicts(question, candidate)))
 }
 
 fn run(command: Command) {

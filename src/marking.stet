@@ -4,6 +4,7 @@ import ./meanings
 import ./number { Fault, Number }
 import ./ratio { Ratio }
 import ./scheme { Part, Scheme, Working }
+import ./syntax { Marks }
 
 pub type Answer = number(Ratio) | blank | unreadable
 
@@ -11,14 +12,17 @@ pub type Answer = number(Ratio) | blank | unreadable
 // `close` has what its formula gives from the written answers.
 pub type Flag = blank | unreadable | missing(Size) | impossible(Fault) | close(Number)
 
-// The Number is what the part's formula gives from the candidate's own earlier answers.
+// The Number is what the part's formula gives from the candidate's own earlier answers. `decided`
+// has the marks that an examiner gave, and the verdict that they were shown.
 pub type Verdict =
   | correct
   | follows_through(Number)
   | follows_unrounded(Number)
   | wrong(Number)
   | flagged(Flag)
+  | decided(Marks, Verdict)
 
+// Whether the scheme itself awards the marks.
 pub fn Verdict.earns_marks(self) -> Bool {
   self is :correct | :follows_through(_) | :follows_unrounded(_)
 }
@@ -73,6 +77,9 @@ pub fn mark(scheme: Scheme, answers: [Answer]) -> List<Verdict> {
       result[at].earns_marks()
     }
   }
+
+  // Only an examiner decides a part.
+  claim every verdict in result { verdict is not :decided(_, _) }
 
   // Unless it's close, a part goes to a human just when it has no number, or nothing to be compared
   // with.
@@ -192,7 +199,7 @@ pub fn first_verdicts(scheme: Scheme, answers: [Answer], unrounded: [Number?]) -
 
   // A wrong answer is compared with what follows from the numbers written, and none is close yet.
   claim every at, part in scheme.parts {
-    result[at] is not :flagged(:close(_))
+    result[at] is not :flagged(:close(_)) | :decided(_, _)
       and if result[at] is :wrong(own) { own_working(part, answers) == :value(own) }
   }
 
@@ -216,7 +223,7 @@ fn judge(part: Part, answer: Answer, written: [Number?], unrounded: [Number?]) -
   claim (result is :flagged(_))
     == (result is not :correct
       and (answer is not :number(_) or part.method.work_out(written) is not :value(_)))
-  claim result is not :flagged(:close(_))
+  claim result is not :flagged(:close(_)) | :decided(_, _)
   claim if result is :wrong(own) { part.method.work_out(written) == :value(own) }
 
   given = match answer {

@@ -38,6 +38,7 @@ fn outline(scheme: Scheme, row: Str) -> Text {
       :flagged(:missing(at)) => "missing({at})"
       :flagged(:impossible(fault)) => "impossible({fault})"
       :flagged(:close(_)) => "close"
+      :decided(_, _) => "decided"
     })
     .join(" ")
 }

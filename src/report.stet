@@ -95,6 +95,7 @@ spec fn is_row_for(row: [Text], part: Part, cell: Str, verdict: Verdict) -> Bool
       row[2] == worth + "/" + worth and row[3] == "follow-through"
     :wrong(_) => row[2] == "0/" + worth and row[3] == "wrong"
     :flagged(_) => row[2] == "?/" + worth and row[3] == "FLAGGED"
+    :decided(given, _) => row[2] == signed_decimal(given) + "/" + worth and row[3] == "decided"
   }
 }
 
@@ -112,6 +113,7 @@ fn label(verdict: Verdict) -> Str {
     :follows_through(_) | :follows_unrounded(_) => "follow-through"
     :wrong(_) => "wrong"
     :flagged(_) => "FLAGGED"
+    :decided(_, _) => "decided"
   }
 }
 
@@ -135,6 +137,7 @@ pub fn reason(scheme: Scheme, candidate: Candidate, position: Size, verdict: Ver
     :flagged(flag) => {
       "{flag_reason(scheme, candidate, part, flag, their_values)}; the true value is {truth}"
     }
+    :decided(_, undecided) => reason(scheme, candidate, position, undecided)
   }
 }
 

@@ -20,7 +20,7 @@ pub fn rows(
 ) -> List<Row> {
   var listed = List<Row>()
   for at, verdict in verdicts {
-    if verdict is :flagged(_) or (with_wrong and verdict is :wrong(_)) {
+    if verdict is :flagged(_) | :decided(_, _) or (with_wrong and verdict is :wrong(_)) {
       listed.push(row_for(scheme, candidate, at, verdict))
     }
   }
@@ -36,7 +36,7 @@ pub fn row_for(scheme: Scheme, candidate: Candidate, position: Size, verdict: Ve
     part: part.name,
     reason: reason(scheme, candidate, position, verdict),
     out_of: "{part.marks}",
-    marks: "",
+    marks: if verdict is :decided(marks, _) { "{marks}" } else { "" },
   }
 }
 
