@@ -1,6 +1,8 @@
 // The worksheet: CSV with a row for each part that an examiner may decide.
+import csv
 import ./answers { Candidate }
 import ./marking { Verdict }
+import ./refusal { Refusal }
 import ./report
 import ./scheme { Scheme }
 import ./sheet
@@ -50,4 +52,63 @@ fn reason(scheme: Scheme, candidate: Candidate, position: Size, verdict: Verdict
   cell = candidate.cells[position]
   why = report.reason(scheme, candidate, position, verdict)
   report.shown_cell(if cell.is_empty() { why } else { "wrote {cell}: {why}" })
+}
+
+// A row that has marks, and its line in the worksheet.
+pub data Entry { line: Int, row: Row }
+
+// If there's a fault, `entries` has those above it, since one of them may be the first bad row.
+pub data Filled { entries: List<Entry>, fault: Refusal? = none }
+
+pub fn read(text: Str) -> Filled {
+  repaired = csv.repair(text, ',', sheet.leniency)
+  var entries = List<Entry>()
+  read_entries(repaired, sheet.stray_returns(text, repaired), edit entries) catch e {
+    fault = match e {
+      csv.ParseError(error) => Refusal { line: error.line, message: "{error.kind.message()}" }
+      Refusal(problem) => problem
+    }
+
+    return Filled { entries, fault }
+  }
+
+  Filled { entries }
+}
+
+fn read_entries(text: Str, broken_lines: Set<Int>, edit entries: List<Entry>) {
+  var reader = csv.reader(text, ',')
+  if not reader.next() or sheet.trimmed(reader.row) != headings {
+    fail Refusal { line: reader.line, message: "expected the headings {headings.join(",")}" }
+  }
+
+  check_cells(reader.row, reader.line, broken_lines)
+  while reader.next() {
+    check_cells(reader.row, reader.line, broken_lines)
+    row = read_row(reader.row)
+    if not row.marks.is_empty() { entries.push(Entry { line: reader.line, row }) }
+  }
+}
+
+fn check_cells(cells: [Text], line: Int, broken_lines: Set<Int>) {
+  if broken_lines.has(line) or cells.any(cell => cell.has('\n') or cell.has('\r')) {
+    fail Refusal { line, message: sheet.line_break }
+  }
+
+  if cells.size > headings.size {
+    message = "this row has {cells.size} cells, but there are only {headings.size} headings"
+    fail Refusal { line, message }
+  }
+}
+
+fn read_row(written: [Text]) -> Row {
+  var cells = sheet.trimmed(written)
+  cells.grow_to(headings.size, "")
+  Row {
+    name: cells[0],
+    line: cells[1],
+    part: cells[2],
+    reason: cells[3],
+    out_of: cells[4],
+    marks: cells[5],
+  }
 }
