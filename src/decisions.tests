@@ -24,3 +24,66 @@ test "a decided part gets the marks given, and the parts after it stay as they w
   expect results.row(tank(), cho, verdicts) == ["Cho", "?", "2", "?", "1", "?"]
   expect worksheet.rows(tank(), cho, verdicts, false).map(row => row.marks) == ["", "2", "", "1"]
 }
+
+const scripts: Str = """
+  Ann,5.0,78.5,942,796
+  Ben,4,50.3,603,1244
+  Sam,5.0,78.5,942
+  Sam,5.0,78.5,942
+  =A,5.0,78.5,942
+  '=A,5.0,78.5,942
+  """
+
+const bens_reason: Str = "wrote 4: expected 4.99747 (within 0.05)"
+const no_density: Str = "density,left blank; the true value is 796.582,3"
+
+// Each decision as LINE/PART=MARKS, or else the refusal.
+fn outcome_of(rows: Str) -> Text {
+  text = "name,line,part,reason,out of,marks\n{rows}"
+  class = read(text, tank(), class_of(scripts)) catch e { return "{e.line}: {e.message}" }
+  class.flat_map(each => each.decided.map((at, marks) => "{each.line}/{at}={marks}")).join(" ")
+}
+
+test "a name that isn't shared is found whatever its line" {
+  expect outcome_of("Ben,{each("3", "2", "", "x")},radius,{bens_reason},2,1") == "3/0=1"
+}
+
+test "candidates whose names are written the same are told apart by their lines" {
+  expect outcome_of("Sam,5,{no_density},1\n'=A,7,{no_density},2\n'=A,6,{no_density},0")
+    == "5/3=1 6/3=0 7/3=2"
+  line = each("3", "9", "", "+4")
+  expect outcome_of("Sam,{line},{no_density},1")
+    == "2: several candidates are called \"Sam\", but none is on line \"{line}\""
+}
+
+test "marks are just digits, and at most the part's worth" {
+  expect outcome_of("Ben,3,radius,{bens_reason},2,{"0".repeat(each(0, 1, 30))}2") == "3/0=2"
+  marks =
+    each("3", "-0", "+1", "1.0", "1e0", "1 1", "?", "\u{661}", "4294967297", "18446744073709551617")
+  expect outcome_of("Ben,3,radius,{bens_reason},2,{marks}")
+    == "2: expected a whole number of marks from 0 to 2, not \"{marks}\""
+}
+
+test "a row is refused for its first fault" {
+  (row, message) = each(
+    ("ben,3,depth,old,9,x", "no candidate is called \"ben\""),
+    ("Ben,3,depth,old,9,x", "\"depth\" isn't a part of the scheme"),
+    ("Ann,2,area,old,9,x", "Ann's area already earns its marks, so it can't be decided"),
+    ("Ben,3,area,old,9,x", "Ben's area already earns its marks, so it can't be decided"),
+    ("Ben,3,volume,old,9,x", "Ben's volume already earns its marks, so it can't be decided"),
+    (
+      "Ben,3,radius,old,2,x",
+      "this decision is out of date, as the reason is now \"{bens_reason}\"",
+    ),
+    ("Ben,3,radius,{bens_reason},9,x", "this decision is out of date, as radius is now out of 2"),
+    ("Ben,3,radius,{bens_reason},2,x", "expected a whole number of marks from 0 to 2, not \"x\""),
+    ("Ben,9,radius,{bens_reason},2,1", "this is a second decision on Ben's radius"),
+  )
+  expect outcome_of("Ben,3,radius,{bens_reason},2,1\n{row}") == "3: {message}"
+}
+
+test "the first bad row is reported, and one with no marks isn't a decision" {
+  broken = each("\"open", ",,,,,,,", "\"a\nb\"")
+  expect outcome_of("Zoe,,,,,\nYan,,,,,1\n{broken}") == "3: no candidate is called \"Yan\""
+  expect outcome_of("{broken}\nYan,,,,,1").starts_with("2: ")
+}
