@@ -1,4 +1,4 @@
-// The command. It reads both files before it marks anyone, so a refusal never leaves half a report.
+// The command. It reads every file before it prints marks, so a refusal never leaves half a report.
 import cli
 import io
 import system
@@ -13,16 +13,27 @@ import ./worksheet
 
 // Marks multipart numeric answers, with credit for work that follows from an earlier mistake.
 type Command =
-  | check(scheme: cli.File)                              // check a scheme, and list its true values
-  | mark(scheme: cli.File, answers: cli.File)            // mark a CSV file of candidates' answers
-  | review(scheme: cli.File, answers: cli.File, Review)  // print a worksheet of flagged parts
-  | results(scheme: cli.File, answers: cli.File)         // print everyone's marks and total as CSV
+  | check(scheme: cli.File)  // check a scheme, and list its true values
+  | mark(Files)              // mark a CSV file of candidates' answers
+  | review(Files, Review)    // print a CSV worksheet of the flagged parts
+  | results(Files)           // print everyone's marks and total as CSV
+
+data Files {
+  scheme: cli.File,
+  answers: cli.File,
+  decisions: cli.File?,  // a worksheet from review, with marks filled in
+}
 
 data Review {
   wrong: Bool,  // list the wrong parts too
 }
 
 Command is cli.Cli
+
+Files is cli.Cli {
+  scheme as "SCHEME", answers as "ANSWERS", decisions as "--decisions FILE"
+}
+
 Review is cli.Cli
 
 // What's printed about a class.
@@ -40,13 +51,20 @@ fn read_scheme(file: cli.File) -> Scheme {
   scheme.read(text) catch e { fail refused(file, e) }
 }
 
-fn mark_file(scheme_file: cli.File, answers_file: cli.File, output: Output) {
-  // Nobody is marked until both files have been accepted, and then it's from what they hold.
+fn mark_files(given: Files, output: Output) {
+  // No marks are printed until every file has been accepted, and then it's from what they hold.
   claim before print_output(_, marked_by, class) {
     (last scheme.read returned accepted and accepted == marked_by)
       and (last answers.read(_, read_for) returned listed
         and read_for == marked_by
-        and listed == class)
+        and if given.decisions is none {
+          listed == class
+        } else {
+          last decisions.read(_, checked_by, undecided) returned decided
+            and checked_by == marked_by
+            and undecided == listed
+            and decided == class
+        })
   }
 
   claim never uses Stdout except [print_output]
@@ -54,9 +72,14 @@ fn mark_file(scheme_file: cli.File, answers_file: cli.File, output: Output) {
     print_output.calls.size == 1 and print_output(output) returned _
   }
 
-  question = read_scheme(scheme_file)
-  text = io.read_text(answers_file.path())
-  candidates = answers.read(text, question) catch e { fail refused(answers_file, e) }
+  question = read_scheme(given.scheme)
+  text = io.read_text(given.answers.path())
+  var candidates = answers.read(text, question) catch e { fail refused(given.answers, e) }
+  if given.decisions is some(file) {
+    filled = io.read_text(file.path())
+    candidates = decisions.read(filled, question, candidates) catch e { fail refused(file, e) }
+  }
+
   print_output(output, question, candidates)
 }
 
@@ -159,15 +182,17 @@ fn results_line(question: Scheme, candidate: Candidate) -> Text {
 fn run(command: Command) {
   match command {
     :check(file) => io.write_stdout(report.true_values(read_scheme(file)))
-    :mark(scheme_file, answers_file) => mark_file(scheme_file, answers_file, :report)
-    :review(scheme_file, answers_file, options) =>
-      mark_file(scheme_file, answers_file, :worksheet(options.wrong))
-    :results(scheme_file, answers_file) => mark_file(scheme_file, answers_file, :results)
+    :mark(given) => mark_files(given, :report)
+    :review(given, options) => mark_files(given, :worksheet(options.wrong))
+    :results(given) => mark_files(given, :results)
   }
 }
 
 fn main() -> u8 {
-  command = cli.read<Command>("followthrough") catch e { return cli.report(e) }
+  command = cli.read<Command>("followthrough", reject_repeats: true) catch e {
+    return cli.report(e)
+  }
+
   run(command) catch e {
     return match e {
       RefusedFile(file) => io.report(1, "{system.unquoted_line(file.message)}")
