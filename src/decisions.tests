@@ -1,6 +1,7 @@
+import sim
 import ./report
 import ./results
-import ./worksheet
+import ./sheet
 
 const tank_scheme: Str = embed "../examples/tank.scheme"
 
@@ -86,4 +87,78 @@ test "the first bad row is reported, and one with no marks isn't a decision" {
   broken = each("\"open", ",,,,,,,", "\"a\nb\"")
   expect outcome_of("Zoe,,,,,\nYan,,,,,1\n{broken}") == "3: no candidate is called \"Yan\""
   expect outcome_of("{broken}\nYan,,,,,1").starts_with("2: ")
+}
+
+// What can upset CSV, a spreadsheet, trimming or the report, and some ordinary text.
+const pieces: List<Text> = [
+  "5",
+  "4",
+  "80",
+  "/",
+  "A",
+  "Line 3",
+  ",",
+  "\"",
+  "'",
+  "=",
+  "-",
+  "\\",
+  " ",
+  "\t",
+  "\u{0}",
+  "\u{85}",
+  "\u{a0}",
+  "\u{200e}",
+  "\u{2028}",
+  "\u{202e}",
+  "\u{feff}",
+  "\u{fffd}",
+]
+
+type Cell = List<u8> where it.size <= 4
+type Class = List<[Cell; 5]> where it.size <= 5
+
+fn typed(cell: Cell) -> Text { cell.map(pick => pieces[Int(pick) % pieces.size]).join("") }
+
+test "a filled worksheet is accepted whatever the cells hold, and changes just its own parts" (
+  drawn: Class,
+  copies: Bool,
+) {
+  written = drawn.map(cells => sheet.line(cells.map(cell => typed(cell)))).join("")
+  class = class_of(written.repeat(if copies { 2 } else { 1 })) catch e {
+    expect e.message.contains("starts and ends with a comma")
+    return
+  }
+
+  // The examiner fills in some rows, and leaves them in any order.
+  question = tank()
+  var lines = List<Text>(), expected = List<List<Verdict>>()
+  for candidate in class {
+    var verdicts = marking.mark(question, candidate.answers())
+    for row in worksheet.rows(question, candidate, verdicts, true) {
+      at = question.parts.find_where(part => part.name == row.part) else panic("it's a part")
+      marks = Marks(Sim.below(Int(question.parts[at].marks) + 1))
+      is_filled = Sim.below(4) < 3
+      if is_filled { verdicts[at] = :decided(marks, copy verdicts[at]) }
+      filled = worksheet.Row { ..row, marks: if is_filled { "{marks}" } else { "" } }
+      lines.insert(Sim.below(lines.size + 1), filled.text())
+    }
+
+    expected.push(verdicts)
+  }
+
+  decided = read(sheet.line(worksheet.headings) + lines.join(""), question, class)
+  expect decided.map(candidate => final_verdicts(question, candidate)) == expected
+  for at, candidate in decided { expect_totals_agree(question, candidate, expected[at]) }
+}
+
+fn expect_totals_agree(question: Scheme, candidate: Candidate, verdicts: [Verdict]) {
+  cells = results.row(question, candidate, verdicts)
+  score_line = report.marked_paper(question, candidate, verdicts).lines()[0]
+  if cells[1..5].has("?") {
+    expect cells[5] == "?" and score_line.ends_with("flagged for review")
+  } else {
+    sum = cells[1..5].sum(cell => cell.to_int() else panic("it's a number"))
+    expect cells[5] == "{sum}" and score_line.ends_with(": {sum} of 8")
+  }
 }

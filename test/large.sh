@@ -116,3 +116,25 @@ awk 'BEGIN {
 "$PROGRAM" mark triangle class > out
 expect_count 1 '^c3: 5 of 5$'
 expect_count 19999 ': 4 of 5$'
+
+# Gives 1 mark to every flagged or wrong part, and leaves the results in `out`.
+decide_all() {
+  "$PROGRAM" review "$1" "$2" --wrong > blank
+  sed '2,$s/$/1/' blank > filled
+  "$PROGRAM" review "$1" "$2" --decisions filled > out
+  cmp filled out
+  "$PROGRAM" results "$1" "$2" --decisions filled > out
+}
+
+# All but one of that class have a decision, first with their own names and then with the same one.
+decide_all triangle class
+expect_count 20000 '^c[0-9]*,1,2,2,5$'
+sed 's/^c[0-9]*,/Sam,/' class > namesakes
+decide_all triangle namesakes
+expect_count 20000 '^Sam,1,2,2,5$'
+"$PROGRAM" mark triangle namesakes --decisions filled > out
+expect_count 20000 '^Sam: 5 of 5$'
+
+# One candidate has 20,000 decisions.
+decide_all flips paper
+expect_count 1 '^Ann,[1,]*,20000$'
