@@ -93,6 +93,12 @@ fn print_output(output: Output, question: Scheme, candidates: [Candidate]) {
   claim never uses Stdout except [print_marks, print_worksheet, print_results]
   claim if succeeds and output is :report { print_marks.calls.size == 1 and print_marks returned _ }
 
+  claim if succeeds and output is :results {
+    print_results.calls.size == 1 and print_results returned _
+  }
+
+  claim print_marks.calls.size + print_worksheet.calls.size + print_results.calls.size == 1
+
   match output {
     :report => print_marks(question, candidates)
     :worksheet(with_wrong) => print_worksheet(question, candidates, with_wrong)
@@ -169,6 +175,12 @@ fn worksheet_lines(question: Scheme, candidate: Candidate, with_wrong: Bool) -> 
 }
 
 fn print_results(question: Scheme, candidates: [Candidate]) {
+  claim if succeeds {
+    io.printed()
+      == sheet.line(results.headings(question)).bytes
+        + candidates.flat_map(candidate => results_line(question, candidate).bytes)
+  }
+
   io.with_stdout(add => {
     add(sheet.line(results.headings(question)))
     for candidate in candidates { add(results_line(question, candidate)) }
@@ -176,6 +188,10 @@ fn print_results(question: Scheme, candidates: [Candidate]) {
 }
 
 fn results_line(question: Scheme, candidate: Candidate) -> Text {
+  claim if decisions.final_verdicts(question, candidate) returns verdicts {
+    result == sheet.line(results.row(question, candidate, verdicts))
+  }
+
   sheet.line(results.row(question, candidate, decisions.final_verdicts(question, candidate)))
 }
 

@@ -44,6 +44,8 @@ pub fn row_for(scheme: Scheme, candidate: Candidate, position: Size, verdict: Ve
 
 // The apostrophe stops a spreadsheet from running the name as a formula.
 pub fn name_of(candidate: Candidate) -> Text {
+  claim result.get(0) is not some('=' | '+' | '-' | '@')
+
   name = report.shown_name(candidate)
   if name.get(0) is some('=' | '+' | '-' | '@') { "'{name}" } else { name }
 }
