@@ -24,8 +24,73 @@ Cho: 1 of 8, with 4 marks flagged for review
   density  78.1  0/3  wrong           expected 796.582, or 781.25 from their volume = 960 (within 1%)
 ```
 
-It exits with 0 once everyone is marked, even if some parts are flagged, with 1 if the scheme or the
-answers are refused, and with 2 for a wrong command line or a file that can't be read.
+It exits with 0 once everyone is marked, even if some parts are flagged, with 1 if the scheme, the
+answers or the decisions are refused, and with 2 for a wrong command line or a file that can't be read.
+
+## From flags to final results
+
+**1. Print a worksheet.** It's CSV, with a row for each flagged part. Add `--wrong` to list the wrong
+parts too, for method marks and appeals.
+
+    tmp/followthrough review examples/tank.scheme examples/tank.csv > decisions.csv
+
+**2. Fill in `marks`,** in a spreadsheet or an editor, with a whole number from 0 to `out of`. Leave the
+other cells as they are. Rows can be reordered or deleted, and one with empty `marks` is ignored. Here
+Cho's parts are decided, and Dee's is left for later:
+
+```
+name,line,part,reason,out of,marks
+Cho,4,radius,left blank; the true value is 4.99747,2,0
+Cho,4,area,"wrote 80: needs radius, which is blank; the true value is 78.4602",2,1
+Dee,5,density,"wrote 750: can't be worked out from their volume = 0, as it divides by zero; the true value is 796.582",3,
+```
+
+**3. Print the results.** An undecided flag shows `?`, even if it's worth 0, and so does that
+candidate's total.
+
+    tmp/followthrough results examples/tank.scheme examples/tank.csv --decisions decisions.csv
+
+```
+name,radius,area,volume,density,total marks
+Ann,2,2,1,3,8
+Ben,0,2,1,3,6
+Cho,0,1,1,0,2
+Dee,2,2,0,?,?
+```
+
+**4. Go on until no `?` is left.** `mark` and `review` take `--decisions` too. `mark` shows such a part
+as `decided`, and counts its marks in the score. `review` prints a new worksheet with the decisions so
+far filled in. **Save it under another name,** as `> decisions.csv` would empty that file before it's
+read.
+
+A decision changes only its own part's marks. Other parts' verdicts, follow-through and doubt stay as
+they were.
+
+A name is written as the report shows it, with `'` before a leading `=`, `+`, `-` or `@`, so that a
+spreadsheet won't run it. A decision finds its candidate by that name, so the answers can be sorted or
+added to. Only where several share a name does `line`, their line in the answers, have to match too.
+**So don't move or delete candidates who share a name or have none.** One could get another's decision,
+if the reason is the same for both. A candidate number in each name avoids that.
+
+### When a decision is refused
+
+Nothing is printed but the first bad row's line in the worksheet, and its first fault:
+
+    decisions.csv:2: this decision is out of date, as radius is now out of 3
+
+| The message says | What to do |
+|-|-|
+| no candidate is called … | Write the name as `review` does, with any `'` or zeros that a spreadsheet dropped. If they've gone, delete the row. |
+| several candidates are called … | Find that candidate in the answers, and put their line in `line`. |
+| … isn't a part of the scheme | Correct the part's name, or delete the row. |
+| … already earns its marks | The part is now correct or follow-through, so delete the row. |
+| this decision is out of date | The `reason` or `out of` isn't what `review --wrong` would write now, as when the answers or the scheme have changed. Empty the row's `marks`, print a new worksheet with `--wrong` and `--decisions`, and decide the part again there. |
+| expected a whole number of marks | Write just digits, from 0 to the part's worth. |
+| this is a second decision | Delete one of the two rows, even if they agree. |
+
+A worksheet is also refused for any other headings, broken quoting, too many cells or a line break in a
+cell, even in a row with no marks. So remove any column of your own, and save it as CSV in UTF-8, with
+commas. Cells are trimmed, short rows end in blanks, and CRLF and a byte order mark work.
 
 ## Writing a scheme
 
@@ -107,7 +172,8 @@ Each answer gets the first of these verdicts that fits:
 | FLAGGED | Its part is in doubt, and it's [close](#answers-that-are-close). |
 | wrong | Otherwise. |
 
-Flagged marks are left out of the score, and counted beside it for a human to decide.
+Flagged marks are left out of the score, and counted beside it for a human to
+[decide](#from-flags-to-final-results).
 
 A candidate may retype one value and keep the next in the calculator. So an earlier answer can stand
 for the number written, for its true value if it matches that, and for any value of its formula that it
@@ -212,7 +278,7 @@ given. Reading the text, working a formula out and accepting every good scheme a
 That a common divisor leaves no remainder is checked on every call. Reading a number, keeping fractions
 in lowest terms, powers, the functions and how accurate an approximate value is are only tested.
 
-**Verdicts**
+**Verdicts, before any decision**
 
 - An answer is marked correct just when it's within tolerance of the true value, whatever else was
   written.
@@ -246,19 +312,35 @@ estimate, so no proof says that it catches all sound work.
 
 - In a file that's accepted, each row that isn't empty is one candidate, in order, and each answer is
   taken from the column that has its part's name. Below the headings, no cell that was read holds a
-  line feed or a carriage return, and no short row has a comma in an answer.
-- A score is the sum of the marks earned, and the flagged total is the sum of the flagged parts' marks.
-  Together they never exceed the total, and they reach it if nothing is marked wrong.
-- `mark` prints no marks until both files are accepted. Then it prints each candidate's paper once, in
-  order, and how many were marked and need a review.
+  line feed or a carriage return, or starts and ends with a comma once it's trimmed, and no short row
+  has a comma in an answer.
+- A score is the sum of the marks earned or decided, and the flagged total is the sum of the undecided
+  flags' marks. Together they never exceed the total, and they reach it if nothing is marked wrong or
+  decided for less than its worth.
+- `mark`, `review` and `results` print no marks until every file is accepted. Then `mark` prints each
+  candidate's paper once, in order, and how many were marked and need a review.
 - A paper gives that score and that flagged total, and then a row for each part, with what was written,
   its marks and its verdict.
+- `results` prints a row for each candidate, in order, with each part's marks, or `?` for an undecided
+  flag. It has a total just when there's no such flag. That's the row's sum, and the paper's score.
 
 Opening the files, splitting the CSV into rows and cells and lining up the report are left to
 libraries. Those, accepting every good file, the reasons and the values that they show, the output of
 `check`, the messages and the exit codes are only tested. So are refusing a carriage return outside
 quotes, and that no other character in a cell can start a line of the report.
 
+**Decisions**
+
+- A decided part gets the marks given, and every other part keeps its verdict.
+- In a worksheet that's accepted, every decision takes effect, and no other part is decided. Each goes
+  to a part with its `part`, of a candidate with its `name`, and with its `line` if the name is shared.
+- That part was flagged or wrong, and the decision has the `reason` and `out of` that its row has now.
+- No part gets fewer marks than it would have had with no decisions, or more than it's worth.
+
+These start from the rows that were read, and take the wording of a part's row as given. Reading and
+writing the CSV, which rows `review` lists and what they say, refusing a second decision and accepting
+every worksheet that's filled with allowed marks are only tested.
+
 The tests include generated schemes and candidates that are checked against plain models, differences
-of nearly equal values from the approximate functions, a class of 20,000 candidates, and a chain of
-20,000 parts.
+of nearly equal values from the approximate functions, generated worksheets with awkward names and
+answers, a class of 20,000 candidates, a chain of 20,000 parts, and 20,000 decisions.
