@@ -19,6 +19,8 @@ pub proof fn a_rounding_reaches_its_gap(answer: Fraction, value: Fraction, place
   if places <= gap - 2 {
     more = gap - 2
     units = value.times(power_of_ten(places)).nearest_whole()
+
+    // The answer is a whole number of units in its last place.
     prove answer.top * big.power(10, places) == units * answer.bottom
     more_places_fit(answer, places, units, more)
     the_nearest_is_the_rounding(answer, value, more, units * big.power(10, more - places))

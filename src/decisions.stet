@@ -21,17 +21,7 @@ pub fn final_verdicts(scheme: Scheme, candidate: Candidate) -> List<Verdict> {
   }
 
   var verdicts = marking.mark(scheme, candidate.answers())
-  spec undecided = verdicts
   for at in 0..verdicts.size {
-    invariant verdicts.size == undecided.size and every each, verdict in undecided {
-      verdicts[each]
-        == if each < at and candidate.decided.get(each) is some(marks) {
-          :decided(marks, verdict)
-        } else {
-          verdict
-        }
-    }
-
     if candidate.decided.get(at) is some(marks) {
       verdicts[at] = :decided(marks, copy verdicts[at])
     }

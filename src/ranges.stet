@@ -47,6 +47,8 @@ proof fn an_end_is_enough(
     prove end.is_between(answer, value) or end.is_between(value, answer)
     if rule is :within(amount) {
       nearer_is_within(answer, end, value)
+
+      // The end is no further away than the value, which is within the amount.
       order_is_transitive(answer.minus(end).abs(), answer.minus(value).abs(), amount.value())
     }
 
@@ -153,8 +155,14 @@ proof fn figures_squeeze(answer: Fraction, end: Fraction, value: Fraction, figur
 
   // The end is still between the other two once they're all rounded.
   figures_keep_order(answer, end, figures)
+
+  // The answer may be above the end.
   figures_keep_order(end, answer, figures)
+
+  // Then the value is below it.
   figures_keep_order(value, end, figures)
+
+  // Otherwise the value is above it.
   figures_keep_order(end, value, figures)
 
   figures_keep_order(answer, value.to_figures(figures), figures)
@@ -290,6 +298,8 @@ proof fn figures_stay_in_their_decade(x: Fraction, figures: Int) {
 
   exponent = x.leading_exponent()
   (low, high, places) = (power_of_ten(exponent), power_of_ten(exponent + 1), figures - 1 - exponent)
+
+  // Rounding keeps x between two powers of ten, which it leaves alone.
   places_keep_order(low, x, places)
   places_keep_order(x, high, places)
   a_power_is_round(exponent, places)

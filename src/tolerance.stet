@@ -64,6 +64,8 @@ pub proof fn a_far_answer_is_refused(places: Places, answer: Fraction, value: Fr
   if answer.to_places(places).equals(value.to_places(places)) {
     // Each is at most half a unit from what they both round to.
     fraction.rounding_moves_at_most_half_a_unit(answer, places)
+
+    // The value's half makes up the whole unit.
     fraction.rounding_moves_at_most_half_a_unit(value, places)
     fraction.distances_add(answer, value.to_places(places), value, half, half)
     gap = answer.minus(value).abs()
