@@ -734,6 +734,187 @@ test "rounding is still wrong for the true value, or where a fraction is asked f
   })
 }
 
+const triangle: Str = """
+  given a = 5; given b = 12
+  part h = sqrt(a^2 + b^2); exact; marks 2
+  part sine = a / h; uses h; exact; marks 2
+  """
+
+const triangle_scripts: Str = """
+  name,h,sine
+  Ann,13,5/13
+  Ben,13,0.385
+  Cho,13,0.3846153846
+  Dee,14,0.357
+  Eve,14,5/14
+  """
+
+test "rounding a true value that's approximate is wrong too" with scenarios {
+  with_tool(() => {
+    expect report_on(triangle, triangle_scripts) == """
+      Ann: 4 of 4
+        h     13    2/2  correct  matches 13 (exact)
+        sine  5/13  2/2  correct  matches 0.3846153846154 (exact)
+
+      Ben: 2 of 4
+        h     13     2/2  correct  matches 13 (exact)
+        sine  0.385  0/2  wrong    expected 0.3846153846154, or 5/13 from their h = 13 (exact)
+
+      Cho: 2 of 4
+        h     13            2/2  correct  matches 13 (exact)
+        sine  0.3846153846  0/2  wrong    expected 0.3846153846154, or 5/13 from their h = 13 (exact)
+
+      Dee: 2 of 4
+        h     14     0/2  wrong           expected 13 (exact)
+        sine  0.357  2/2  follow-through  matches 5/14 from their h = 14 (correctly rounded)
+
+      Eve: 2 of 4
+        h     14    0/2  wrong           expected 13 (exact)
+        sine  5/14  2/2  follow-through  matches 5/14 from their h = 14 (exact)
+
+      5 candidates marked, 0 to review
+
+      """
+  })
+}
+
+test "rounding a quadratic's true root is wrong, but not one that follows through" with scenarios {
+  question = """
+    given a = 3; given b = 7; given c = 2
+    part root = sqrt(b^2 - 4*a*c); exact; marks 1
+    part x = (root - b) / (2*a); uses root; exact; marks 2
+    """
+  class = """
+    name,root,x
+    Ann,5,-1/3
+    Ben,5,-0.333
+    Cho,6,-0.167
+    Dee,6,-0.17
+    """
+  with_tool(() => {
+    expect report_on(question, class) == """
+      Ann: 3 of 3
+        root  5     1/1  correct  matches 5 (exact)
+        x     -1/3  2/2  correct  matches -0.3333333333333 (exact)
+
+      Ben: 1 of 3
+        root  5       1/1  correct  matches 5 (exact)
+        x     -0.333  0/2  wrong    expected -0.3333333333333, or -1/3 from their root = 5 (exact)
+
+      Cho: 2 of 3
+        root  6       0/1  wrong           expected 5 (exact)
+        x     -0.167  2/2  follow-through  matches -1/6 from their root = 6 (correctly rounded)
+
+      Dee: 0 of 3
+        root  6      0/1  wrong  expected 5 (exact)
+        x     -0.17  0/2  wrong  expected -0.3333333333333, or -1/6 from their root = 6 (exact)
+
+      4 candidates marked, 0 to review
+
+      """
+  })
+}
+
+test "later parts follow through from a rounded true value" with scenarios {
+  question = "{triangle}; part rise = 260 * sine; uses sine; to 1 dp; marks 3"
+  class = """
+    name,h,sine,rise
+    Ann,13,0.385,100.0
+    Ben,13,0.385,100.1
+    Cho,13,0.385,100.2
+    """
+  with_tool(() => {
+    expect report_on(question, class) == """
+      Ann: 5 of 7
+        h     13     2/2  correct  matches 13 (exact)
+        sine  0.385  0/2  wrong    expected 0.3846153846154, or 5/13 from their h = 13 (exact)
+        rise  100.0  3/3  correct  matches 100 (to 1 dp)
+
+      Ben: 5 of 7
+        h     13     2/2  correct         matches 13 (exact)
+        sine  0.385  0/2  wrong           expected 0.3846153846154, or 5/13 from their h = 13 (exact)
+        rise  100.1  3/3  follow-through  matches 100.1 from their sine = 0.385 (to 1 dp)
+
+      Cho: 2 of 7
+        h     13     2/2  correct  matches 13 (exact)
+        sine  0.385  0/2  wrong    expected 0.3846153846154, or 5/13 from their h = 13 (exact)
+        rise  100.2  0/3  wrong    expected 100, or 100.1 from their sine = 0.385 (to 1 dp)
+
+      3 candidates marked, 0 to review
+
+      """
+  })
+}
+
+test "rounding the true value is wrong whether the part before is retyped or kept" with scenarios {
+  question = """
+    given x = 2; given y = 3; given z = 6
+    part length = sqrt(x^2 + y^2 + z^2); within 0.5; marks 1
+    part ux = x / length; uses length; exact; marks 2
+    part uy = y / length; uses length; to 3 sf; marks 2
+    """
+  class = """
+    name,length,ux,uy
+    Ann,7,2/7,0.429
+    Ben,7,0.286,0.429
+    Cho,7.2,0.286,0.417
+    Dee,7.2,0.278,0.417
+    """
+  with_tool(() => {
+    expect report_on(question, class) == """
+      Ann: 5 of 5
+        length  7      1/1  correct  matches 7 (within 0.5)
+        ux      2/7    2/2  correct  matches 0.2857142857143 (exact)
+        uy      0.429  2/2  correct  matches 0.428571 (to 3 sf)
+
+      Ben: 3 of 5
+        length  7      1/1  correct  matches 7 (within 0.5)
+        ux      0.286  0/2  wrong    expected 0.2857142857143, or 2/7 from their length = 7 (exact)
+        uy      0.429  2/2  correct  matches 0.428571 (to 3 sf)
+
+      Cho: 3 of 5
+        length  7.2    1/1  correct         matches 7 (within 0.5)
+        ux      0.286  0/2  wrong           expected 0.2857142857143, or 5/18 from their length = 7.2 (exact)
+        uy      0.417  2/2  follow-through  matches 0.416667 from their length = 7.2 (to 3 sf)
+
+      Dee: 5 of 5
+        length  7.2    1/1  correct         matches 7 (within 0.5)
+        ux      0.278  2/2  follow-through  matches 5/18 from their length = 7.2 (correctly rounded)
+        uy      0.417  2/2  follow-through  matches 0.416667 from their length = 7.2 (to 3 sf)
+
+      4 candidates marked, 0 to review
+
+      """
+  })
+}
+
+test "two exact values are only the same if they're equal" with scenarios {
+  question = """
+    given n = 100000000000000
+    part a = n; exact; marks 1
+    part b = a + 0.5; uses a; exact; marks 2
+    """
+  class = """
+    name,a,b
+    Ann,100000000000000,100000000000001
+    Ben,100000000000001,100000000000002
+    """
+  with_tool(() => {
+    expect report_on(question, class) == """
+      Ann: 1 of 3
+        a  100000000000000  1/1  correct  matches 100000000000000 (exact)
+        b  100000000000001  0/2  wrong    expected 100000000000000.5 (exact)
+
+      Ben: 2 of 3
+        a  100000000000001  0/1  wrong           expected 100000000000000 (exact)
+        b  100000000000002  2/2  follow-through  matches 100000000000001.5 from their a = 100000000000001 (correctly rounded)
+
+      2 candidates marked, 0 to review
+
+      """
+  })
+}
+
 test "ditto marks that would move answers are refused before anyone is marked" with scenarios {
   line_break = "a cell in this row holds a line break"
   (rows, problem) = each(
@@ -983,6 +1164,24 @@ test "odd, missing and shared names can all be decided" with scenarios {
       Line 5,2,2,1,3,8
       Sam,2,2,1,0,5
       Sam,0,2,1,1,4
+
+      """
+  })
+}
+
+test "a rounded true value can be decided, like any other wrong answer" with scenarios {
+  reason = "wrote 0.385: expected 0.3846153846154, or 5/13 from their h = 13 (exact)"
+  with_tool(() => {
+    write_file("q", triangle.replace(";", "\n"))
+    write_file("a.csv", triangle_scripts)
+    write_file("d.csv", "{worksheet_headings}Ben,3,sine,\"{reason}\",2,1\n")
+    expect output_of("results q a.csv --decisions d.csv") == """
+      name,h,sine,total marks
+      Ann,2,2,4
+      Ben,2,1,3
+      Cho,2,0,2
+      Dee,0,2,2
+      Eve,0,2,2
 
       """
   })
