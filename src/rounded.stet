@@ -9,8 +9,14 @@ import ./ratio { Ratio }
 // README.md's rule, with its two exceptions.
 pub spec fn allows(answer: Fraction, value: Number, true_value: Number) -> Bool {
   is_rounding_of(answer, value.settled().value())
-    and not value.settled().value().equals(true_value.settled().value())
+    and not counts_as_true(value, true_value)
     and (not true_value.is_exact or true_value.in_full().is_decimal())
+}
+
+spec fn counts_as_true(value: Number, true_value: Number) -> Bool {
+  (own, truth) = (value.in_full(), true_value.in_full())
+  if value.is_exact and true_value.is_exact { return own.equals(truth) }
+  own.to_figures(13).equals(truth.to_figures(13))
 }
 
 pub spec fn is_rounding_of(answer: Fraction, value: Fraction) -> Bool {

@@ -41,6 +41,14 @@ test "an approximate value is taken to 13 figures first" {
   expect accepted("1.4142 + a * 1e-20", "1.41 1.414") == "1.41 1.414"
 }
 
+test "a value is the true one if they agree to 13 figures, whichever is approximate" {
+  // In the formula, a = 3 picks the first of the two, and a = 4 the second.
+  (truth, own) = each(("sqrt(1)", "1"), ("1", "sqrt(1)"), ("sqrt(1)", "sqrt(1)"))
+  (value, earning) = each(("1.23456789012349", ""), ("1.2345678901235", "1.23 1.235"))
+  formula = "max({truth} * 1.2345678901231, {own} * {value} * a / 4)"
+  expect accepted(formula, "1.23 1.235") == earning
+}
+
 test "a true value that's approximate doesn't ask for a fraction" {
   expect accepted("a * pi", "12.6 12.57 13") == "12.6 12.57"
   expect accepted("a / 7", "0.571 4/7") == "4/7"
@@ -79,6 +87,29 @@ test "a wrong side costs nothing further, however its root is rounded and gone o
   expect earned(question, [ratio.whole(side), h, cost]) == [false, true, true]
 }
 
+type Whole = Int where 2 <= it <= 98
+type Figures = Int where 3 <= it <= 10
+
+test "a rounding only earns marks after a mistake, however the true value was reached" (
+  n: Whole,
+  top: Whole,
+  figures: Figures,
+) {
+  way = each("n", "sqrt(n^2)", "sqrt(n)^2", "exp(ln(n))", "n / pi * pi", "2 * n * sin(pi / 6)")
+  question =
+    "given n = {n}; part a = {way}; exact; marks 1;" + "part b = {top} / a; uses a; exact; marks 1"
+  truth = written("{top}/{n}")
+  right = truth.to_figures(figures)
+  expect earned(question, [ratio.whole(n), right]) == [true, right == truth]
+
+  // Only an exact true value can ask for a fraction.
+  own = written("{top}/{n + 1}")
+  follows = own.to_figures(figures)
+  wants_fraction = way == "n" and truth.text().has('/')
+  expect earned(question, [ratio.whole(n + 1), follows])
+    == [false, follows == own or not wants_fraction]
+}
+
 // One `exact` part of a generated chain, whose formula is `top / bottom` times the part above, and
 // how a candidate goes about it.
 data Link {
@@ -98,13 +129,19 @@ const true_start = 21
 
 fn Link.formula(self, above: Ratio) -> Ratio { above.times(written("{@top}/{@bottom}")) }
 
-fn question_of(links: [Link]) -> Text {
-  var text = "part p0 = {true_start}; exact; marks 1;"
+// The part at `root` is multiplied by sqrt(1), which only makes its value approximate.
+fn question_of(links: [Link], root: Int?) -> Text {
+  var text = "part p0 = {true_start}{root_factor(root, 0)}; exact; marks 1;"
   for at, link in links {
-    text += "part p{at + 1} = p{at} * {link.top} / {link.bottom}; uses p{at}; exact; marks 1;"
+    formula = "p{at} * {link.top} / {link.bottom}{root_factor(root, at + 1)}"
+    text += "part p{at + 1} = {formula}; uses p{at}; exact; marks 1;"
   }
 
   text
+}
+
+fn root_factor(root: Int?, at: Int) -> Str {
+  if root == at { " * sqrt(1)" } else { "" }
 }
 
 fn sit(start: Int, links: [Link]) -> List<Ratio> {
@@ -127,21 +164,42 @@ fn model_is_rounding(answer: Ratio, value: Ratio) -> Bool {
   false
 }
 
-// A slow, plain marker, which lists every value that each answer can stand for.
-fn model_earned(links: [Link], paper: [Ratio]) -> List<Bool> {
-  var truth = ratio.whole(true_start), values: List<Ratio> = [paper[0]]
-  var earns: List<Bool> = [paper[0] == truth]
-  for at, link in links {
-    answer = paper[at + 1]
-    truth = link.formula(truth)
-    wants_fraction = truth.text().has('/')
-    values = values.map(value => link.formula(value)).filter(value => {
-      answer == value
-        or (value != truth and not wants_fraction and model_is_rounding(answer, value))
-    })
+// A value as the plain marker holds it.
+data Value { full: Ratio, is_exact: Bool }
 
-    earns.push(answer == truth or not values.is_empty())
-    values.push(answer)
+fn Value.after(self, link: Link, has_root: Bool) -> Value {
+  Value { full: link.formula(@full), is_exact: @is_exact and not has_root }
+}
+
+fn Value.is_written_as(self, answer: Ratio) -> Bool {
+  leeway = @full.abs().times(written(if @is_exact { "0" } else { "1e-12" }))
+  answer.distance_to(@full).is_at_most(leeway)
+}
+
+fn Value.may_be_rounded_to(self, answer: Ratio, truth: Value) -> Bool {
+  is_true_value = @full == truth.full
+    or (not (@is_exact and truth.is_exact) and @full.to_figures(13) == truth.full.to_figures(13))
+  wants_fraction = truth.is_exact and truth.full.text().has('/')
+  not is_true_value
+    and not wants_fraction
+    and model_is_rounding(answer, if @is_exact { @full } else { @full.to_figures(13) })
+}
+
+// A slow, plain marker, which lists every value that each answer can stand for.
+fn model_earned(links: [Link], root: Int?, paper: [Ratio]) -> List<Bool> {
+  var truth = Value { full: ratio.whole(true_start), is_exact: root != 0 }
+  var values = List<Value>(), earns = List<Bool>()
+  for at, answer in paper {
+    if at > 0 {
+      truth = truth.after(links[at - 1], root == at)
+      values = values
+        .map(value => value.after(links[at - 1], root == at))
+        .filter(value => value.is_written_as(answer) or value.may_be_rounded_to(answer, truth))
+    }
+
+    if truth.is_written_as(answer) { values.push(truth) }
+    earns.push(not values.is_empty())
+    values.push(Value { full: answer, is_exact: true })
   }
 
   earns
@@ -150,7 +208,9 @@ fn model_earned(links: [Link], paper: [Ratio]) -> List<Bool> {
 test "under exact, just the answers that a plain marker accepts earn their marks" (
   start: Start,
   links: Chain,
+  place: u8,
 ) {
   paper = sit(start, links)
-  expect earned(question_of(links), paper) == model_earned(links, paper)
+  root: Int? = if each(false, true) { Int(place) % paper.size } else { none }
+  expect earned(question_of(links, root), paper) == model_earned(links, root, paper)
 }

@@ -83,6 +83,11 @@ pub fn Part.accepts_own(self, answer: Ratio, own: Number) -> Bool {
     == (@tolerance.accepts(answer, own)
       or (@tolerance is :exact and rounded.allows(answer.value(), own, @true_value)))
 
+  // Work that arrives at the true value gains nothing by rounding, whichever of them is exact.
+  claim if own.in_full().equals(@true_value.in_full()) {
+    result == @tolerance.accepts(answer, own)
+  }
+
   @tolerance.accepts(answer, own)
     or (@tolerance is :exact and rounded.accepts(answer, own, @true_value))
 }
