@@ -21,7 +21,8 @@
 7. An answer that README.md's rule finds close goes to a human, and is never marked wrong.
 8. Being close earns nothing by itself, and takes nothing away.
 9. Under `exact`, a correctly rounded follow-through value earns its marks, with just README.md's two
-   exceptions. No other answer that differs from its value matches by this rule.
+   exceptions. No other answer that differs from its value matches by this rule. So no answer earns
+   marks as a rounding of the true value, whether that's exact or approximate.
 10. In a file that's accepted, each candidate's name and answers come from one line, and nothing
     written in a cell can start a line of the report.
 11. A decision changes only the part that it was made for, and only while that part's reason and worth
@@ -40,7 +41,8 @@
 - A "before rounding" line shows the value from keeping every earlier value, if that matches. Otherwise
   it shows the matching value that's closest to the answer, or the smaller of two.
 - For the limit on choices, values count as one if they're the same once any that's approximate is
-  taken to 13 figures, as 4 and `sqrt(16)` are.
+  taken to 13 figures, as 4 and `sqrt(16)` are. An exact one is left whole, unlike in the exception on
+  rounding the true value, so 5/13 and `5 / sqrt(169)` count as two.
 - Doubt passes through a part that earns its marks, even one that's correct.
 - An answer whose two moves are both impossible adds nothing to a spread. A spread and its ends can be
   larger than a formula's result can, and are approximate if any value behind them is.

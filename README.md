@@ -124,7 +124,7 @@ Every part also needs one tolerance:
 
 | Tolerance | An answer matches if it |
 |-|-|
-| `exact` | equals the value. A third has to be written as `1/3`. |
+| `exact` | equals the value. An exact third has to be written as `1/3`. |
 | `within 0.05` | is at most that far from the value. |
 | `within 2%` | is at most that share of the value away from it. |
 | `to 2 dp`, `to 3 sf` | rounds to the same as the value, with halves going away from zero, or is the value correctly rounded to more digits. |
@@ -203,9 +203,12 @@ This holds for each value that follow-through tries, and the answer can then sta
 later parts. There are two exceptions:
 
 - **Rounding the true value stays wrong.** So the rule doesn't hold for a value that's the same as the
-  true value, once any that's approximate is taken to 13 figures.
+  true value. If either is approximate, they're the same when they agree once both are taken to 13
+  figures, as 5/13 and `5 / sqrt(169)` do. Two exact values are the same only if they're equal.
 - **It doesn't hold where the true value is an exact fraction that no decimal equals,** such as 2/21.
-  That part asks everyone for a fraction.
+  That part asks everyone for a fraction. Only an exact true value does that, and one that comes from
+  a root is approximate even if it's tidy. So if the true value is `5 / sqrt(169)`, someone who wrongly
+  gets 14 for the root can still write 0.357 for 5/14.
 
 The rule gives an `exact` answer no margin, and plays no part in what's close. So past the limit on
 choices, sound work that retypes some rounded `exact` answers and keeps others can be marked wrong.
@@ -274,6 +277,8 @@ given. Reading the text, working a formula out and accepting every good scheme a
 - An answer outside the tolerance matches a follow-through value just when the part is `exact`, it's
   that value [correctly rounded](#rounding-under-exact), and neither exception applies. Such an answer
   is never more than 0.5 or 0.5% from the value, once any that's approximate is taken to 13 figures.
+- A follow-through value that equals the true value is never matched as a rounding, whether either of
+  them is exact or approximate.
 
 That a common divisor leaves no remainder is checked on every call. Reading a number, keeping fractions
 in lowest terms, powers, the functions and how accurate an approximate value is are only tested.
@@ -288,7 +293,7 @@ in lowest terms, powers, the functions and how accurate an approximate value is 
   where `exact` allows that.
 - If they work soundly in every part but one, retyping some values and keeping others, no other part
   is marked wrong or flagged as close. The mistaken answer is taken as written, and no part may have
-  more than 200 choices, counting even values that are the same to 13 figures.
+  more than 200 choices, counting even values that the limit takes as one.
 - If they answer every part and keep every sound value, no sound part is marked wrong or flagged as
   close, however many choices there are. Each mistake is taken as written, and has to match neither the
   true value nor what their own work gives.
@@ -300,7 +305,7 @@ in lowest terms, powers, the functions and how accurate an approximate value is 
   within the spread are each as [the rule](#answers-that-are-close) says. A part that uses only `exact`
   parts is never close.
 - A part has too many choices exactly when the values that were found for the answers that it uses make
-  more than 200, counting those that are the same to 13 figures once.
+  more than 200. Values count as one if they're equal once any that's approximate is taken to 13 figures.
 - Any other part is flagged exactly when it isn't correct, and it has no number or its formula has no
   value from the written answers. A part with no number only holds up the formulas that use it.
 

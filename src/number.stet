@@ -128,6 +128,13 @@ pub fn Number.settled(self) -> Ratio {
   if @is_exact { @value } else { @value.to_figures(trusted_figures) }
 }
 
+// Its first figures, even if it's exact, for comparing it with a value that isn't.
+pub fn Number.to_trusted_figures(self) -> Ratio {
+  claim result.value().equals(@in_full().to_figures(13))
+
+  @value.to_figures(trusted_figures)
+}
+
 // Whether a written number is this value, as far as the value is known.
 pub fn Number.agrees_with(self, written: Ratio) -> Bool {
   claim result

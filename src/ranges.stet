@@ -234,6 +234,15 @@ proof fn figures_keep_order(x: Fraction, y: Fraction, figures: Int) {
   }
 }
 
+pub proof fn equals_round_alike(x: Fraction, y: Fraction, figures: Int) {
+  require figures > 0
+
+  claim if x.equals(y) { x.to_figures(figures).equals(y.to_figures(figures)) }
+
+  figures_keep_order(x, y, figures)
+  figures_keep_order(y, x, figures)
+}
+
 proof fn figures_ignore_sign(x: Fraction, figures: Int) {
   claim x.negated().to_figures(figures) == x.to_figures(figures).negated()
 

@@ -35,10 +35,25 @@ spec fn is_rounding_to(places: Int, answer: Fraction, value: Fraction) -> Bool {
 pub fn accepts(answer: Ratio, value: Number, true_value: Number) -> Bool {
   claim result == allows(answer.value(), value, true_value)
 
-  (settled, truth) = (value.settled(), true_value.settled())
-  not settled.equals(truth)
-    and rounds_to(settled, answer)
-    and (not true_value.is_exact or truth.is_decimal())
+  not is_true_value(value, true_value)
+    and rounds_to(value.settled(), answer)
+    and (not true_value.is_exact or true_value.settled().is_decimal())
+}
+
+// Settling each isn't enough, as an exact 5/13 would then differ from 5 / sqrt(169).
+fn is_true_value(value: Number, true_value: Number) -> Bool {
+  claim result == counts_as_true(value, true_value)
+
+  if value.is_exact and true_value.is_exact { return value.settled().equals(true_value.settled()) }
+
+  (own, truth) = (value.to_trusted_figures(), true_value.to_trusted_figures())
+  proof fraction.equals_compare_alike(
+    own.value(),
+    value.in_full().to_figures(13),
+    truth.value(),
+    true_value.in_full().to_figures(13),
+  )
+  own.equals(truth)
 }
 
 fn rounds_to(value: Ratio, answer: Ratio) -> Bool {

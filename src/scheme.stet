@@ -4,6 +4,7 @@ import ./formula { Formula }
 import ./functions
 import ./names
 import ./number { Fault, Number }
+import ./ranges
 import ./ratio { Ratio }
 import ./rounded
 import ./syntax { Clauses, Definition, Marks }
@@ -86,6 +87,8 @@ pub fn Part.accepts_own(self, answer: Ratio, own: Number) -> Bool {
   // Work that arrives at the true value gains nothing by rounding, whichever of them is exact.
   claim if own.in_full().equals(@true_value.in_full()) {
     result == @tolerance.accepts(answer, own)
+  } by {
+    ranges.equals_round_alike(own.in_full(), @true_value.in_full(), 13)
   }
 
   @tolerance.accepts(answer, own)
