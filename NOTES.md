@@ -1,12 +1,5 @@
 # Notes
 
-## Open questions
-- **Should a decision tell namesakes apart by more than their line?** If two candidates called Sam swap
-  lines, and a part has the same reason for both, as a blank does, each gets the other's decision. So
-  can two rows with no name, and if one Sam is deleted, the other can get their decision. That's how the
-  ticket finds a candidate, and nothing in a worksheet shows the change, but it strains rule 11. Names
-  that are all different, as with a candidate number, avoid it.
-
 ## Rules that must always hold
 1. An answer that matches the true value earns its marks, whatever else the candidate wrote.
 2. One mistake costs marks only once: an answer that follows from what the candidate wrote earlier
@@ -27,7 +20,8 @@
     written in a cell can start a line of the report.
 11. A decision changes only the part that it was made for, and only while that part's reason and worth
     are as the examiner saw them. It never takes away an earned mark. Rules 3, 4, 7 and 8 are about
-    parts with no decision.
+    parts with no decision. Candidates who share a name, or have none, are told apart only by their
+    line, so one can get another's decision if they're moved or deleted.
 12. `results` gives a total just when that candidate has no undecided flag. It's their row's sum, and
     `mark`'s score.
 13. Any worksheet, filled with allowed marks, is accepted for the same files, whatever the names and
