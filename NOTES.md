@@ -1,5 +1,16 @@
 # Notes
 
+## Open questions
+- **Should a value that only just differs from the true one in its 13th figure count as the same?** As
+  the ticket defines it, it doesn't, so a candidate with no mistake can still earn marks by rounding in
+  two rare cases, which strain rule 9:
+  - They retype an approximate value to 13 figures. With `h = sqrt(2)` and then `1 / h`, both `exact`,
+    1.414213562373 is correct, and 0.707 follows through from it.
+  - The true value is approximate, has just 14 figures and ends in 5, so the computer's error decides
+    which way it rounds. With `h = sqrt(8) / sqrt(2)` and then `1 / h^20`, 2 and 9.54e-7 earn full marks.
+
+  Counting values as the same when they're within 1 part in 1e12 would cover both examples.
+
 ## Rules that must always hold
 1. An answer that matches the true value earns its marks, whatever else the candidate wrote.
 2. One mistake costs marks only once: an answer that follows from what the candidate wrote earlier
