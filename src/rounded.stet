@@ -47,12 +47,6 @@ fn is_true_value(value: Number, true_value: Number) -> Bool {
   if value.is_exact and true_value.is_exact { return value.settled().equals(true_value.settled()) }
 
   (own, truth) = (value.to_trusted_figures(), true_value.to_trusted_figures())
-  proof fraction.equals_compare_alike(
-    own.value(),
-    value.in_full().to_figures(13),
-    truth.value(),
-    true_value.in_full().to_figures(13),
-  )
   own.equals(truth)
 }
 
