@@ -1,15 +1,15 @@
 # Notes
 
 ## Open questions
-- **Should a value that only just differs from the true one in its 13th figure count as the same?** As
-  the ticket defines it, it doesn't, so a candidate with no mistake can still earn marks by rounding in
-  two rare cases, which strain rule 9:
-  - They retype an approximate value to 13 figures. With `h = sqrt(2)` and then `1 / h`, both `exact`,
-    1.414213562373 is correct, and 0.707 follows through from it.
-  - The true value is approximate, has just 14 figures and ends in 5, so the computer's error decides
-    which way it rounds. With `h = sqrt(8) / sqrt(2)` and then `1 / h^20`, 2 and 9.54e-7 earn full marks.
+- **Should an answer that builds on an `NR` ever be marked wrong without a review?** The ticket says that
+  an `NR` raises no flag, so that someone who skipped parts gets a total. But it doesn't name rules 4
+  and 7, so they still hold, and in two cases a later answer is flagged, just as it is after a blank:
+  - It uses the `NR` part directly, and isn't the true value. On the tank, someone with `NR` for the
+    radius and 50.3 for the area may have worked soundly from a radius of 4 that they never wrote down.
+    Marking that wrong could charge them twice for one gap.
+  - It's further down, and close. An `NR` puts later parts in doubt, like any wrong part.
 
-  Counting values as the same when they're within 1 part in 1e12 would cover both examples.
+  Marking these wrong would give everyone who skips a part a total, but rules 4 and 7 would have to change.
 
 ## Rules that must always hold
 1. An answer that matches the true value earns its marks, whatever else the candidate wrote.
@@ -19,14 +19,18 @@
    Where the page doesn't show the digits that they went on from, rule 7 applies.
 3. An answer that is neither right nor follows from the candidate's own work earns nothing.
 4. A blank, or an earlier value that a formula can't work from, goes to a human. It's never silently
-   marked wrong, and the rest is still marked.
+   marked wrong, and the rest is still marked. No formula can work from an `NR`, so a number in a part
+   that uses one is either correct or flagged. A part that's itself `NR` has no work to judge, and
+   comes under rule 14.
 5. A scheme with an unknown name or a circular dependency is refused before anyone is marked.
 6. Nobody loses a mark to the computer's rounding: 2.6 is within 0.1 of 2.5.
 7. An answer that README.md's rule finds close goes to a human, and is never marked wrong.
 8. Being close earns nothing by itself, and takes nothing away.
 9. Under `exact`, a correctly rounded follow-through value earns its marks, with just README.md's two
    exceptions. No other answer that differs from its value matches by this rule. So no answer earns
-   marks as a rounding of the true value, whether that's exact or approximate.
+   marks as a rounding of the true value, whether that's exact or approximate. The limit is that values
+   either side of a rounding in the 13th figure aren't the same, so in README.md's two rare cases a
+   candidate with no mistake can still earn marks by rounding.
 10. In a file that's accepted, each candidate's name and answers come from one line, and nothing
     written in a cell can start a line of the report.
 11. A decision changes only the part that it was made for, and only while that part's reason and worth
@@ -37,10 +41,13 @@
     `mark`'s score.
 13. Any worksheet, filled with allowed marks, is accepted for the same files, whatever the names and
     answers hold.
+14. A part answered `NR` is never flagged, and earns nothing unless it's decided.
+15. Nothing about `NR` affects a candidate who has no such answer.
 
 ## Other rules
 - A blank flags its own part, and each part that uses it directly, unless that one matches the true
-  value. Parts further down are marked from what the candidate wrote in between.
+  value or is `NR`. Parts further down are marked from what the candidate wrote in between.
+- If a part uses several that have no number, its flag names the first in its formula.
 - A part that's impossible from the numbers written is flagged, even if it follows from a value before
   rounding. Later parts can still follow from that value.
 - A "before rounding" line shows the value from keeping every earlier value, if that matches. Otherwise
