@@ -213,6 +213,14 @@ later parts. There are two exceptions:
 The rule gives an `exact` answer no margin, and plays no part in what's close. So past the limit on
 choices, sound work that retypes some rounded `exact` answers and keeps others can be marked wrong.
 
+**The 13th figure is a limit.** Values that fall either side of a rounding there aren't the same, so in
+two rare cases a candidate with no mistake can still earn marks by rounding:
+
+- They retype an approximate value to 13 figures. With `h = sqrt(2)` and then `1 / h`, both `exact`,
+  1.414213562373 is correct, and 0.707 follows through from it.
+- The true value is approximate, has just 14 figures and ends in 5, so the computer's error decides
+  which way it rounds. With `h = sqrt(8) / sqrt(2)` and then `1 / h^20`, 2 and 9.54e-7 earn full marks.
+
 ### Answers that are close
 
 The page doesn't always show the calculator's digits. Someone who wrongly gets a radius of 4.523 may

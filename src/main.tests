@@ -915,6 +915,19 @@ test "two exact values are only the same if they're equal" with scenarios {
   })
 }
 
+test "values either side of a rounding in the 13th figure aren't the same" with scenarios {
+  (first, second, row) = each(
+    ("sqrt(2)", "1 / h", "1.414213562373,0.707"),
+    ("sqrt(8) / sqrt(2)", "1 / h^20", "2,9.54e-7"),
+  )
+  question = "part h = {first}; exact; marks 1; part k = {second}; uses h; exact; marks 1"
+  with_tool(() => {
+    lines = report_on(question, "name,h,k\nAnn,{row}").lines().map(line => Text(line))
+    expect lines[0] == "Ann: 2 of 2" and lines[1].contains("1/1  correct ")
+    expect lines[2].ends_with("(correctly rounded)")
+  })
+}
+
 test "ditto marks that would move answers are refused before anyone is marked" with scenarios {
   line_break = "a cell in this row holds a line break"
   (rows, problem) = each(
