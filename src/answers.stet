@@ -22,6 +22,7 @@ pub fn read_answer(cell: Str) -> Answer {
   claim (result is :blank) == cell.is_empty()
 
   if cell.is_empty() { return :blank }
+  if cell is "NR" | "Nr" | "nR" | "nr" { return :no_response }
 
   // Word processors turn a hyphen into a true minus sign.
   :number(ratio.read(cell.replace("\u{2212}", "-")) else return :unreadable)

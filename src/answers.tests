@@ -22,8 +22,14 @@ test "an answer is a decimal or a fraction" {
   expect read_two_parts("name,a,b\nAnn,{cell}")[0].answers()[0].value()?.settled().text() == "-0.5"
 }
 
+test "NR is a no response in either case, once it's trimmed" {
+  cell = each("NR", "Nr", "nR", "nr", " NR\t", "\"\u{a0}nr \"")
+  expect read_two_parts("name,a,b\nNR,{cell}")[0].answers() == [:no_response, :blank]
+}
+
 test "anything else is unreadable, and doesn't stop the file from being read" {
-  cell = each("12 cm", "12\"", "\"1,500\"", "?", "1/0", "1e99999")
+  cell =
+    each("12 cm", "12\"", "\"1,500\"", "?", "1/0", "1e99999", "N/R", "-", "NR 5", "N R", "NR.", "N")
   expect read_two_parts("name,a,b\nAnn,{cell},2")[0].answers()
     == [:unreadable, :number(ratio.whole(2))]
 }

@@ -6,19 +6,22 @@ import ./ratio { Ratio }
 import ./scheme { Part, Scheme, Working }
 import ./syntax { Marks }
 
-pub type Answer = number(Ratio) | blank | unreadable
+// `no_response` is an NR: whoever typed the answers in saw that the part wasn't attempted.
+pub type Answer = number(Ratio) | no_response | blank | unreadable
 
 // Why a part goes to a human. `missing` has the position of a part that it needs a number from, and
 // `close` has what its formula gives from the written answers.
 pub type Flag = blank | unreadable | missing(Size) | impossible(Fault) | close(Number)
 
-// The Number is what the part's formula gives from the candidate's own earlier answers. `decided`
-// has the marks that an examiner gave, and the verdict that they were shown.
+// The Number is what the part's formula gives from the candidate's own earlier answers.
+// `no_response` is marked wrong too, with nothing worked out. `decided` has the marks that an
+// examiner gave, and the verdict that they were shown.
 pub type Verdict =
   | correct
   | follows_through(Number)
   | follows_unrounded(Number)
   | wrong(Number)
+  | no_response
   | flagged(Flag)
   | decided(Marks, Verdict)
 
@@ -26,6 +29,8 @@ pub type Verdict =
 pub fn Verdict.earns_marks(self) -> Bool {
   self is :correct | :follows_through(_) | :follows_unrounded(_)
 }
+
+pub fn Verdict.is_marked_wrong(self) -> Bool { self is :wrong(_) | :no_response }
 
 // The verdict that it would have had if no part were in doubt.
 pub spec fn Verdict.without_doubt(self) -> Verdict {
@@ -228,6 +233,7 @@ fn judge(part: Part, answer: Answer, written: [Number?], unrounded: [Number?]) -
 
   given = match answer {
     :number(given) => given
+    :no_response => return :no_response
     :blank => return :flagged(:blank)
     :unreadable => return :flagged(:unreadable)
   }

@@ -18,6 +18,8 @@ fn answers_of(row: Str) -> List<Answer> {
   row.words().map(word => {
     if ratio.read(word) is some(n) {
       Answer.number(n)
+    } else if word == "NR" {
+      :no_response
     } else if word == "_" {
       :blank
     } else {
@@ -33,6 +35,7 @@ fn outline(scheme: Scheme, row: Str) -> Text {
       :follows_through(_) => "follows"
       :follows_unrounded(_) => "unrounded"
       :wrong(_) => "wrong"
+      :no_response => "NR"
       :flagged(:blank) => "blank"
       :flagged(:unreadable) => "unreadable"
       :flagged(:missing(at)) => "missing({at})"
@@ -63,6 +66,15 @@ test "a true value is correct even if it doesn't follow" {
 
 test "a blank flags itself and the next part, and the rest is marked" {
   expect outline(tank(), "_ 100 1200 0.5") == "blank missing(0) follows wrong"
+}
+
+test "an NR is never flagged, whatever the answer that it would use" {
+  expect outline(tank(), "5 78.54 {each("942.5", "0", "_", "x", "NR")} NR").ends_with(" NR")
+}
+
+test "an answer that uses an NR is correct or goes to a human, and the rest is marked" {
+  expect outline(tank(), "NR 78.54 942.5 1.061") == "NR correct correct correct"
+  expect outline(tank(), "NR 100 1200 0.5") == "NR missing(0) follows wrong"
 }
 
 test "a value that can't be worked from flags the part that needs it" {
@@ -457,7 +469,7 @@ test "doubt passes through a part that's correct, but not to a part that doesn't
       + "part c = 100 * b; uses b; to 0 dp; marks 1; part d = 2 / 3; to 1 dp; marks 1;"
       + "part e = 100 * d; uses d; to 0 dp; marks 1"
   )
-  expect outline(question, "{each("4", "_", "x")} 0.7 72 0.7 72")
+  expect outline(question, "{each("4", "_", "x", "NR")} 0.7 72 0.7 72")
     .ends_with("correct close correct wrong")
 }
 

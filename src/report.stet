@@ -93,7 +93,7 @@ spec fn is_row_for(row: [Text], part: Part, cell: Str, verdict: Verdict) -> Bool
     :correct => row[2] == worth + "/" + worth and row[3] == "correct"
     :follows_through(_) | :follows_unrounded(_) =>
       row[2] == worth + "/" + worth and row[3] == "follow-through"
-    :wrong(_) => row[2] == "0/" + worth and row[3] == "wrong"
+    :wrong(_) | :no_response => row[2] == "0/" + worth and row[3] == "wrong"
     :flagged(_) => row[2] == "?/" + worth and row[3] == "FLAGGED"
     :decided(given, _) => row[2] == signed_decimal(given) + "/" + worth and row[3] == "decided"
   }
@@ -111,7 +111,7 @@ fn label(verdict: Verdict) -> Str {
   match verdict {
     :correct => "correct"
     :follows_through(_) | :follows_unrounded(_) => "follow-through"
-    :wrong(_) => "wrong"
+    :wrong(_) | :no_response => "wrong"
     :flagged(_) => "FLAGGED"
     :decided(_, _) => "decided"
   }
@@ -134,6 +134,7 @@ pub fn reason(scheme: Scheme, candidate: Candidate, position: Size, verdict: Ver
     }
     :wrong(own) if show(part, own) == truth => "expected {truth} ({tolerance})"
     :wrong(own) => "expected {truth}, or {show(part, own)} from their {their_values} ({tolerance})"
+    :no_response => "no response; the true value is {truth}"
     :flagged(flag) => {
       "{flag_reason(scheme, candidate, part, flag, their_values)}; the true value is {truth}"
     }
@@ -159,10 +160,17 @@ fn flag_reason(
   match flag {
     :blank => "left blank"
     :unreadable => "can't be read as a number"
-    :missing(at) if candidate.cells[at].is_empty() =>
-      "needs {scheme.parts[at].name}, which is blank"
-    :missing(at) => "needs {scheme.parts[at].name}, which can't be read"
+    :missing(at) => "needs {scheme.parts[at].name}, which {why_missing(candidate.cells[at])}"
     :impossible(fault) => "can't be worked out from their {their_values}, as {fault.reason}"
     :close(own) => "close to {show(part, own)} from their {their_values}, so check their rounding"
+  }
+}
+
+// Why a cell has no number for a later part to use.
+fn why_missing(cell: Str) -> Str {
+  match answers.read_answer(cell) {
+    :blank => "is blank"
+    :no_response => "wasn't attempted"
+    else => "can't be read"
   }
 }

@@ -36,7 +36,7 @@ spec fn is_cell_for(cell: Str, part: Part, verdict: Verdict) -> Bool {
   match verdict {
     :correct | :follows_through(_) | :follows_unrounded(_) => cell == signed_decimal(part.marks)
     :decided(marks, _) => cell == signed_decimal(marks)
-    :wrong(_) => cell == "0"
+    :wrong(_) | :no_response => cell == "0"
     :flagged(_) => cell == "?"
   }
 }

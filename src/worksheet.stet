@@ -22,7 +22,7 @@ pub fn rows(
 ) -> List<Row> {
   var listed = List<Row>()
   for at, verdict in verdicts {
-    if verdict is :flagged(_) | :decided(_, _) or (with_wrong and verdict is :wrong(_)) {
+    if verdict is :flagged(_) | :decided(_, _) or (with_wrong and verdict.is_marked_wrong()) {
       listed.push(row_for(scheme, candidate, at, verdict))
     }
   }
