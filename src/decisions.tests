@@ -94,6 +94,7 @@ const pieces: List<Text> = [
   "5",
   "4",
   "80",
+  "NR",
   "/",
   "A",
   "Line 3",

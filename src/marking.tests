@@ -268,7 +268,7 @@ data Known {
   casts_doubt: Bool = false,  // whether it's in doubt, marked wrong or flagged
 }
 
-fn model_verdicts(steps: [Step], paper: [Ratio?], question: Scheme) -> List<Verdict> {
+fn model_verdicts(steps: [Step], paper: [Answer], question: Scheme) -> List<Verdict> {
   one = ratio.whole(1)
   constant = Known { truth: one, written: one, unrounded: one, values: [one] }
   var known = List<Known>(), verdicts = List<Verdict>()
@@ -283,10 +283,11 @@ fn model_verdicts(steps: [Step], paper: [Ratio?], question: Scheme) -> List<Verd
   verdicts
 }
 
-fn model_part(step: Step, part: Part, written: Ratio?, x: Known, y: Known) -> (Verdict, Known) {
+fn model_part(step: Step, part: Part, answer: Answer, x: Known, y: Known) -> (Verdict, Known) {
   truth = step.formula(x.truth, y.truth)
-  blank = Known { truth, written, unrounded: none, values: [], casts_doubt: true }
-  given = written else return (:flagged(:blank), blank)
+  no_number = Known { truth, written: none, unrounded: none, values: [], casts_doubt: true }
+  if answer is :no_response { return (:no_response, no_number) }
+  :number(given) = answer else return (:flagged(:blank), no_number)
   is_in_doubt = x.casts_doubt or y.casts_doubt
 
   matched = x.values
@@ -314,7 +315,7 @@ fn model_part(step: Step, part: Part, written: Ratio?, x: Known, y: Known) -> (V
     verdict,
     Known {
       truth,
-      written,
+      written: given,
       unrounded: kept else fallback,
       values: matched + [given, fallback],
       margin: step.rounding.margin(given),
@@ -365,16 +366,24 @@ test "every verdict agrees with a plain marker's" (
   first_error: i8,
   nudges: List<Nudge>,
   blank: u8,
+  skips: List<u8>,
 ) {
   errors = [Int(first_error)] + List.filled_by(steps.size - 1, at => Int(nudges.get(at) else 0))
-  var paper: List<Ratio?> = sit(steps, errors).map(n => some(n))
-  if blank % 24 < paper.size { paper[blank % 24] = none }
+  var paper = sit(steps, errors).map(n => Answer.number(n))
+  if blank % 24 < paper.size { paper[blank % 24] = :blank }
+  expect_model_agrees(steps, paper)
 
+  for skip in skips.first_items(3) {
+    paper[Int(skip) % paper.size] = :no_response
+    expect_model_agrees(steps, paper)
+  }
+}
+
+fn expect_model_agrees(steps: [Step], paper: [Answer]) {
   question = question_of(steps)
-  answers = paper.map(cell => if cell is some(n) { Answer.number(n) } else { :blank })
 
-  // The model doesn't say which part is blank.
-  verdicts = mark(question, answers)
+  // The model doesn't say which part has no number.
+  verdicts = mark(question, paper)
     .map(v => if v is :flagged(:missing(_)) { Verdict.flagged(:blank) } else { v })
   expect verdicts == model_verdicts(steps, paper, question)
 }

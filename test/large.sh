@@ -138,3 +138,16 @@ expect_count 20000 '^Sam: 5 of 5$'
 # One candidate has 20,000 decisions.
 decide_all flips paper
 expect_count 1 '^Ann,[1,]*,20000$'
+
+# 20,000 candidates skip the last part, and get a total with no review.
+sed '2,$s/[^,]*$/NR/' class > skipped
+"$PROGRAM" results triangle skipped > out
+expect_count 1 '^c3,1,2,0,3$'
+expect_count 19999 '^c[0-9]*,0,2,0,2$'
+
+# One candidate skips all 20,000 parts, and each can still be decided.
+sed '2s/,[^,]*/,NR/g' paper > skipped
+"$PROGRAM" mark flips skipped > out
+expect_count 1 '^Ann: 0 of 20000$'
+decide_all flips skipped
+expect_count 1 '^Ann,[1,]*,20000$'
