@@ -59,7 +59,7 @@ spec fn gives(
     and verdicts.get(at) is some(verdict)
     and open_row(scheme, candidates[who], at, verdict) is some(now)
     and is_filled_from(row, now, marks)
-    and verdict is :wrong(_) | :flagged(_)
+    and verdict is :wrong(_) | :no_response | :flagged(_)
     and marks <= scheme.parts[at].marks
 }
 
@@ -210,6 +210,19 @@ pub proof fn no_mark_is_lost(text: Str, scheme: Scheme, candidates: [Candidate],
           score.earned_by(part, before[at]) <= score.earned_by(part, after[at])
         }
       }
+    }
+  }
+}
+
+// A cell that says NR is never flagged, and earns only what an examiner gives it.
+pub proof fn an_nr_earns_only_what_is_decided(scheme: Scheme, candidate: Candidate, at: Size) {
+  require candidate.cells.size == scheme.parts.size, at < scheme.parts.size
+  require answers.is_nr(candidate.cells[at])
+
+  claim if marking.mark(scheme, candidate.answers()) returns _ {
+    if final_verdicts(scheme, candidate) returns verdicts {
+      verdicts[at] is not :flagged(_)
+        and score.earned_by(scheme.parts[at], verdicts[at]) == (candidate.decided.get(at) else 0)
     }
   }
 }

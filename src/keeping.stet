@@ -47,7 +47,9 @@ pub proof fn sound_work_is_never_wrong(
   claim if marking.mark(scheme, answers) returns verdicts {
     if marking.meanings_in(scheme, answers) returns _ {
       if part.method.work_out(kept) returns :value(own) {
-        if matches(part, answers[at], own) { verdicts[at] is not :wrong(_) | :flagged(:close(_)) }
+        if matches(part, answers[at], own) {
+          verdicts[at] is not :wrong(_) | :no_response | :flagged(:close(_))
+        }
       }
     }
   }

@@ -86,11 +86,15 @@ pub fn mark(scheme: Scheme, answers: [Answer]) -> List<Verdict> {
   // Only an examiner decides a part.
   claim every verdict in result { verdict is not :decided(_, _) }
 
-  // Unless it's close, a part goes to a human just when it has no number, or nothing to be compared
-  // with.
+  // An NR is marked as no response, whatever else was written, and no other answer is.
+  claim every at, answer in answers { (result[at] is :no_response) == (answer is :no_response) }
+
+  // Unless it's close, a part goes to a human just when it isn't an NR, and has no number or
+  // nothing to be compared with.
   claim every at, part in scheme.parts {
     (result[at].without_doubt() is :flagged(_))
       == (not is_true(part, answers[at])
+        and answers[at] is not :no_response
         and (answers[at] is not :number(_) or own_working(part, answers) is not :value(_)))
   }
 
@@ -137,6 +141,24 @@ pub fn mark(scheme: Scheme, answers: [Answer]) -> List<Verdict> {
   prove checked.map(verdict => verdict.earns_marks())
     == verdicts.map(verdict => verdict.earns_marks())
   checked
+}
+
+// Skipping a part never gets a number that was worked out from it marked wrong.
+pub proof fn work_from_an_nr_is_never_wrong(
+  scheme: Scheme,
+  answers: [Answer],
+  at: Size,
+  skipped: Size,
+) {
+  require answers.size == scheme.parts.size, at < answers.size, skipped < answers.size
+  require answers[at] is :number(_), answers[skipped] is :no_response
+  require scheme.parts[at].method.inputs.has(:part(skipped))
+
+  claim if mark(scheme, answers) returns verdicts {
+    if scheme.parts[at].method.work_out(answers.map(answer => answer.value())) returns _ {
+      verdicts[at] is :correct | :flagged(_)
+    }
+  }
 }
 
 // Sends a wrong answer to a human if its part is in doubt and it's close.
@@ -195,10 +217,14 @@ pub fn first_verdicts(scheme: Scheme, answers: [Answer], unrounded: [Number?]) -
         or follows(part, answers[at], answers.map(answer => answer.value()), unrounded))
   }
 
-  // A part goes to a human just when it has no number, or nothing to be compared with.
+  claim every at, answer in answers { (result[at] is :no_response) == (answer is :no_response) }
+
+  // A part goes to a human just when it isn't an NR, and has no number or nothing to be compared
+  // with.
   claim every at, part in scheme.parts {
     (result[at] is :flagged(_))
       == (not is_true(part, answers[at])
+        and answers[at] is not :no_response
         and (answers[at] is not :number(_) or own_working(part, answers) is not :value(_)))
   }
 
@@ -225,8 +251,9 @@ pub fn first_verdicts(scheme: Scheme, answers: [Answer], unrounded: [Number?]) -
 fn judge(part: Part, answer: Answer, written: [Number?], unrounded: [Number?]) -> Verdict {
   claim (result is :correct) == is_true(part, answer)
   claim result.earns_marks() == (result is :correct or follows(part, answer, written, unrounded))
+  claim (result is :no_response) == (answer is :no_response)
   claim (result is :flagged(_))
-    == (result is not :correct
+    == (result is not :correct | :no_response
       and (answer is not :number(_) or part.method.work_out(written) is not :value(_)))
   claim result is not :flagged(:close(_)) | :decided(_, _)
   claim if result is :wrong(own) { part.method.work_out(written) == :value(own) }

@@ -67,7 +67,7 @@ pub proof fn no_other_part_is_wrong(
   claim if marking.mark(scheme, answers) returns verdicts {
     if marking.meanings_in(scheme, answers) returns values {
       if every part in scheme.parts { meanings.has_few_choices(part, values) } {
-        verdicts[at] is not :wrong(_) | :flagged(:close(_))
+        verdicts[at] is not :wrong(_) | :no_response | :flagged(:close(_))
       }
     }
   }

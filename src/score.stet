@@ -50,7 +50,7 @@ pub fn total(scheme: Scheme, verdicts: [Verdict]) -> Score {
   // No mark goes missing: unless an answer is marked wrong, or decided for other than its worth,
   // they're all earned or with a human.
   claim if every at, verdict in verdicts {
-    verdict is not :wrong(_)
+    verdict is not :wrong(_) | :no_response
       and if verdict is :decided(marks, _) { marks == scheme.parts[at].marks }
   } {
     result.earned + result.flagged == scheme.total_marks()
