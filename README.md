@@ -141,7 +141,8 @@ line that mentions it.
 ## The answers
 
 They're a CSV file in UTF-8. The first column has the candidates' names, and each part has a column,
-in any order, headed by its name. An answer is a decimal or a fraction, such as `-2.5`, `1.2e3` or `3/4`.
+in any order, headed by its name. An answer is a decimal or a fraction, such as `-2.5`, `1.2e3` or `3/4`,
+or else [`NR`](#nr-or-a-blank) for no response.
 
 ```
 name,radius,area,volume,density
@@ -165,6 +166,7 @@ Each answer gets the first of these verdicts that fits:
 
 | Verdict | When |
 |-|-|
+| wrong | It's `NR`. |
 | FLAGGED | It's blank, or isn't a number. |
 | correct | It matches the true value. |
 | FLAGGED | A part that it uses has no number, or has one that makes the formula impossible. |
@@ -186,6 +188,31 @@ retyped, and with every value kept. Later parts get only those two of its formul
 Arithmetic is done in exact fractions, so 2.6 is within 0.1 of 2.5. Pi, roots, logarithms and
 trigonometry are approximate. They're worked out to 50 figures and trusted to 13, so a formula can
 subtract nearly equal values that share up to 29. [NOTES.md](NOTES.md) has the details.
+
+### NR or a blank
+
+**Type `NR` when you've seen that the part wasn't attempted,** with no answer and no working. It's marked
+wrong with no review, so someone who skipped parts can get a total straight away. Like any wrong part,
+it's listed by `review --wrong`, and can be decided.
+
+```
+  density  NR    0/3  wrong    no response; the true value is 796.582
+```
+
+**Leave a blank when someone should look at the script,** as when there's working but no final answer,
+or you can't make the answer out. A blank is flagged.
+
+Each letter can be in either case. `N/R`, `-` and `NR 5` can't be read, so they're flagged.
+
+**An answer that builds on a skipped part can still be flagged.** If it uses that part and isn't the true
+value, it may be sound work from a value that was never written down, so a human decides:
+
+```
+  area     50.3  ?/2  FLAGGED         needs radius, which wasn't attempted; the true value is 78.4602
+```
+
+And like any wrong part, an `NR` puts later parts in doubt, so a [close](#answers-that-are-close) answer
+there is flagged.
 
 ### Rounding under `exact`
 
@@ -308,14 +335,17 @@ in lowest terms, powers, the functions and how accurate an approximate value is 
 - The only other answer that earns marks is one that matches its formula, worked from what its earlier
   answers stand for. Each of those stands only for itself, for its true value if it matches that, or
   for a value that it matches and that the candidate's own work leads to.
-- An answer that would be wrong is flagged exactly when its part is in doubt and it's close. That
+- An `NR` is marked wrong, whatever else was written, and no other answer is taken as no response. A
+  number in a part that uses an `NR` is either correct or flagged.
+- A number that would be wrong is flagged exactly when its part is in doubt and it's close. That
   changes no other verdict, and nobody's earned marks. Doubt, margins, spreads and matching a value
   within the spread are each as [the rule](#answers-that-are-close) says. A part that uses only `exact`
   parts is never close.
 - A part has too many choices exactly when the values that were found for the answers that it uses make
   more than 200. Values count as one if they're equal once any that's approximate is taken to 13 figures.
-- Any other part is flagged exactly when it isn't correct, and it has no number or its formula has no
-  value from the written answers. A part with no number only holds up the formulas that use it.
+- Any other part is flagged exactly when it's neither correct nor `NR`, and it has no number or its
+  formula has no value from the written answers. A part with no number only holds up the formulas that
+  use it.
 
 Where a part is only within the limit because some values count as one, that it finds all of its values
 is only tested. So is rounding a spread that outgrows 4,096 bits. The rule for close answers is an
@@ -348,6 +378,7 @@ quotes, and that no other character in a cell can start a line of the report.
 - In a worksheet that's accepted, every decision takes effect, and no other part is decided. Each goes
   to a part with its `part`, of a candidate with its `name`, and with its `line` if the name is shared.
 - That part was flagged or wrong, and the decision has the `reason` and `out of` that its row has now.
+- A part whose cell is `NR`, in either case, is never flagged, and earns nothing but what's decided.
 - No part gets fewer marks than it would have had with no decisions, or more than it's worth.
 
 These start from the rows that were read, and take the wording of a part's row as given. Reading and
