@@ -289,6 +289,10 @@ Two more limits can leave sound work marked wrong, with no flag:
 These are proved for every scheme and every set of answers, whenever the command runs to its end. That
 it never crashes on the way is only tested.
 
+Three jobs feed all of these rules, and are only tested: reading a scheme's text, reading a number, and
+working a formula out, with its powers and functions. So it's proved that marks follow the rules from the
+values that were worked out, but not that those values are accurate, or which of them count as exact.
+
 **The scheme**
 
 - In a scheme that's accepted, no name is defined twice, and formulas mention only what's defined above
@@ -298,8 +302,7 @@ it never crashes on the way is only tested.
 - A given has its formula's value, and a part's true value is what its formula gives from the true
   values above it.
 
-These start from the definitions that were read, and take a formula's value from its arguments as
-given. Reading the text, working a formula out and accepting every good scheme are only tested.
+Accepting every good scheme is only tested.
 
 **Numbers and tolerances**
 
@@ -307,16 +310,18 @@ given. Reading the text, working a formula out and accepting every good scheme a
   and fits in 4,096 bits. Rounding to places or figures sends a half away from zero.
 - An answer is within tolerance of an exact value just when the table of tolerances says so, or it's the
   value itself. Under `to 2 dp`, one that's more than 0.01 out never is.
-- An approximate value is taken to 13 figures first. Any answer within 1 part in 1e12 of it is also
-  within tolerance, and under `exact` only those.
+- An approximate value is rounded to 13 figures before the table is applied. Any answer within 1 part in
+  1e12 of it is also within tolerance, and under `exact` no other is. **That first rounding can get a
+  right answer marked wrong,** mostly where a part asks for 11 or 12 figures. [REVIEWS.md](REVIEWS.md) has
+  an example.
 - An answer outside the tolerance matches a follow-through value just when the part is `exact`, it's
   that value [correctly rounded](#rounding-under-exact), and neither exception applies. Such an answer
-  is never more than 0.5 or 0.5% from the value, once any that's approximate is taken to 13 figures.
+  is within 0.5 of the value and within 0.5% of it, once an approximate value is taken to 13 figures.
 - A follow-through value that equals the true value is never matched as a rounding, whether either of
   them is exact or approximate.
 
-That a common divisor leaves no remainder is checked on every call. Reading a number, keeping fractions
-in lowest terms, powers, the functions and how accurate an approximate value is are only tested.
+Keeping fractions in lowest terms is only tested. That reducing one leaves no remainder is checked on
+every call.
 
 **Verdicts, before any decision**
 
@@ -327,11 +332,11 @@ in lowest terms, powers, the functions and how accurate an approximate value is 
   and below, work is only sound if its answer is within the part's tolerance, or is correctly rounded
   where `exact` allows that.
 - If they work soundly in every part but one, retyping some values and keeping others, no other part
-  is marked wrong or flagged as close. The mistaken answer is taken as written, and no part may have
-  more than 200 choices, counting even values that the limit takes as one.
-- If they answer every part and keep every sound value, no sound part is marked wrong or flagged as
-  close, however many choices there are. Each mistake is taken as written, and has to match neither the
-  true value nor what their own work gives.
+  is marked wrong or flagged as close. This needs them to go on from the mistaken number just as they
+  wrote it, and no part to have more than 200 choices, counting even values that the limit takes as one.
+- If they give a number for every part and keep every sound value, no sound part is marked wrong or
+  flagged as close, however many choices there are. This needs them to go on from each mistake just as
+  they wrote it, and no mistake to match the true value or what their own work gives.
 - The only other answer that earns marks is one that matches its formula, worked from what its earlier
   answers stand for. Each of those stands only for itself, for its true value if it matches that, or
   for a value that it matches and that the candidate's own work leads to.
@@ -368,9 +373,12 @@ estimate, so no proof says that it catches all sound work.
   flag. It has a total just when there's no such flag. That's the row's sum, and the paper's score.
 
 Opening the files, splitting the CSV into rows and cells and lining up the report are left to
-libraries. Those, accepting every good file, the reasons and the values that they show, the output of
-`check`, the messages and the exit codes are only tested. So are refusing a carriage return outside
-quotes, and that no other character in a cell can start a line of the report.
+libraries, and only tested. So are:
+
+- the name and the line that are shown for a candidate, and the headings and quoting of `results`,
+- the reasons and the values that they show, the output of `check`, the messages and the exit codes,
+- accepting every good file, and refusing a carriage return outside quotes, and
+- that no other character in a cell, such as a form feed, can start a line of the report.
 
 **Decisions**
 
@@ -381,9 +389,9 @@ quotes, and that no other character in a cell can start a line of the report.
 - A part whose cell is `NR`, in either case, is never flagged, and earns nothing but what's decided.
 - No part gets fewer marks than it would have had with no decisions, or more than it's worth.
 
-These start from the rows that were read, and take the wording of a part's row as given. Reading and
-writing the CSV, which rows `review` lists and what they say, refusing a second decision and accepting
-every worksheet that's filled with allowed marks are only tested.
+These start from the worksheet's rows as they were read. Reading and writing it, which rows `review`
+lists and what they say, refusing a second decision and accepting every worksheet that's filled with
+allowed marks are only tested.
 
 The tests include generated schemes and candidates that are checked against plain models, differences
 of nearly equal values from the approximate functions, generated worksheets with awkward names and
