@@ -96,3 +96,84 @@ Each follows from README.md or NOTES.md, and I saw each happen.
   takes 18 s for 20,000 correct papers, where `results` takes 0.4 s. With twelve parts that use powers and
   sines of the two before, a paper that's wrong in only the last takes about 60 ms, which would be 20
   minutes for 20,000 of them.
+
+## 2027-01-07, at 8b90611
+
+A second look at the same code. Three more bugs, all seen in the built program. The first two are like
+bug 1 above, but need no large value or tight tolerance, so try a fix for that one on these too.
+
+**What I tried.** 27,187 papers on 460 random schemes of up to 11 parts, with at most one mistake and each
+value retyped or kept at random: no sound part was marked wrong. 12,759 answers at and near the edges of
+tolerances, with each value written as a fraction and then by way of a root, a sine and pi. 10,000 roots
+copied from a calculator. 600 rounds of `review` and `--decisions`, with the answers shuffled and added
+to between rounds: `mark` and `results` agreed, and no decision was lost. Mixed line endings, rows above
+the headings, Unicode line separators, names in other scripts, edge cases of powers and a full disk. Loan
+schemes (up to 38 ms a paper), a sum of 3,000 parts (4 s) and a class of 500,000 (55 s, 190 MB).
+
+### Bugs, worst first
+
+**1. A follow-through value that's copied from a calculator is marked wrong, so one mistake costs twice.**
+
+    part a = 4
+      exact
+      marks 1
+    part h = sqrt(a)
+      uses a
+      exact
+      marks 1
+
+    name,a,h
+    Ann,5,2.236067977
+    Ben,5,2.236067978
+
+- Right: the root of 5 is 2.23606797749979, so Ann's is correctly rounded to ten figures and follows
+  through, and Ben's doesn't, by SPEC.md and rules 2, 6 and 9 in NOTES.md.
+- Seen: Ann gets `0/1  wrong  expected 2, or 2.2360679775 from their a = 5 (exact)`, with no flag. Ben gets
+  `follow-through … (correctly rounded)`. Ann would have had the mark for 2.24.
+- The ten-figure root was refused for 11 of the values of `a` from 5 to 10,004, among them 180 and 500.
+  README.md does say that the value is taken to 13 figures first, but not that this costs a right
+  rounding its marks here.
+
+**2. An answer that's just within a percentage is marked wrong if the formula has a root, a sine or pi.**
+
+    part speed = sqrt(400) / 3
+      within 1%
+      marks 1
+
+    name,speed
+    Ann,6.6
+
+- Right: the value is 20/3, and 6.6 is exactly 1% below it. So it's correct, by the table of tolerances
+  ("at most that share") and rules 1 and 6 in NOTES.md.
+- Seen: `0/1  wrong  expected 6.66667 (within 1%)`, with no flag. With `speed = 20 / 3`, it's `correct`.
+- Follow-through is lost in the same way. With `f = 30`, `exact`, and `acc = f * sin(radians(30)) / 3`,
+  `within 1%`, the answers 40 and 6.6 get 0 of 2. With 0.5 in place of the sine, they get 1.
+- Of 954 short answers that are exactly 1%, 2%, 5% or 10% from a recurring value, 476 were refused, such
+  as 0.66 for 2/3 and 3.5 for 10/3. None was when the value was written as a fraction.
+
+**3. An empty row above the headings gets the file refused.** No mark is wrong, so this is minor.
+
+    ,,,,
+    name,radius,area,volume,density
+    Ann,5,78.5,942,796
+
+- Right: on the tank, Ann gets 8, as NOTES.md says that an empty row is skipped. The same row is skipped
+  below the headings, and so is a blank line above them.
+- Seen: exit code 1, with `1: the heading "" isn't a part of the scheme`.
+
+### More known gaps that could hurt, for the owner to decide
+
+Each follows from README.md or NOTES.md, and I saw each happen.
+
+- **A mistake in an `exact` part costs twice, with no flag, if the candidate goes on from the calculator.**
+  Take `h = sqrt(3^2 + 4^2)`, `exact`, and `cost = 120 * h`, `to 2 dp`. Someone who uses 5 for 4 writes 5.83,
+  goes on from the root of 34 to 699.71, and loses both parts. If `h` is `to 2 dp`, the cost is flagged.
+- **Sound work is marked wrong where a margin reaches a value that's impossible.** With `t = 2`,
+  `within 0.1`, and then `1/t`, `to 3 sf`, writing 0.1 for a wrong 0.06 and going on to 16.7 loses both.
+- **A decision can go to a candidate with a different name,** if a spreadsheet drops a zero. Candidates
+  `1.1` and `1.10` leave the radius blank, and only the second is given 2. If that row is saved as `1.1`
+  (I made the change by hand), the first gets the 2 with no warning, though `line` is still the second's.
+- **A row of zeros earns marks.** On the tank, `0,0,0,0` gets 3 of 8 by follow-through, with only the
+  density flagged. That matters if someone types 0 for no attempt.
+- **A name in a scheme can't hold a combining mark,** so words such as `त्रिज्या` and `รัศมี` are refused,
+  with ``expected `=` ``. `θ` and `半径` work.
