@@ -1,15 +1,7 @@
 # Notes
 
 ## Open questions
-- **Should an answer that builds on an `NR` ever be marked wrong without a review?** The ticket says that
-  an `NR` raises no flag, so that someone who skipped parts gets a total. But it doesn't name rules 4
-  and 7, so they still hold, and in two cases a later answer is flagged, just as it is after a blank:
-  - It uses the `NR` part directly, and isn't the true value. On the tank, someone with `NR` for the
-    radius and 50.3 for the area may have worked soundly from a radius of 4 that they never wrote down.
-    Marking that wrong could charge them twice for one gap.
-  - It's further down, and close. An `NR` puts later parts in doubt, like any wrong part.
-
-  Marking these wrong would give everyone who skips a part a total, but rules 4 and 7 would have to change.
+None.
 
 ## Rules that must always hold
 1. An answer that matches the true value earns its marks, whatever else the candidate wrote.
