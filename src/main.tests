@@ -1383,3 +1383,46 @@ test "a decision on a blank is out of date once that's an NR" with scenarios {
     }
   })
 }
+
+test "an approximate value is rounded once, from the value as it really is" with scenarios {
+  question = """
+    part total = 1e9 * exp(0.08); to 2 dp; marks 1
+    part root = sqrt(7); to 11 dp; marks 1
+    part half = sqrt(2) * sqrt(3.125); to 0 dp; marks 1
+    part side = 5 * cos(radians(60)); to 0 dp; marks 1
+    """
+  class = """
+    name,total,root,half,side
+    Ann,1083287067.67,2.64575131106,3,3
+    Ben,1083287067.68,2.64575131107,2,2
+    """
+  with_tool(() => {
+    expect report_on(question, class) == """
+      Ann: 4 of 4
+        total  1083287067.67  1/1  correct  matches 1083287067.67 (to 2 dp)
+        root   2.64575131106  1/1  correct  matches 2.64575131106 (to 11 dp)
+        half   3              1/1  correct  matches 2.5 (to 0 dp)
+        side   3              1/1  correct  matches 2.5 (to 0 dp)
+
+      Ben: 0 of 4
+        total  1083287067.68  0/1  wrong  expected 1083287067.67 (to 2 dp)
+        root   2.64575131107  0/1  wrong  expected 2.64575131106 (to 11 dp)
+        half   2              0/1  wrong  expected 2.5 (to 0 dp)
+        side   2              0/1  wrong  expected 2.5 (to 0 dp)
+
+      2 candidates marked, 0 to review
+
+      """
+  })
+}
+
+const wrong_root: Str = "part a = 4; exact; marks 1; part h = sqrt(a); uses a; exact; marks 1"
+const copied_roots: Str = "name,a,h\nAnn,5,2.236067977\nBen,5,2.236067978\nCho,5,2.24\n"
+
+test "a root that's copied from a calculator follows through" with scenarios {
+  with_tool(() => {
+    write_file("q", wrong_root.replace(";", "\n"))
+    write_file("a.csv", copied_roots)
+    expect output_of("results q a.csv") == "name,a,h,total marks\nAnn,0,1,1\nBen,0,0,0\nCho,0,1,1\n"
+  })
+}
