@@ -36,6 +36,14 @@ pub type Number { value: Ratio, pub readonly is_exact: Bool }
 // All of its figures, even those that aren't trusted.
 pub spec fn Number.in_full(self) -> Fraction { @value.value() }
 
+// Whether it's the value itself, or is approximate and well within 1 part in 1e16 of it.
+pub spec fn Number.may_be(self, value: Fraction) -> Bool {
+  opaque
+
+  if @is_exact { return value == @in_full() }
+  value.is_within_share(fraction.power_of_ten(-17), @in_full())
+}
+
 // Why a formula has no value.
 pub table Fault    | reason: Str {
   division_by_zero | "it divides by zero"

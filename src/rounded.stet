@@ -35,6 +35,11 @@ spec fn is_rounding_to(places: Int, answer: Fraction, value: Fraction) -> Bool {
 pub fn accepts(answer: Ratio, value: Number, true_value: Number) -> Bool {
   claim result == allows(answer.value(), value, true_value)
 
+  // It's never a rounding of a value that's further than the computer's error from the real one.
+  claim if result {
+    any real: Fraction { value.may_be(real) and is_rounding_of(answer.value(), real) }
+  }
+
   not is_true_value(value, true_value)
     and rounds_to(value.settled(), answer)
     and (not true_value.is_exact or true_value.settled().is_decimal())

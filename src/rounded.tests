@@ -214,3 +214,17 @@ test "under exact, just the answers that a plain marker accepts earn their marks
   root: Int? = if each(false, true) { Int(place) % paper.size } else { none }
   expect earned(question_of(links, root), paper) == model_earned(links, root, paper)
 }
+
+type Units = Int where 101 <= it <= 99_999_999_999
+type Depth = Int where 3 <= it <= 16
+
+test "a value near a half follows through the same way, with or without a root" (
+  units: Units,
+  places: Places,
+  depth: Depth,
+) {
+  own = "(a - 3) * {units}.5e-{places} * (1 + {each(-1, 0, 1)}e-{depth})"
+  answers = "{units}e-{places} {units + 1}e-{places}"
+  expect accepted("{own} * {each("sqrt(2)^2 / 2", "sqrt(3)^2 / 3")}", answers)
+    == accepted(own, answers)
+}

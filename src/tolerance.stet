@@ -94,6 +94,14 @@ pub fn Tolerance.accepts(self, answer: Ratio, target: Number) -> Bool {
     == (target.agrees_with(answer)
       or (self is not :exact and @allows(answer.value(), target.settled().value())))
 
+  // Nobody gains or loses a mark by a value that's further than the computer's error from the real
+  // one.
+  claim any value: Fraction {
+    target.may_be(value)
+      and result
+        == (target.agrees_with(answer) or (self is not :exact and @allows(answer.value(), value)))
+  }
+
   if target.agrees_with(answer) { return true }
 
   value = target.settled()

@@ -115,3 +115,24 @@ test "the end of an approximate range isn't lost to the computer's rounding" {
   expect read("exact").accepts_near(written("0.4"), center, exactly("0.1"))
   expect not read("exact").accepts_near(written("0.4000000001"), center, exactly("0.1"))
 }
+
+type Digits = Int where 1 <= it <= 99_999_999_999
+type Depth = Int where 1 <= it <= 16
+
+// A value that's just under or over a half is the one that a second rounding moves.
+test "a value near a half rounds the same way, whether it's exact or approximate" (
+  digits: Digits,
+  places: Places,
+  depth: Depth,
+) {
+  half = written("{each("", "-")}{digits}.5e-{places}")
+  value = half.plus(half.times(written("{each(-1, 0, 1)}e-{depth}")))
+  computed = number.approximate(value.plus(value.times(written("{each(-1, 1)}e-19"))))
+  unit = ratio.power_of_ten(-places)
+  nearest = value.to_places(places)
+  for rule in [Tolerance.places(places), Tolerance.figures(Figures("{digits}".size))] {
+    for answer in [nearest.minus(unit), nearest, nearest.plus(unit)] {
+      expect rule.accepts(answer, computed) == rule.accepts(answer, number.exact(value))
+    }
+  }
+}
