@@ -1,8 +1,5 @@
 # Notes
 
-## Open questions
-None.
-
 ## Rules that must always hold
 1. An answer that matches the true value earns its marks, whatever else the candidate wrote.
 2. One mistake costs marks only once: an answer that follows from what the candidate wrote earlier
@@ -35,6 +32,8 @@ None.
     answers hold.
 14. A part answered `NR` is never flagged, and earns nothing unless it's decided.
 15. Nothing about `NR` affects a candidate who has no such answer.
+16. A value that's correctly rounded is judged alike whether its formula is exact or approximate, within
+    README.md's limits.
 
 ## Other rules
 - A blank flags its own part, and each part that uses it directly, unless that one matches the true

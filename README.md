@@ -186,8 +186,13 @@ part that a formula uses, so two parts that can stand for 3 and 4 values make 12
 retyped, and with every value kept. Later parts get only those two of its formula's values.
 
 Arithmetic is done in exact fractions, so 2.6 is within 0.1 of 2.5. Pi, roots, logarithms and
-trigonometry are approximate. They're worked out to 50 figures and trusted to 13, so a formula can
-subtract nearly equal values that share up to 29. [NOTES.md](NOTES.md) has the details.
+trigonometry are approximate. They're worked out to 50 figures, so a formula can subtract nearly equal
+values that share up to 29. [NOTES.md](NOTES.md) has the details.
+
+An approximate value is judged as it really is, and an answer within 1 part in 1e12 of it matches too.
+**The limit is 1 part in 1e16.** It's taken to 18 figures before it's rounded, so one that's truly on a
+half counts as on it, and `sqrt(2) * sqrt(3.125)` rounds to 3. One that's off by 1 part in 1e16 or more
+doesn't, but one that's nearer may.
 
 ### NR or a blank
 
@@ -224,10 +229,9 @@ number of decimal places, so long as that keeps at least three of the value's si
   h     5.66    2/2  follow-through  matches 5.656854249492 from their a = 4 (correctly rounded)
 ```
 
-Halves go away from zero, and an approximate value is taken to 13 figures first. So 4.29 matches 30/7,
-but 4.3 doesn't, and 7020 doesn't match 7021. Only the answer's value counts, so 3 is as good as 3.00.
-This holds for each value that follow-through tries, and the answer can then stand for that value in
-later parts. There are two exceptions:
+Halves go away from zero. So 4.29 matches 30/7, but 4.3 doesn't, and 7020 doesn't match 7021. Only the
+answer's value counts, so 3 is as good as 3.00. This holds for each value that follow-through tries, and
+the answer can then stand for that value in later parts. There are two exceptions:
 
 - **Rounding the true value stays wrong.** So the rule doesn't hold for a value that's the same as the
   true value. If either is approximate, they're the same when they agree once both are taken to 13
@@ -310,13 +314,12 @@ Accepting every good scheme is only tested.
   and fits in 4,096 bits. Rounding to places or figures sends a half away from zero.
 - An answer is within tolerance of an exact value just when the table of tolerances says so, or it's the
   value itself. Under `to 2 dp`, one that's more than 0.01 out never is.
-- An approximate value is rounded to 13 figures before the table is applied. Any answer within 1 part in
-  1e12 of it is also within tolerance, and under `exact` no other is. **That first rounding can get a
-  right answer marked wrong,** mostly where a part asks for 11 or 12 figures. [REVIEWS.md](REVIEWS.md) has
-  an example.
+- An approximate value is taken to 18 figures before the table is applied, which moves it by at most 1
+  part in 1e17. Any answer within 1 part in 1e12 of it is also within tolerance, and under `exact` no
+  other is.
 - An answer outside the tolerance matches a follow-through value just when the part is `exact`, it's
   that value [correctly rounded](#rounding-under-exact), and neither exception applies. Such an answer
-  is within 0.5 of the value and within 0.5% of it, once an approximate value is taken to 13 figures.
+  is within 0.5 of the value and within 0.5% of it, once an approximate value is taken to 18 figures.
 - A follow-through value that equals the true value is never matched as a rounding, whether either of
   them is exact or approximate.
 

@@ -1,5 +1,5 @@
 // The proofs that a few roundings are enough to tell whether a number is a decimal, or is another
-// one rounded. None of this runs.
+// one rounded, and of how little a long rounding moves it. None of this runs.
 import big
 import ./fraction { Fraction, half_a_unit, power_of_ten }
 import ./ranges
@@ -58,6 +58,23 @@ pub proof fn more_places_change_nothing(x: Fraction, places: Int, more: Int) {
   units = x.times(power_of_ten(places)).nearest_whole()
   more_places_fit(x, places, units, more)
   the_nearest_is_the_rounding(x, x, more, units * big.power(10, more - places))
+}
+
+pub proof fn eighteen_figures_are_near(x: Fraction, rounded: Fraction) {
+  require rounded.equals(x.to_figures(18))
+
+  claim rounded.is_within_share(power_of_ten(-17), x)
+
+  places = 17 - x.leading_exponent()
+  fraction.rounding_moves_at_most_half_a_unit(x, places)
+  fraction.equals_are_as_near(x.to_places(places), rounded, half_a_unit(places), x)
+  if x.top != 0 {
+    // The value is at least 1e17 units of the last place.
+    ranges.exponents_add(x.leading_exponent(), places)
+    reach = x.abs().times(power_of_ten(-17))
+    prove half_a_unit(places).is_at_most(reach)
+    fraction.order_is_transitive(rounded.minus(x).abs(), half_a_unit(places), reach)
+  }
 }
 
 // Each place that a decimal needs takes a 2 or a 5 out of its denominator.

@@ -1,5 +1,6 @@
 // The values that formulas work with. Each is a fraction, which is exact until it meets something
 // like pi or a square root. Those can only be worked out so far, and make the value approximate.
+import ./decimals
 import ./fraction { Fraction }
 import ./ratio { Ratio }
 import ./series
@@ -23,7 +24,11 @@ const largest_logarithm = ratio.whole(710)
 
 // The other kept figures are spare. A subtraction can cancel the first ones, and the last few hold
 // the rounding errors of earlier steps.
-const trusted_figures = 13
+pub const trusted_figures = 13
+
+// A tolerance is judged from this many, so that only a value within the computer's error of a half
+// is moved onto it. That error can reach the 20th figure, after the most that may be cancelled.
+const judged_figures = 18
 
 // An approximate result this small, as a share of the values that it came from, is only error.
 const noise = ratio.power_of_ten(-30)
@@ -124,8 +129,25 @@ pub fn Number.argument(self) -> Ratio {
 // It compares all of their figures, since a later subtraction may leave only the last ones.
 pub fn Number.is_at_most(self, other: Number) -> Bool { @value.is_at_most(other.value) }
 
-// The value to round or compare. Untrusted figures are rounded off, so that 0.49999999999999994 is
-// treated as the half that it stands for.
+// The value to judge an answer by. Only the computer's error is rounded off, so that
+// sqrt(2) * sqrt(3.125) is the half that it stands for.
+pub fn Number.precise(self) -> Ratio {
+  claim if @is_exact {
+    result.value() == @in_full()
+  } else {
+    result.value().equals(@in_full().to_figures(18))
+  }
+
+  claim @may_be(result.value())
+
+  if @is_exact { return @value }
+  rounded = @value.to_figures(judged_figures)
+  proof decimals.eighteen_figures_are_near(@in_full(), rounded.value())
+  rounded
+}
+
+// The value for `floor` and the like, and for telling values apart. Untrusted figures are rounded
+// off, so it's too coarse to judge an answer by.
 pub fn Number.settled(self) -> Ratio {
   claim if @is_exact {
     result.value() == @in_full()

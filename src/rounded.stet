@@ -8,7 +8,7 @@ import ./ratio { Ratio }
 
 // README.md's rule, with its two exceptions.
 pub spec fn allows(answer: Fraction, value: Number, true_value: Number) -> Bool {
-  is_rounding_of(answer, value.settled().value())
+  is_rounding_of(answer, value.precise().value())
     and not counts_as_true(value, true_value)
     and (not true_value.is_exact or true_value.in_full().is_decimal())
 }
@@ -41,7 +41,7 @@ pub fn accepts(answer: Ratio, value: Number, true_value: Number) -> Bool {
   }
 
   not is_true_value(value, true_value)
-    and rounds_to(value.settled(), answer)
+    and rounds_to(value.precise(), answer)
     and (not true_value.is_exact or true_value.settled().is_decimal())
 }
 

@@ -32,11 +32,13 @@ test "the three figures are the value's, even if it rounds up to a power of ten"
   expect accepted("a / 3e9", "0 1.3e-9 1.33e-9") == "1.33e-9"
 }
 
-test "an approximate value is taken to 13 figures first" {
+test "an approximate value is on a half if it's within the computer's error of it" {
   expect accepted("sqrt(a) - 0.765 - 1e-20", "1.23 1.24") == "1.24"
+  expect accepted("sqrt(a) - 0.765 - 1.235e-16", "1.23 1.24") == "1.23"
   expect accepted("a / 2 - 0.765 - 1e-20", "1.23 1.24") == "1.23"
+}
 
-  // So these are the same as the true value, unless they're exact.
+test "values that agree to 13 figures are the same, unless both are exact" {
   expect accepted("sqrt(2) + a * 1e-20", "1.41 1.414") == ""
   expect accepted("1.4142 + a * 1e-20", "1.41 1.414") == "1.41 1.414"
 }
@@ -180,9 +182,7 @@ fn Value.may_be_rounded_to(self, answer: Ratio, truth: Value) -> Bool {
   is_true_value = @full == truth.full
     or (not (@is_exact and truth.is_exact) and @full.to_figures(13) == truth.full.to_figures(13))
   wants_fraction = truth.is_exact and truth.full.text().has('/')
-  not is_true_value
-    and not wants_fraction
-    and model_is_rounding(answer, if @is_exact { @full } else { @full.to_figures(13) })
+  not is_true_value and not wants_fraction and model_is_rounding(answer, @full)
 }
 
 // A slow, plain marker, which lists every value that each answer can stand for.
@@ -223,7 +223,8 @@ test "a value near a half follows through the same way, with or without a root" 
   places: Places,
   depth: Depth,
 ) {
-  own = "(a - 3) * {units}.5e-{places} * (1 + {each(-1, 0, 1)}e-{depth})"
+  offset = "{each(-1, 0, 1)}e{"{units}".size - places - depth}"
+  own = "(a - 3) * ({units}.5e-{places} + {offset})"
   answers = "{units}e-{places} {units + 1}e-{places}"
   expect accepted("{own} * {each("sqrt(2)^2 / 2", "sqrt(3)^2 / 3")}", answers)
     == accepted(own, answers)

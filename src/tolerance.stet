@@ -92,7 +92,7 @@ pub fn Tolerance.accepts(self, answer: Ratio, target: Number) -> Bool {
   // Any other answer matches just when the tolerance allows it.
   claim result
     == (target.agrees_with(answer)
-      or (self is not :exact and @allows(answer.value(), target.settled().value())))
+      or (self is not :exact and @allows(answer.value(), target.precise().value())))
 
   // Nobody gains or loses a mark by a value that's further than the computer's error from the real
   // one.
@@ -102,9 +102,10 @@ pub fn Tolerance.accepts(self, answer: Ratio, target: Number) -> Bool {
         == (target.agrees_with(answer) or (self is not :exact and @allows(answer.value(), value)))
   }
 
+  prove target.may_be(target.in_full())
   if target.agrees_with(answer) { return true }
 
-  value = target.settled()
+  value = target.precise()
   match self {
     :exact => false
     :within(amount) => answer.is_within(amount, value)
@@ -166,10 +167,10 @@ pub fn Tolerance.accepts_near(self, answer: Ratio, center: Number, spread: Numbe
   claim result
     == (@accepts(answer, lowest)
       or @accepts(answer, highest)
-      or @allows_any_between(answer.value(), lowest.settled().value(), highest.settled().value()))
+      or @allows_any_between(answer.value(), lowest.precise().value(), highest.precise().value()))
 
   (low, high) = (center.shifted_by(spread.negated()), center.shifted_by(spread))
-  (least, most) = (low.settled(), high.settled())
+  (least, most) = (low.precise(), high.precise())
   proof ranges.the_ends_are_enough(self, answer.value(), least.value(), most.value())
 
   // An answer outside the range can only match a value in it by matching an end. That's usually
@@ -207,17 +208,18 @@ fn half_a_unit(place: Int) -> Ratio {
 }
 
 // Writes a target briefly, but with enough figures that it's a right answer and rounds the same
-// way.
+// way. Failing that, it writes all that are trusted.
 pub fn Tolerance.show(self, target: Number) -> Text {
-  value = target.settled()
-  for figures in shown_figures..=max_digits {
+  value = target.precise()
+  most = if target.is_exact { max_digits } else { number.trusted_figures - 1 }
+  for figures in shown_figures..=most {
     rounded = value.to_figures(figures)
     if @accepts(rounded, target) and @accepts(value, number.exact(rounded)) {
       return rounded.text()
     }
   }
 
-  value.text()
+  target.settled().text()
 }
 
 pub fn Tolerance.description(self) -> Text {

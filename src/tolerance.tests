@@ -47,7 +47,8 @@ test "exact means exact, as far as the value is known" {
   expect accepted("exact", exactly("1/3"), "0.333333333333333333 2/6") == "2/6"
   expect accepted("exact", number.approximate(written("0.49999999999999994")), "0.5 0.5000000001")
     == "0.5"
-  expect accepted("to 0 dp", number.approximate(written("0.49999999999999994")), "0 1") == "1"
+  expect accepted("to 0 dp", number.approximate(written("0.49999999999999994")), "0 1") == "0"
+  expect accepted("to 0 dp", number.approximate(written("0.49999999999999999994")), "0 1") == "1"
 }
 
 test "a tolerance that's finer than the trusted figures still accepts the right answer" {
@@ -119,18 +120,20 @@ test "the end of an approximate range isn't lost to the computer's rounding" {
 type Digits = Int where 1 <= it <= 99_999_999_999
 type Depth = Int where 1 <= it <= 16
 
-// A value that's just under or over a half is the one that a second rounding moves.
+// A value that's just under or over a half is the one that a second rounding moves. This one is out
+// by 1 in its figure `depth`, so it's never nearer than 1 part in 1e16 unless it's on the half.
 test "a value near a half rounds the same way, whether it's exact or approximate" (
   digits: Digits,
   places: Places,
   depth: Depth,
 ) {
   half = written("{each("", "-")}{digits}.5e-{places}")
-  value = half.plus(half.times(written("{each(-1, 0, 1)}e-{depth}")))
+  figures = Figures("{digits}".size)
+  value = half.plus(written("{each(-1, 0, 1)}e{figures - places - depth}"))
   computed = number.approximate(value.plus(value.times(written("{each(-1, 1)}e-19"))))
   unit = ratio.power_of_ten(-places)
   nearest = value.to_places(places)
-  for rule in [Tolerance.places(places), Tolerance.figures(Figures("{digits}".size))] {
+  for rule in [Tolerance.places(places), Tolerance.figures(figures)] {
     for answer in [nearest.minus(unit), nearest, nearest.plus(unit)] {
       expect rule.accepts(answer, computed) == rule.accepts(answer, number.exact(value))
     }
