@@ -1426,3 +1426,35 @@ test "a root that's copied from a calculator follows through" with scenarios {
     expect output_of("results q a.csv") == "name,a,h,total marks\nAnn,0,1,1\nBen,0,0,0\nCho,0,1,1\n"
   })
 }
+
+test "an answer on the edge of a percentage matches an approximate value" with scenarios {
+  question = """
+    part speed = sqrt(400) / 3; within 1%; marks 1
+    part f = 30; exact; marks 1
+    part acc = f * sin(radians(30)) / 4; uses f; within 1%; marks 1
+    part rate = f * sin(radians(30)) / 6; uses f; within 5%; marks 1
+    """
+  class = """
+    name,speed,f,acc,rate
+    Ann,6.6,40,4.95,3.5
+    Ben,6.59999,40,4.94999,3.50001
+    """
+  with_tool(() => {
+    expect report_on(question, class) == """
+      Ann: 3 of 4
+        speed  6.6   1/1  correct         matches 6.66667 (within 1%)
+        f      40    0/1  wrong           expected 30 (exact)
+        acc    4.95  1/1  follow-through  matches 5 from their f = 40 (within 1%)
+        rate   3.5   1/1  follow-through  matches 3.33333 from their f = 40 (within 5%)
+
+      Ben: 0 of 4
+        speed  6.59999  0/1  wrong  expected 6.66667 (within 1%)
+        f      40       0/1  wrong  expected 30 (exact)
+        acc    4.94999  0/1  wrong  expected 3.75, or 5 from their f = 40 (within 1%)
+        rate   3.50001  0/1  wrong  expected 2.5, or 3.33333 from their f = 40 (within 5%)
+
+      2 candidates marked, 0 to review
+
+      """
+  })
+}
