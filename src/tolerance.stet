@@ -102,6 +102,15 @@ pub fn Tolerance.accepts(self, answer: Ratio, target: Number) -> Bool {
         == (target.agrees_with(answer) or (self is not :exact and @allows(answer.value(), value)))
   }
 
+  // Nor does that error push an answer over an edge.
+  claim every value: Fraction {
+    if self is :within(_) | :percent(_)
+        and target.may_be(value)
+        and @allows(answer.value(), value) {
+      result
+    }
+  }
+
   prove target.may_be(target.in_full())
   if target.agrees_with(answer) { return true }
 

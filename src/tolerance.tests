@@ -139,3 +139,31 @@ test "a value near a half rounds the same way, whether it's exact or approximate
     }
   }
 }
+
+type Top = i16 where it != 0
+type Bottom = Int where 1 <= it <= 999
+type Allowance = Int where 1 <= it <= 400
+
+test "an edge is in the same place, whether the value is exact or approximate" (
+  top: Top,
+  bottom: Bottom,
+  size: Allowance,
+  depth: Depth,
+) {
+  center = written("{top}/{bottom}")
+  (rule, reach) = each(
+    (Tolerance.within(written("{size}e-2")), written("{size}e-2")),
+    (Tolerance.percent(ratio.whole(size)), center.times(written("{size}e-2"))),
+  )
+  value = center.plus(center.times(written("{each(-1, 0, 1)}e-{depth}")))
+  computed = number.approximate(value.plus(value.times(written("{each(-1, 1)}e-19"))))
+  for answer in [center.minus(reach), center.plus(reach)] {
+    expect rule.accepts(answer, computed) == rule.accepts(answer, number.exact(value))
+  }
+}
+
+test "a close answer can be on the edge of an approximate range's end" {
+  center = number.approximate(written("23/3"))
+  expect read("within 1%").accepts_near(written("6.6"), center, exactly("1"))
+  expect not read("within 1%").accepts_near(written("6.599999999999999"), center, exactly("1"))
+}
