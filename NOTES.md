@@ -32,8 +32,8 @@
     answers hold.
 14. A part answered `NR` is never flagged, and earns nothing unless it's decided.
 15. Nothing about `NR` affects a candidate who has no such answer.
-16. A value that's correctly rounded is judged alike whether its formula is exact or approximate, within
-    README.md's limits.
+16. A value that's correctly rounded, or on the edge of its tolerance, is judged alike whether its
+    formula is exact or approximate, within README.md's limits.
 
 ## Other rules
 - A blank flags its own part, and each part that uses it directly, unless that one matches the true

@@ -190,9 +190,10 @@ trigonometry are approximate. They're worked out to 50 figures, so a formula can
 values that share up to 29. [NOTES.md](NOTES.md) has the details.
 
 An approximate value is judged as it really is, and an answer within 1 part in 1e12 of it matches too.
-**The limit is 1 part in 1e16.** It's taken to 18 figures before it's rounded, so one that's truly on a
-half counts as on it, and `sqrt(2) * sqrt(3.125)` rounds to 3. One that's off by 1 part in 1e16 or more
-doesn't, but one that's nearer may.
+A value that's truly on a half or an edge counts as on it, so `sqrt(2) * sqrt(3.125)` rounds to 3, and 6.6
+is within 1% of `sqrt(400) / 3`. **The limit is 1 part in 1e16.** A value that's off by that much doesn't
+count, but a nearer one may: it's taken to 18 figures before it's rounded, and under `within` it may move
+by 1 part in 1e17.
 
 ### NR or a blank
 
@@ -314,9 +315,10 @@ Accepting every good scheme is only tested.
   and fits in 4,096 bits. Rounding to places or figures sends a half away from zero.
 - An answer is within tolerance of an exact value just when the table of tolerances says so, or it's the
   value itself. Under `to 2 dp`, one that's more than 0.01 out never is.
-- An approximate value is taken to 18 figures before the table is applied, which moves it by at most 1
-  part in 1e17. Any answer within 1 part in 1e12 of it is also within tolerance, and under `exact` no
-  other is.
+- Under `within`, an answer is within tolerance of an approximate value just when the table says so for
+  some value within 1 part in 1e17 of it. Under `dp` and `sf`, the table is applied to its first 18
+  figures, which moves it no further than that. Any answer within 1 part in 1e12 of it is also within
+  tolerance, and under `exact` no other is.
 - An answer outside the tolerance matches a follow-through value just when the part is `exact`, it's
   that value [correctly rounded](#rounding-under-exact), and neither exception applies. Such an answer
   is within 0.5 of the value and within 0.5% of it, once an approximate value is taken to 18 figures.

@@ -61,6 +61,15 @@ pub proof fn equal_shares_reach_alike(
   claim x.is_within_share(share, other) == x.is_within_share(same_share, other)
 }
 
+pub proof fn a_share_makes_a_range(x: Fraction, share: Fraction, center: Fraction) {
+  spec (inner, outer) = (center.times(whole(1).minus(share)), center.times(whole(1).plus(share)))
+  claim x.is_within_share(share, center)
+    == if center.top < 0 { x.is_between(outer, inner) } else { x.is_between(inner, outer) }
+
+  (gap, size) = (x.minus(center).abs().top, center.abs().top * x.bottom)
+  prove x.is_within_share(share, center) == (gap * share.bottom <= size * share.top)
+}
+
 pub spec fn Fraction.percent(self) -> Fraction { @times(Fraction { top: 1, bottom: 100 }) }
 
 pub proof fn equals_compare_alike(a: Fraction, same_a: Fraction, b: Fraction, same_b: Fraction) {

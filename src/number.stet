@@ -30,6 +30,10 @@ pub const trusted_figures = 13
 // is moved onto it. That error can reach the 20th figure, after the most that may be cancelled.
 const judged_figures = 18
 
+// The same allowance for an edge, which needn't be a decimal: 1 part in 1e17 each way.
+const just_under = ratio.whole(1).minus(ratio.power_of_ten(-17))
+const just_over = ratio.whole(1).plus(ratio.power_of_ten(-17))
+
 // An approximate result this small, as a share of the values that it came from, is only error.
 const noise = ratio.power_of_ten(-30)
 
@@ -144,6 +148,20 @@ pub fn Number.precise(self) -> Ratio {
   rounded = @value.to_figures(judged_figures)
   proof decimals.eighteen_figures_are_near(@in_full(), rounded.value())
   rounded
+}
+
+// The least and the most that an approximate value may be. They aren't in lowest terms.
+pub fn Number.limits(self) -> (Ratio, Ratio) {
+  require not @is_exact
+
+  claim every value: Fraction {
+    @may_be(value) == value.is_between(result.0.value(), result.1.value())
+  } by {
+    fraction.a_share_makes_a_range(value, fraction.power_of_ten(-17), @in_full())
+  }
+
+  (inner, outer) = (@value.unreduced_times(just_under), @value.unreduced_times(just_over))
+  if @value.is_negative() { (outer, inner) } else { (inner, outer) }
 }
 
 // The value for `floor` and the like, and for telling values apart. Untrusted figures are rounded

@@ -8,7 +8,8 @@ import ./fraction { Fraction }
 // take hours to read.
 const max_exponent = 5_000
 
-// It's always in lowest terms with a positive denominator, so `==` compares values.
+// It has a positive denominator. Unless it's from `unreduced_times` it's in lowest terms, so `==`
+// compares values.
 pub type Ratio { numerator: Integer, denominator: Integer }
   claim @denominator.value() > 0
 
@@ -178,18 +179,23 @@ pub fn Ratio.is_within(self, distance: Ratio, other: Ratio) -> Bool {
 pub fn Ratio.is_within_share(self, share: Ratio, other: Ratio) -> Bool {
   claim result == @value().is_within_share(share.value(), other.value())
 
-  distance = Ratio {
-    numerator: other.numerator.abs().mul(share.numerator),
-    denominator: other.denominator.mul(share.denominator),
-  }
-
-  @is_within(distance, other)
+  @is_within(other.abs().unreduced_times(share), other)
 }
 
 pub fn Ratio.times(self, other: Ratio) -> Ratio {
   claim result.value().equals(@value().times(other.value()))
 
   reduced(@numerator.mul(other.numerator), @denominator.mul(other.denominator))
+}
+
+// It spends no time on lowest terms, so the product is only for a test such as `is_within`.
+pub fn Ratio.unreduced_times(self, other: Ratio) -> Ratio {
+  claim result.value() == @value().times(other.value())
+
+  Ratio {
+    numerator: @numerator.mul(other.numerator),
+    denominator: @denominator.mul(other.denominator),
+  }
 }
 
 // Returns none if the divisor is zero.

@@ -91,8 +91,13 @@ pub fn Tolerance.accepts(self, answer: Ratio, target: Number) -> Bool {
 
   // Any other answer matches just when the tolerance allows it.
   claim result
-    == (target.agrees_with(answer)
-      or (self is not :exact and @allows(answer.value(), target.precise().value())))
+    == (target.agrees_with(answer) or match self {
+      :exact => false
+      :within(_) | :percent(_) => any value: Fraction {
+        target.may_be(value) and @allows(answer.value(), value)
+      }
+      :places(_) | :figures(_) => @allows(answer.value(), target.precise().value())
+    })
 
   // Nobody gains or loses a mark by a value that's further than the computer's error from the real
   // one.
@@ -113,10 +118,47 @@ pub fn Tolerance.accepts(self, answer: Ratio, target: Number) -> Bool {
 
   prove target.may_be(target.in_full())
   if target.agrees_with(answer) { return true }
+  if self is :exact { return false }
+  if target.is_exact or self is :places(_) | :figures(_) {
+    return @covers(answer, target.precise())
+  }
 
-  value = target.precise()
+  // No count of figures puts 20/3 on its edge, so the value is tried at each end of its error.
+  (least, most) = target.limits()
+  proof reaching_a_limit_is_enough(self, answer.value(), target, least.value(), most.value())
+  @covers(answer, least) or @covers(answer, most)
+}
+
+// An answer between the limits agrees with the value, and any other only has to be tried on them.
+proof fn reaching_a_limit_is_enough(
+  rule: Tolerance,
+  answer: Fraction,
+  target: Number,
+  least: Fraction,
+  most: Fraction,
+) {
+  require every value: Fraction { target.may_be(value) == value.is_between(least, most) }
+  require not target.is_exact,
+    not answer.is_within_share(fraction.power_of_ten(-12), target.in_full())
+
+  claim target.may_be(least) and target.may_be(most)
+  claim every value: Fraction {
+    if target.may_be(value) and rule.allows(answer, value) {
+      rule.allows(answer, least) or rule.allows(answer, most)
+    }
+  }
+
+  prove target.may_be(target.in_full()) and not target.may_be(answer)
+
+  fraction.order_is_transitive(least, target.in_full(), most)
+  ranges.the_ends_are_enough(rule, answer, least, most)
+}
+
+fn Tolerance.covers(self, answer: Ratio, value: Ratio) -> Bool {
+  claim result == @allows(answer.value(), value.value())
+
   match self {
-    :exact => false
+    :exact => answer.equals(value)
     :within(amount) => answer.is_within(amount, value)
     :percent(share) => is_within_percent(answer, share, value)
     :places(n) => rounds_alike(answer, n, value, n)
