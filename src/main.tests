@@ -1458,3 +1458,80 @@ test "an answer on the edge of a percentage matches an approximate value" with s
       """
   })
 }
+
+test "a root is shown with the figures that decide how it rounds" with scenarios {
+  with_tool(() => {
+    expect report_on(wrong_root, copied_roots) == """
+      Ann: 1 of 2
+        a  5            0/1  wrong           expected 4 (exact)
+        h  2.236067977  1/1  follow-through  matches 2.2360679774998 from their a = 5 (correctly rounded)
+
+      Ben: 0 of 2
+        a  5            0/1  wrong  expected 4 (exact)
+        h  2.236067978  0/1  wrong  expected 2, or 2.2360679774998 from their a = 5 (exact)
+
+      Cho: 1 of 2
+        a  5     0/1  wrong           expected 4 (exact)
+        h  2.24  1/1  follow-through  matches 2.2360679775 from their a = 5 (correctly rounded)
+
+      3 candidates marked, 0 to review
+
+      """
+  })
+}
+
+test "the value shown bears out the verdict beside it" with scenarios {
+  class = "name,total\nAnn,12762.76\nBen,12762.86\nCho,12762.866\nDee,\n"
+  with_tool(() => {
+    expect report_on("part total = 10000 * 1.05^5; within 0.05; marks 1", class) == """
+      Ann: 0 of 1
+        total  12762.76  0/1  wrong  expected 12762.816 (within 0.05)
+
+      Ben: 1 of 1
+        total  12762.86  1/1  correct  matches 12762.816 (within 0.05)
+
+      Cho: 0 of 1
+        total  12762.866  0/1  wrong  expected 12762.8156 (within 0.05)
+
+      Dee: 0 of 1, with 1 mark flagged for review
+        total    ?/1  FLAGGED  left blank; the true value is 12762.816
+
+      4 candidates marked, 1 to review
+
+      """
+  })
+}
+
+test "check shows a value to a hundredth of its amount" with scenarios {
+  question = """
+    part cost = 1234567; within 5; marks 1
+    part total = 1e9 * exp(0.08); to 2 dp; marks 1
+    part share = 1234567; within 1%; marks 1
+    """
+  with_tool(() => {
+    write_file("q", question.replace(";", "\n"))
+    expect output_of("check q") == """
+      cost   1234567        within 5   1 mark
+      total  1083287067.67  to 2 dp    1 mark
+      share  1234570        within 1%  1 mark
+      3 marks in all
+
+      """
+  })
+}
+
+test "a decision on a value that was shown with too few figures is out of date" with scenarios {
+  reason = "left blank; the true value is 1234567"
+  with_tool(() => {
+    write_file("q", "part cost = 1234567\nwithin 5\nmarks 1")
+    write_file("a.csv", "name,cost\nAnn,\n")
+    write_file(
+      "d.csv",
+      "{worksheet_headings}Ann,2,cost,left blank; the true value is 1234570,1,0\n",
+    )
+    expect run_command("results q a.csv --decisions d.csv") == CommandResult {
+      exit_code: 1,
+      stderr: "d.csv:2: this decision is out of date, as the reason is now \"{reason}\"\n",
+    }
+  })
+}
