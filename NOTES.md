@@ -34,6 +34,7 @@
 15. Nothing about `NR` affects a candidate who has no such answer.
 16. A value that's correctly rounded, or on the edge of its tolerance, is judged alike whether its
     formula is exact or approximate, within README.md's limits.
+17. Where 15 figures allow, the values in a `matches` or `expected` reason bear out its verdict.
 
 ## Other rules
 - A blank flags its own part, and each part that uses it directly, unless that one matches the true
@@ -78,6 +79,8 @@
   zero.
 - `floor`, `ceil` and `round` take an approximate value to 13 figures first.
 - An answer within 1 part in 1e12 of an approximate value matches it, whatever the tolerance.
+- In asking whether a reason bears out its verdict, a value that's shown for an approximate one is
+  approximate too. So under `exact`, 1.4142135623731 matches a `sqrt(2)` that's shown as 1.414213562373.
 - An approximate sum, sine or cosine that's at most 1e-30 of what it came from is zero, so
   `tan(radians(90))` is impossible.
 - `0^0` and a fractional power of a negative number are impossible. `cbrt` takes negative numbers.

@@ -195,6 +195,19 @@ is within 1% of `sqrt(400) / 3`. **The limit is 1 part in 1e16.** A value that's
 count, but a nearer one may: it's taken to 18 figures before it's rounded, and under `within` it may move
 by 1 part in 1e17.
 
+### The values that are shown
+
+A value is shown to 6 figures, or to as many more as make it a right answer. For an approximate value,
+that's at most 13. Then the fewest figures are added that make each of these so, in order:
+
+- Under `within` an amount, any value that's shown, even by `check`, is off by at most a hundredth of
+  that amount. So `10000 * 1.05^5`, `within 0.05`, is shown as 12762.816.
+- In a reason that begins `matches` or `expected`, the answer matches each value shown, by the same
+  rules, just when it matches the real one. So beside a wrong 12762.866, that value is 12762.8156.
+
+**The limit is 15 figures.** Either step is skipped if they can't make it so. 6.6 is just within 1% of
+20/3, and its reason says that it matches 6.66667.
+
 ### NR or a blank
 
 **Type `NR` when you've seen that the part wasn't attempted,** with no answer and no working. It's marked

@@ -195,6 +195,9 @@ pub fn Number.agrees_with(self, written: Ratio) -> Bool {
   if @is_exact { written.equals(@value) } else { written.is_within_share(agreement, @value) }
 }
 
+// Another value, which is approximate just if this one is.
+pub fn Number.like(self, take value: Ratio) -> Number { Number { value, is_exact: @is_exact } }
+
 pub fn Number.negated(self) -> Number {
   claim result.in_full() == @in_full().negated() and result.is_exact == @is_exact
 

@@ -107,6 +107,16 @@ fn marks(count: Int) -> Text { count.with_noun("mark", "marks") }
 
 fn show(part: Part, value: Number) -> Text { part.tolerance.show(value) }
 
+// Shows a value so that the answer in `cell` matches what's shown just when it matches the value.
+fn show_beside(cell: Str, part: Part, value: Number) -> Text {
+  :number(given) = answers.read_answer(cell) else panic("only a number is compared with a value")
+  if value == part.true_value {
+    part.tolerance.show_alike(value, each => part.tolerance.accepts(given, each))
+  } else {
+    part.tolerance.show_alike(value, each => part.accepts_own(given, each))
+  }
+}
+
 fn label(verdict: Verdict) -> Str {
   match verdict {
     :correct => "correct"
@@ -120,22 +130,27 @@ fn label(verdict: Verdict) -> Str {
 pub fn reason(scheme: Scheme, candidate: Candidate, position: Size, verdict: Verdict) -> Text {
   part = scheme.parts[position]
   cell = candidate.cells[position]
-  truth = show(part, part.true_value)
   tolerance = part.tolerance.description()
   used = part.method.used_parts()
   their_values = used.map(at => "{scheme.parts[at].name} = {candidate.cells[at]}").join(", ")
   match verdict {
-    :correct => "matches {truth} ({tolerance})"
-    :follows_through(own) =>
-      "matches {show(part, own)} from their {their_values} ({matched_by(part, cell, own)})"
+    :correct => "matches {show_beside(cell, part, part.true_value)} ({tolerance})"
+    :follows_through(own) => {
+      rule = matched_by(part, cell, own)
+      "matches {show_beside(cell, part, own)} from their {their_values} ({rule})"
+    }
     :follows_unrounded(own) => {
       rule = matched_by(part, cell, own)
-      "matches {show(part, own)} from their {their_values}, before rounding ({rule})"
+      "matches {show_beside(cell, part, own)} from their {their_values}, before rounding ({rule})"
     }
-    :wrong(own) if show(part, own) == truth => "expected {truth} ({tolerance})"
-    :wrong(own) => "expected {truth}, or {show(part, own)} from their {their_values} ({tolerance})"
-    :no_response => "no response; the true value is {truth}"
+    :wrong(own) => {
+      (truth, theirs) = (show_beside(cell, part, part.true_value), show_beside(cell, part, own))
+      if theirs == truth { return "expected {truth} ({tolerance})" }
+      "expected {truth}, or {theirs} from their {their_values} ({tolerance})"
+    }
+    :no_response => "no response; the true value is {show(part, part.true_value)}"
     :flagged(flag) => {
+      truth = show(part, part.true_value)
       "{flag_reason(scheme, candidate, part, flag, their_values)}; the true value is {truth}"
     }
     :decided(_, undecided) => reason(scheme, candidate, position, undecided)

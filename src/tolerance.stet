@@ -12,6 +12,9 @@ const max_digits = 100
 // A value is shown to at least this many significant figures.
 const shown_figures = 6
 
+// Figures are added to it up to this many. README.md gives the limit.
+const max_lengthened_figures = 15
+
 const hundredth = ratio.power_of_ten(-2)
 
 pub type Places = Int where 0 <= it <= max_digits
@@ -258,19 +261,54 @@ fn half_a_unit(place: Int) -> Ratio {
   ratio.whole(5).times(ratio.power_of_ten(-place - 1))
 }
 
-// Writes a target briefly, but with enough figures that it's a right answer and rounds the same
-// way. Failing that, it writes all that are trusted.
-pub fn Tolerance.show(self, target: Number) -> Text {
-  value = target.precise()
-  most = if target.is_exact { max_digits } else { number.trusted_figures - 1 }
-  for figures in shown_figures..=most {
-    rounded = value.to_figures(figures)
-    if @accepts(rounded, target) and @accepts(value, number.exact(rounded)) {
-      return rounded.text()
+// A value as it's to be shown, and the count of figures that it was rounded to.
+data Rounded { value: Ratio, figures: Int }
+
+// Writes a target that has no verdict to bear out.
+pub fn Tolerance.show(self, target: Number) -> Text { @rounded(target).value.text() }
+
+// Writes a target with any more figures that it takes for `matches` to say the same of what's
+// written as it does of the target.
+pub fn Tolerance.show_alike(self, target: Number, matches: fn(Number) -> Bool) -> Text {
+  is_match = matches(target)
+  shown = @rounded(target).lengthened(target, value => matches(target.like(value)) == is_match)
+  shown.value.text()
+}
+
+// Under `within` an amount, what's shown is off by at most a hundredth of it.
+fn Tolerance.rounded(self, target: Number) -> Rounded {
+  brief = @briefly(target)
+  :within(amount) = self else return brief
+  (leeway, real) = (amount.times(hundredth), target.precise())
+  brief.lengthened(target, value => value.is_within(leeway, real))
+}
+
+// It has enough figures that it's a right answer and rounds the same way, or else all that are
+// trusted.
+fn Tolerance.briefly(self, target: Number) -> Rounded {
+  real = target.precise()
+  most = if target.is_exact { max_digits + 1 } else { number.trusted_figures }
+  for figures in shown_figures..most {
+    value = real.to_figures(figures)
+    if @accepts(value, target) and @accepts(real, number.exact(value)) {
+      return Rounded { value, figures }
     }
   }
 
-  target.settled().text()
+  Rounded { value: target.settled(), figures: most }
+}
+
+// Adds the fewest figures that are enough, or none if the most that may be added aren't.
+fn Rounded.lengthened(take self, target: Number, is_enough: fn(Ratio) -> Bool) -> Rounded {
+  if is_enough(@value) { return self }
+
+  real = target.precise()
+  for figures in @figures + 1..=max_lengthened_figures {
+    value = real.to_figures(figures)
+    if is_enough(value) { return Rounded { value, figures } }
+  }
+
+  self
 }
 
 pub fn Tolerance.description(self) -> Text {
