@@ -1535,3 +1535,38 @@ test "a decision on a value that was shown with too few figures is out of date" 
     }
   })
 }
+
+test "a power whose exponent comes from a root doesn't ask for a fraction" with scenarios {
+  question = """
+    part n = sqrt(16); exact; marks 1
+    part p = 1 / 3^n; uses n; exact; marks 1
+    part q = 1 / (-3)^n; uses n; exact; marks 1
+    """
+  class = """
+    name,n,p,q
+    Ann,5,0.00412,-0.00412
+    Ben,4,1/81,1/81
+    Cho,4,0.0123,0.0123
+    """
+  with_tool(() => {
+    expect report_on(question, class) == """
+      Ann: 2 of 3
+        n  5         0/1  wrong           expected 4 (exact)
+        p  0.00412   1/1  follow-through  matches 1/243 from their n = 5 (correctly rounded)
+        q  -0.00412  1/1  follow-through  matches -1/243 from their n = 5 (correctly rounded)
+
+      Ben: 3 of 3
+        n  4     1/1  correct  matches 4 (exact)
+        p  1/81  1/1  correct  matches 0.01234567901235 (exact)
+        q  1/81  1/1  correct  matches 0.01234567901235 (exact)
+
+      Cho: 1 of 3
+        n  4       1/1  correct  matches 4 (exact)
+        p  0.0123  0/1  wrong    expected 0.01234567901235, or 1/81 from their n = 4 (exact)
+        q  0.0123  0/1  wrong    expected 0.01234567901235, or 1/81 from their n = 4 (exact)
+
+      3 candidates marked, 0 to review
+
+      """
+  })
+}
