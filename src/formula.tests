@@ -85,6 +85,23 @@ test "a negative base can have an exponent that's whole but for rounding error" 
   expect value_of("(-2)^(sqrt(3)^2)") == "-8"
 }
 
+test "a result is approximate just if an operand is, even a tidy one" {
+  (left, right) = (each(-2, 0, 1, 3), each(-2, 0, 1, 3))
+  (has_left_root, has_right_root) = (each(false, true), each(false, true))
+  (a, b) = (
+    if has_left_root { "a * sqrt(1)" } else { "a" },
+    if has_right_root { "b * sqrt(1)" } else { "b" },
+  )
+  operator = each("+", "-", "*", "/", "^")
+  value = parse_all("({a}) {operator} ({b})")
+      .evaluate([left, right].map(n => number.exact(ratio.whole(n)))) catch _ {
+    expect (operator == "/" and right == 0) or (operator == "^" and left == 0 and right <= 0)
+    return
+  }
+
+  expect value.is_exact == not (has_left_root or has_right_root)
+}
+
 test "functions reach from 1e-308 to 1e308, and a result below that is zero" {
   expect value_of("sqrt(1e308) * sqrt(1e-308)") == "1"
   expect value_of("exp(709) * exp(-709)") == "1"

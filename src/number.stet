@@ -271,6 +271,9 @@ pub fn Number.divided_by(self, divisor: Number) -> Number {
 }
 
 pub fn Number.power(self, exponent: Number) -> Number {
+  // It's approximate if its base or its exponent is, however tidy they are.
+  claim if succeeds and result.is_exact { @is_exact and exponent.is_exact }
+
   // A negative base needs a whole exponent, and rounding error mustn't hide that it has one.
   times = if @value.is_negative() { exponent.settled() } else { exponent.value }
   if @value.is_zero() and times.is_zero() { fail Fault.zero_to_the_zero }
