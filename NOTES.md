@@ -83,4 +83,6 @@
   approximate too. So under `exact`, 1.4142135623731 matches a `sqrt(2)` that's shown as 1.414213562373.
 - An approximate sum, sine or cosine that's at most 1e-30 of what it came from is zero, so
   `tan(radians(90))` is impossible.
+- A power is approximate if its base or its exponent is, even if the base is negative or the exponent
+  is 0. `min` and `max` give one of their values as it is, and `floor`, `ceil` and `round` are exact.
 - `0^0` and a fractional power of a negative number are impossible. `cbrt` takes negative numbers.

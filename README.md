@@ -326,6 +326,7 @@ Accepting every good scheme is only tested.
 
 - Adding, subtracting, multiplying or dividing exact numbers gives the exact result, if that's in range
   and fits in 4,096 bits. Rounding to places or figures sends a half away from zero.
+- A power is never exact if its base or its exponent is approximate.
 - An answer is within tolerance of an exact value just when the table of tolerances says so, or it's the
   value itself. Under `to 2 dp`, one that's more than 0.01 out never is.
 - Under `within`, an answer is within tolerance of an approximate value just when the table says so for

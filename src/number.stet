@@ -282,7 +282,10 @@ pub fn Number.power(self, exponent: Number) -> Number {
     return exact(ratio.whole(1)).divided_by(self).power(exponent.negated())
   }
 
-  if times.to_int() is some(n) { return @whole_power(n) }
+  if times.to_int() is some(n) {
+    product = @whole_power(n)
+    return Number { ..product, is_exact: product.is_exact and @is_exact and exponent.is_exact }
+  }
 
   (base, power) = (@argument(), exponent.argument())
   if base.is_zero() { return approximate(base) }
