@@ -1570,3 +1570,14 @@ test "a power whose exponent comes from a root doesn't ask for a fraction" with 
       """
   })
 }
+
+test "empty rows above the headings are skipped, and count as lines" with scenarios {
+  reason = "left blank; the true value is 5"
+  with_tool(() => {
+    write_file("q", "part r = 5\nexact\nmarks 2\npart d = 2 * r\nuses r\nexact\nmarks 1")
+    write_file("a.csv", ",,\n  \n\"\",\"\"\nname,r,d\nCho,,10\nCho,,10\n")
+    write_file("d.csv", ",,,,,\n{worksheet_headings}Cho,6,r,{reason},2,1\n")
+    expect output_of("review q a.csv --decisions d.csv")
+      == "{worksheet_headings}Cho,5,r,{reason},2,\nCho,6,r,{reason},2,1\n"
+  })
+}
