@@ -35,6 +35,7 @@
 16. A value that's correctly rounded, or on the edge of its tolerance, is judged alike whether its
     formula is exact or approximate, within README.md's limits.
 17. Where 15 figures allow, the values in a `matches` or `expected` reason bear out its verdict.
+18. Empty rows above the headings change nothing but line numbers.
 
 ## Other rules
 - A blank flags its own part, and each part that uses it directly, unless that one matches the true
@@ -60,15 +61,17 @@
 - A cell that starts and ends with a comma is reported after its row's other signs of a ditto mark, and
   before too many cells. A worksheet isn't refused for any comma in a cell.
 - A worksheet's headings have to be `review`'s six, in order. Its quotes and carriage returns are read
-  as in a file of answers. A row with too many cells is refused even if they're all empty.
+  as in a file of answers. A row below the headings with too many cells is refused even if they're all
+  empty.
 - A worksheet's first bad row is the one reported, whether its fault is in the CSV or in the decision.
 - Candidates share a name if `review` writes theirs the same, as it does `=A` and `'=A`.
 - A decision's `marks` and `line` may have leading zeros. Its `out of` is compared as text.
 - Giving an option twice is a wrong command line, so no file of decisions is silently left out.
-- A lone carriage return ends a line if the first line ends that way. Otherwise it's ignored at either
-  end of a line, and anywhere else in a candidate's row it's refused, even outside quotes.
-- An empty row is skipped. Rows with the same name are marked separately, and a row with no name is
-  called by its line number.
+- A lone carriage return ends a line above the headings, and below them if they end that way. Otherwise
+  it's ignored at either end of a line, and anywhere else in a candidate's row it's refused, even outside
+  quotes.
+- A file with only empty rows is refused like an empty one, at line 1.
+- Rows with the same name are marked separately, and a row with no name is called by its line number.
 - An answer with a unit or a thousands separator isn't a number, so it's flagged.
 - A written number can have 5,000 digits and an exponent from -5,000 to 5,000. A tolerance can ask for
   up to 100 places or figures, and a formula can nest 500 deep.

@@ -90,7 +90,8 @@ Nothing is printed but the first bad row's line in the worksheet, and its first 
 
 A worksheet is also refused for any other headings, broken quoting, too many cells or a line break in a
 cell, even in a row with no marks. So remove any column of your own, and save it as CSV in UTF-8, with
-commas. Cells are trimmed, short rows end in blanks, and CRLF and a byte order mark work.
+commas. Cells are trimmed, short rows end in blanks, empty rows above the headings are skipped, and CRLF
+and a byte order mark work.
 
 ## Writing a scheme
 
@@ -160,7 +161,8 @@ answers to another part or another candidate. A file is refused, with nobody mar
 - a row has fewer cells than there are headings, and one of its answers holds a comma.
 
 Other short rows end in blanks. A quoted name may hold a comma, `"1,244"` in a full row is flagged, and
-lines may end in CRLF.
+lines may end in CRLF. A row whose cells are all empty once trimmed is skipped, even above the headings.
+Line numbers still count it.
 
 Each answer gets the first of these verdicts that fits:
 
@@ -394,6 +396,7 @@ estimate, so no proof says that it catches all sound work.
 Opening the files, splitting the CSV into rows and cells and lining up the report are left to
 libraries, and only tested. So are:
 
+- skipping the empty rows above the headings,
 - the name and the line that are shown for a candidate, and the headings and quoting of `results`,
 - the reasons and the values that they show, the output of `check`, the messages and the exit codes,
 - accepting every good file, and refusing a carriage return outside quotes, and

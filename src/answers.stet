@@ -5,7 +5,7 @@ import ./marking { Answer }
 import ./ratio
 import ./scheme { Part, Scheme }
 import ./refusal { Refusal }
-import ./sheet { cell_at, leniency, line_break, stray_returns, trimmed, trimmed_row }
+import ./sheet { cell_at, line_break, trimmed, trimmed_row }
 import ./syntax { Marks }
 
 // `cells` has what they wrote for each part, in the scheme's order. `decided` has the marks that an
@@ -86,12 +86,12 @@ spec fn are_all_in(table: [List<Text>], candidates: [Candidate], parts: [Part]) 
 }
 
 pub fn read(text: Str, scheme: Scheme) -> List<Candidate> {
-  claim if succeeds and csv.rows(csv.repair(text, ',', leniency), ',') returns table {
+  claim if succeeds and csv.rows(sheet.repair(text).text, ',') returns table {
     are_all_in(table, result, scheme.parts)
   }
 
-  repaired = csv.repair(text, ',', leniency)
-  read_rows(repaired, stray_returns(text, repaired), scheme) catch csv.ParseError(e) {
+  repaired = sheet.repair(text)
+  read_rows(repaired.text, repaired.broken_lines, scheme) catch csv.ParseError(e) {
     fail Refusal { line: e.line, message: "{e.kind.message()}" }
   }
 }

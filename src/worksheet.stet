@@ -63,9 +63,9 @@ pub data Entry { line: Int, row: Row }
 pub data Filled { entries: List<Entry>, fault: Refusal? = none }
 
 pub fn read(text: Str) -> Filled {
-  repaired = csv.repair(text, ',', sheet.leniency)
+  repaired = sheet.repair(text)
   var entries = List<Entry>()
-  read_entries(repaired, sheet.stray_returns(text, repaired), edit entries) catch e {
+  read_entries(repaired.text, repaired.broken_lines, edit entries) catch e {
     fault = match e {
       csv.ParseError(error) => Refusal { line: error.line, message: "{error.kind.message()}" }
       Refusal(problem) => problem
