@@ -239,7 +239,7 @@ pub fn first_verdicts(scheme: Scheme, answers: [Answer], unrounded: [Number?]) -
   for at, part in scheme.parts {
     // The prover can do without this, but takes far longer.
     invariant verdicts.size == at and every done in 0..at {
-      verdicts[done] == judge(scheme.parts[done], answers[done], written, unrounded)
+      is_judged(verdicts[done], scheme.parts[done], answers[done], written, unrounded)
     }
 
     verdicts.push(judge(part, answers[at], written, unrounded))
@@ -248,15 +248,25 @@ pub fn first_verdicts(scheme: Scheme, answers: [Answer], unrounded: [Number?]) -
   verdicts
 }
 
+spec fn is_judged(
+  verdict: Verdict,
+  part: Part,
+  answer: Answer,
+  written: [Number?],
+  unrounded: [Number?],
+) -> Bool {
+  (verdict is :correct) == is_true(part, answer)
+    and verdict.earns_marks() == (verdict is :correct or follows(part, answer, written, unrounded))
+    and (verdict is :no_response) == (answer is :no_response)
+    and (verdict is :flagged(_))
+      == (verdict is not :correct | :no_response
+        and (answer is not :number(_) or part.method.work_out(written) is not :value(_)))
+    and verdict is not :flagged(:close(_)) | :decided(_, _)
+    and if verdict is :wrong(own) { part.method.work_out(written) == :value(own) }
+}
+
 fn judge(part: Part, answer: Answer, written: [Number?], unrounded: [Number?]) -> Verdict {
-  claim (result is :correct) == is_true(part, answer)
-  claim result.earns_marks() == (result is :correct or follows(part, answer, written, unrounded))
-  claim (result is :no_response) == (answer is :no_response)
-  claim (result is :flagged(_))
-    == (result is not :correct | :no_response
-      and (answer is not :number(_) or part.method.work_out(written) is not :value(_)))
-  claim result is not :flagged(:close(_)) | :decided(_, _)
-  claim if result is :wrong(own) { part.method.work_out(written) == :value(own) }
+  claim is_judged(result, part, answer, written, unrounded)
 
   given = match answer {
     :number(given) => given

@@ -88,38 +88,26 @@ pub proof fn a_far_answer_is_refused(places: Places, answer: Fraction, value: Fr
   }
 }
 
+// The table, for a value that may be approximate.
+pub spec fn Tolerance.allows_for(self, answer: Fraction, target: Number) -> Bool {
+  opaque
+
+  match self {
+    :exact => false
+    :within(_) | :percent(_) => any value: Fraction {
+      target.may_be(value) and @allows(answer, value)
+    }
+    :places(_) | :figures(_) => @allows(answer, target.precise().value())
+  }
+}
+
 pub fn Tolerance.accepts(self, answer: Ratio, target: Number) -> Bool {
   // No tolerance is so tight that it refuses the value itself.
   claim if target.agrees_with(answer) { result }
 
   // Any other answer matches just when the tolerance allows it.
-  claim result
-    == (target.agrees_with(answer) or match self {
-      :exact => false
-      :within(_) | :percent(_) => any value: Fraction {
-        target.may_be(value) and @allows(answer.value(), value)
-      }
-      :places(_) | :figures(_) => @allows(answer.value(), target.precise().value())
-    })
+  claim result == (target.agrees_with(answer) or @allows_for(answer.value(), target))
 
-  // Nobody gains or loses a mark by a value that's further than the computer's error from the real
-  // one.
-  claim any value: Fraction {
-    target.may_be(value)
-      and result
-        == (target.agrees_with(answer) or (self is not :exact and @allows(answer.value(), value)))
-  }
-
-  // Nor does that error push an answer over an edge.
-  claim every value: Fraction {
-    if self is :within(_) | :percent(_)
-        and target.may_be(value)
-        and @allows(answer.value(), value) {
-      result
-    }
-  }
-
-  prove target.may_be(target.in_full())
   if target.agrees_with(answer) { return true }
   if self is :exact { return false }
   if target.is_exact or self is :places(_) | :figures(_) {
@@ -130,6 +118,25 @@ pub fn Tolerance.accepts(self, answer: Ratio, target: Number) -> Bool {
   (least, most) = target.limits()
   proof reaching_a_limit_is_enough(self, answer.value(), target, least.value(), most.value())
   @covers(answer, least) or @covers(answer, most)
+}
+
+pub proof fn the_computers_error_costs_nothing(rule: Tolerance, answer: Ratio, target: Number) {
+  // Nobody gains or loses a mark by a value that's further than that error from the real one.
+  claim if rule.accepts(answer, target) returns is_match and not target.agrees_with(answer) {
+    any value: Fraction {
+      target.may_be(value)
+        and is_match == (rule is not :exact and rule.allows(answer.value(), value))
+    }
+  }
+
+  // Nor does it push an answer over an edge.
+  claim if rule.accepts(answer, target) returns is_match and rule is :within(_) | :percent(_) {
+    every value: Fraction {
+      if target.may_be(value) and rule.allows(answer.value(), value) { is_match }
+    }
+  }
+
+  prove target.may_be(target.in_full())
 }
 
 // An answer between the limits agrees with the value, and any other only has to be tried on them.
