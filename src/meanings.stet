@@ -87,9 +87,14 @@ pub fn find(
       }
     }
 
+    spec earlier = meanings
     meanings.push(
       if is_needed[at] { meanings_of(part, answers[at], unrounded[at], meanings) } else { [] }
     )
+
+    // The prover can do without these, but takes far longer.
+    prove meanings[..at] == earlier
+    prove every done in 0..at { meanings[..done] == earlier[..done] }
   }
 
   meanings
