@@ -151,3 +151,21 @@ sed '2s/,[^,]*/,NR/g' paper > skipped
 expect_count 1 '^Ann: 0 of 20000$'
 decide_all flips skipped
 expect_count 1 '^Ann,[1,]*,20000$'
+
+# Below 20,000 empty rows, 20,000 candidates each follow through to the edge of a percentage.
+cat > edge <<'END'
+part f = 0.5
+  exact
+  marks 1
+part acc = f * sin(radians(30)) / 3
+  uses f
+  within 1%
+  marks 1
+END
+awk 'BEGIN {
+  for (n = 1; n <= 20000; n++) print ",,"
+  print "name,f,acc"
+  for (f = 1; f <= 20000; f++) printf "c%d,%d,%de-3\n", f, f, 165 * f
+}' > class
+"$PROGRAM" mark edge class > out
+expect_count 20000 ': 1 of 2$'
