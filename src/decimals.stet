@@ -73,7 +73,6 @@ pub proof fn eighteen_figures_are_near(x: Fraction, rounded: Fraction) {
     ranges.exponents_add(x.leading_exponent(), places)
     reach = x.abs().times(power_of_ten(-17))
     prove half_a_unit(places).is_at_most(reach)
-    fraction.order_is_transitive(rounded.minus(x).abs(), half_a_unit(places), reach)
   }
 }
 
