@@ -1,41 +1,33 @@
 # Notes
 
 ## Rules that must always hold
+README.md gives the limits that rules 2, 6, 8, 10 and 13 are subject to. Rules 3, 4 and 7 are about parts
+with no decision.
+
 1. An answer that matches the true value earns its marks, whatever else the candidate wrote.
-2. One mistake costs marks only once: an answer that follows from what the candidate wrote earlier
-   earns its marks, however long the chain. Within README.md's limit on choices, that holds whichever
-   values they retype and whichever they keep in the calculator.
-   Where the page doesn't show the digits that they went on from, rule 7 applies.
+2. One mistake costs marks only once: an answer that follows from the candidate's earlier answers earns
+   its marks, however long the chain, and whichever values they retype or keep in the calculator.
 3. An answer that is neither right nor follows from the candidate's own work earns nothing.
 4. A blank, or an earlier value that a formula can't work from, goes to a human. It's never silently
-   marked wrong, and the rest is still marked. No formula can work from an `NR`, so a number in a part
-   that uses one is either correct or flagged. A part that's itself `NR` has no work to judge, and
-   comes under rule 14.
+   marked wrong, and the rest is still marked. No formula can work from an `NR`, but a part that's itself
+   `NR` is never flagged.
 5. A scheme with an unknown name or a circular dependency is refused before anyone is marked.
-6. Nobody loses a mark to the computer's rounding: 2.6 is within 0.1 of 2.5.
-7. An answer that README.md's rule finds close goes to a human, and is never marked wrong.
-8. Being close earns nothing by itself, and takes nothing away.
-9. Under `exact`, a correctly rounded follow-through value earns its marks, with just README.md's two
-   exceptions. No other answer that differs from its value matches by this rule. So no answer earns
-   marks as a rounding of the true value, whether that's exact or approximate. The limit is that values
-   either side of a rounding in the 13th figure aren't the same, so in README.md's two rare cases a
-   candidate with no mistake can still earn marks by rounding.
-10. In a file that's accepted, each candidate's name and answers come from one line, and nothing
-    written in a cell can start a line of the report.
-11. A decision changes only the part that it was made for, and only while that part's reason and worth
-    are as the examiner saw them. It never takes away an earned mark. Rules 3, 4, 7 and 8 are about
-    parts with no decision. Candidates who share a name, or have none, are told apart only by their
-    line, so one can get another's decision if they're moved or deleted.
-12. `results` gives a total just when that candidate has no undecided flag. It's their row's sum, and
+6. Nobody loses a mark to the computer's rounding. 2.6 is within 0.1 of 2.5, and a value that's correctly
+   rounded, or on the edge of its tolerance, is judged alike whether its formula is exact or approximate.
+7. An answer that's close goes to a human, and is never marked wrong. Being close earns nothing by
+   itself, and takes nothing away.
+8. Under `exact`, a correctly rounded follow-through value earns its marks, unless the part asks for a
+   fraction. No other answer that differs from its value does, and nor does a rounding of the true value,
+   whether that's exact or approximate.
+9. In a file that's accepted, each candidate's name and answers come from one line, and nothing written
+   in a cell can start a line of the report. Empty rows above the headings change nothing but line numbers.
+10. A decision changes only the part that it was made for, and only while that part's reason and worth
+    are as the examiner saw them. It never takes away an earned mark.
+11. `results` gives a total just when that candidate has no undecided flag. It's their row's sum, and
     `mark`'s score.
-13. Any worksheet, filled with allowed marks, is accepted for the same files, whatever the names and
+12. Any worksheet, filled with allowed marks, is accepted for the same files, whatever the names and
     answers hold.
-14. A part answered `NR` is never flagged, and earns nothing unless it's decided.
-15. Nothing about `NR` affects a candidate who has no such answer.
-16. A value that's correctly rounded, or on the edge of its tolerance, is judged alike whether its
-    formula is exact or approximate, within README.md's limits.
-17. Where 15 figures allow, the values in a `matches` or `expected` reason bear out its verdict.
-18. Empty rows above the headings change nothing but line numbers.
+13. The values in a `matches` or `expected` reason bear out its verdict.
 
 ## Other rules
 - A blank flags its own part, and each part that uses it directly, unless that one matches the true
