@@ -1,3 +1,5 @@
+import ./helpers { Ending }
+
 fn read_two_parts(text: Str) -> List<Candidate> {
   read(text, scheme.read("part a = 1\nexact\nmarks 1\npart b = 2\nexact\nmarks 1"))
 }
@@ -92,12 +94,6 @@ test "each answer stays with its part, in any order of columns and with a row of
   written = order.split(',').list().first_items(each(0..=3)).join(",")
   cells = ["a", "b", "c"].map(name => if written.contains(name) { Text(name) } else { "" })
   expect read("a,{order}\nb,{written}", question) == [Candidate { name: "b", line: 2, cells }]
-}
-
-table Ending | text: Str {
-  lf         | "\n"
-  crlf       | "\r\n"
-  cr         | "\r"
 }
 
 // A line that's typed by hand, with up to four answers after the name.

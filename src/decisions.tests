@@ -1,15 +1,12 @@
 import sim
+import ./helpers { tank_headings, tank_scheme, worksheet_headings }
 import ./report
 import ./results
 import ./sheet
 
-const tank_scheme: Str = embed "../examples/tank.scheme"
-
 fn tank() -> Scheme { scheme.read(tank_scheme) }
 
-fn class_of(rows: Str) -> List<Candidate> {
-  answers.read("name,radius,area,volume,density\n{rows}", tank())
-}
+fn class_of(rows: Str) -> List<Candidate> { answers.read("{tank_headings}{rows}", tank()) }
 
 test "a decided part gets the marks given, and the parts after it stay as they were" {
   cho = Candidate { ..class_of("Cho,,80,960.6,78.1")[0], decided: Map.of_pairs([(1, 2), (3, 1)]) }
@@ -36,11 +33,11 @@ const scripts: Str = """
   """
 
 const bens_reason: Str = "wrote 4: expected 4.99747 (within 0.05)"
-const no_density: Str = "density,left blank; the true value is 796.582,3"
+const blank_density: Str = "density,left blank; the true value is 796.582,3"
 
 // Each decision as LINE/PART=MARKS, or else the refusal.
 fn outcome_of(rows: Str) -> Text {
-  text = "name,line,part,reason,out of,marks\n{rows}"
+  text = "{worksheet_headings}{rows}"
   class = read(text, tank(), class_of(scripts)) catch e { return "{e.line}: {e.message}" }
   class.flat_map(each => each.decided.map((at, marks) => "{each.line}/{at}={marks}")).join(" ")
 }
@@ -50,10 +47,10 @@ test "a name that isn't shared is found whatever its line" {
 }
 
 test "candidates whose names are written the same are told apart by their lines" {
-  expect outcome_of("Sam,5,{no_density},1\n'=A,7,{no_density},2\n'=A,6,{no_density},0")
+  expect outcome_of("Sam,5,{blank_density},1\n'=A,7,{blank_density},2\n'=A,6,{blank_density},0")
     == "5/3=1 6/3=0 7/3=2"
   line = each("3", "9", "", "+4")
-  expect outcome_of("Sam,{line},{no_density},1")
+  expect outcome_of("Sam,{line},{blank_density},1")
     == "2: several candidates are called \"Sam\", but none is on line \"{line}\""
 }
 

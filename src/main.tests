@@ -1,7 +1,7 @@
 // These tests run the real main on a simulated machine.
 import server/scenarios { CommandResult, run_command, write_file }
+import ./helpers { scheme_text, tank_headings, tank_scheme, worksheet_headings }
 
-const tank_scheme: Str = embed "../examples/tank.scheme"
 const tank_answers: Str = embed "../examples/tank.csv"
 const tank_report: Str = embed "../examples/tank.out"
 
@@ -95,7 +95,7 @@ test "a missing file or a wrong command line exits with 2" with scenarios {
 
 // Marks `class` against `question`, in which a ; starts a new line, and returns the report.
 fn report_on(question: Str, class: Str) -> Text {
-  write_file("question", question.replace(";", "\n"))
+  write_file("question", scheme_text(question))
   write_file("answers", class)
   run = run_command("mark question answers")
   expect run.exit_code == 0 and run.stderr == ""
@@ -978,9 +978,6 @@ test "a comma is allowed in a name, or in a full row" with scenarios {
   })
 }
 
-const tank_headings: Str = "name,radius,area,volume,density\n"
-const worksheet_headings: Str = "name,line,part,reason,out of,marks\n"
-
 // Runs a command that has to succeed, and returns what it prints.
 fn output_of(command: Str) -> Text {
   run = run_command(command)
@@ -1185,7 +1182,7 @@ test "odd, missing and shared names can all be decided" with scenarios {
 test "a rounded true value can be decided, like any other wrong answer" with scenarios {
   reason = "wrote 0.385: expected 0.3846153846154, or 5/13 from their h = 13 (exact)"
   with_tool(() => {
-    write_file("q", triangle.replace(";", "\n"))
+    write_file("q", scheme_text(triangle))
     write_file("a.csv", triangle_scripts)
     write_file("d.csv", "{worksheet_headings}Ben,3,sine,\"{reason}\",2,1\n")
     expect output_of("results q a.csv --decisions d.csv") == """
@@ -1421,7 +1418,7 @@ const copied_roots: Str = "name,a,h\nAnn,5,2.236067977\nBen,5,2.236067978\nCho,5
 
 test "a root that's copied from a calculator follows through" with scenarios {
   with_tool(() => {
-    write_file("q", wrong_root.replace(";", "\n"))
+    write_file("q", scheme_text(wrong_root))
     write_file("a.csv", copied_roots)
     expect output_of("results q a.csv") == "name,a,h,total marks\nAnn,0,1,1\nBen,0,0,0\nCho,0,1,1\n"
   })
@@ -1509,7 +1506,7 @@ test "check shows a value to a hundredth of its amount" with scenarios {
     part share = 1234567; within 1%; marks 1
     """
   with_tool(() => {
-    write_file("q", question.replace(";", "\n"))
+    write_file("q", scheme_text(question))
     expect output_of("check q") == """
       cost   1234567        within 5   1 mark
       total  1083287067.67  to 2 dp    1 mark

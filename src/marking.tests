@@ -1,10 +1,9 @@
 import math
 import printf
-
-fn scheme_of(lines: Str) -> Scheme { scheme.read(lines.replace(";", "\n")) }
+import ./helpers { fraction_of, scheme_of }
 
 // The true values are 5, 78.54, 942.5 and 1.061.
-fn tank() -> Scheme {
+fn cylinder() -> Scheme {
   scheme_of(
     "part radius = 10 / 2; exact; marks 1;"
       + "part area = pi * radius^2; uses radius; to 4 sf; marks 2;"
@@ -47,38 +46,38 @@ fn outline(scheme: Scheme, row: Str) -> Text {
 }
 
 test "true values are correct" {
-  expect outline(tank(), "5 78.54 942.5 1.061") == "correct correct correct correct"
+  expect outline(cylinder(), "5 78.54 942.5 1.061") == "correct correct correct correct"
 }
 
 test "one mistake is wrong once" {
-  expect outline(tank(), "10 314.2 3770 0.2653") == "wrong follows follows follows"
-  expect outline(tank(), "5 31.42 377 2.653") == "correct wrong follows follows"
+  expect outline(cylinder(), "10 314.2 3770 0.2653") == "wrong follows follows follows"
+  expect outline(cylinder(), "5 31.42 377 2.653") == "correct wrong follows follows"
 }
 
 test "a second mistake is wrong too" {
-  expect outline(tank(), "10 314.2 3000 0.3333") == "wrong follows wrong follows"
+  expect outline(cylinder(), "10 314.2 3000 0.3333") == "wrong follows wrong follows"
 }
 
 test "a true value is correct even if it doesn't follow" {
-  expect outline(tank(), "10 78.54 0 1.061") == "wrong correct wrong correct"
-  expect outline(tank(), "_ 78.54 x 1.061") == "blank correct unreadable correct"
+  expect outline(cylinder(), "10 78.54 0 1.061") == "wrong correct wrong correct"
+  expect outline(cylinder(), "_ 78.54 x 1.061") == "blank correct unreadable correct"
 }
 
 test "a blank flags itself and the next part, and the rest is marked" {
-  expect outline(tank(), "_ 100 1200 0.5") == "blank missing(0) follows wrong"
+  expect outline(cylinder(), "_ 100 1200 0.5") == "blank missing(0) follows wrong"
 }
 
 test "an NR is never flagged, whatever the answer that it would use" {
-  expect outline(tank(), "5 78.54 {each("942.5", "0", "_", "x", "NR")} NR").ends_with(" NR")
+  expect outline(cylinder(), "5 78.54 {each("942.5", "0", "_", "x", "NR")} NR").ends_with(" NR")
 }
 
 test "an answer that uses an NR is correct or goes to a human, and the rest is marked" {
-  expect outline(tank(), "NR 78.54 942.5 1.061") == "NR correct correct correct"
-  expect outline(tank(), "NR 100 1200 0.5") == "NR missing(0) follows wrong"
+  expect outline(cylinder(), "NR 78.54 942.5 1.061") == "NR correct correct correct"
+  expect outline(cylinder(), "NR 100 1200 0.5") == "NR missing(0) follows wrong"
 }
 
 test "a value that can't be worked from flags the part that needs it" {
-  expect outline(tank(), "0 0 0 7") == "wrong follows follows impossible(division_by_zero)"
+  expect outline(cylinder(), "0 0 0 7") == "wrong follows follows impossible(division_by_zero)"
 }
 
 test "a part that uses several takes each from the candidate" {
@@ -93,17 +92,17 @@ test "a part that uses several takes each from the candidate" {
 
 test "going on from the value in the calculator isn't a second mistake" {
   // A radius of 2 gives an area of 12.566, and then a volume of 150.796 and a density of 6.6315.
-  expect outline(tank(), "2 12.57 150.8 6.631") == "wrong follows follows follows"
+  expect outline(cylinder(), "2 12.57 150.8 6.631") == "wrong follows follows follows"
 
   // A radius of 6 gives an area of 113.097, a volume of 1357.17 and a density of 0.73683.
-  expect outline(tank(), "6 113.1 1357 0.7369") == "wrong follows follows follows"
-  expect outline(tank(), "6 113.1 1357 0.7368") == "wrong follows follows unrounded"
-  expect outline(tank(), "6 113.1 1357 0.7367") == "wrong follows follows close"
-  expect outline(tank(), "6 113.1 1357 0.7365") == "wrong follows follows wrong"
+  expect outline(cylinder(), "6 113.1 1357 0.7369") == "wrong follows follows follows"
+  expect outline(cylinder(), "6 113.1 1357 0.7368") == "wrong follows follows unrounded"
+  expect outline(cylinder(), "6 113.1 1357 0.7367") == "wrong follows follows close"
+  expect outline(cylinder(), "6 113.1 1357 0.7365") == "wrong follows follows wrong"
 }
 
 test "a wrong answer doesn't stand for the value that it should have been" {
-  expect outline(tank(), "6 113.1 1400 0.7368") == "wrong follows wrong wrong"
+  expect outline(cylinder(), "6 113.1 1400 0.7368") == "wrong follows wrong wrong"
 }
 
 test "a correct answer stands for the true value, even after a blank" {
@@ -119,7 +118,7 @@ type WrongRadius = Int where 6 <= it <= 1_000_000
 test "a wrong radius costs nothing further when it's worked through in full" (radius: WrongRadius) {
   area = math.pi * F64(radius * radius)
   row = [area, area * 12.0, 1000.0 / (area * 12.0)].map(x => printf.format_double(x, 'e', 3))
-  verdicts = mark(tank(), answers_of("{radius} {row.join(" ")}"))
+  verdicts = mark(cylinder(), answers_of("{radius} {row.join(" ")}"))
   expect verdicts.map(verdict => verdict.earns_marks()) == [false, true, true, true]
 }
 
@@ -151,12 +150,8 @@ fn Rounding.apply(self, value: Ratio) -> Ratio {
   }
 }
 
-fn fraction(top: Int, bottom: Int) -> Ratio {
-  ratio.whole(top).divided_by(ratio.whole(bottom)) else panic("the test's divisors aren't zero")
-}
-
 fn Step.formula(self, x: Ratio, y: Ratio) -> Ratio {
-  x.times(fraction(@factor, 7)).plus(y.times(fraction(10, 3)))
+  x.times(fraction_of(@factor, 7)).plus(y.times(fraction_of(10, 3)))
 }
 
 // The part that each step uses as its y. It's none, and y is 1, where a second part could make more
@@ -207,7 +202,7 @@ fn sit(steps: [Step], errors: [Int], keeps_mistakes: Bool = false) -> List<Ratio
       written[part]
     }
 
-    value = step.formula(x, y).plus(fraction(errors[at], 10))
+    value = step.formula(x, y).plus(fraction_of(errors[at], 10))
     written.push(step.rounding.apply(value))
     kept.push(if errors[at] == 0 or keeps_mistakes { value } else { written[at] })
   }
@@ -326,20 +321,20 @@ fn model_part(step: Step, part: Part, answer: Answer, x: Known, y: Known) -> (Ve
 
 fn Rounding.margin(self, written: Ratio) -> Ratio {
   match self {
-    :one_place | :distance => fraction(5, 100)
-    :share => written.abs().times(fraction(5, 1000))
+    :one_place | :distance => fraction_of(5, 100)
+    :share => written.abs().times(fraction_of(5, 1000))
     :two_figures => {
       if written.is_zero() { return written }
       var first_figure = 20
       while not ratio.power_of_ten(first_figure).is_at_most(written.abs()) { first_figure -= 1 }
-      ratio.power_of_ten(first_figure).times(fraction(5, 100))
+      ratio.power_of_ten(first_figure).times(fraction_of(5, 100))
     }
   }
 }
 
 // The formula is a straight line in each of x and y, so nothing has to be moved.
 fn Step.spread(self, x_margin: Ratio, y_margin: Ratio) -> Ratio {
-  x_margin.times(fraction(Int(@factor).abs(), 7)).plus(y_margin.times(fraction(10, 3)))
+  x_margin.times(fraction_of(Int(@factor).abs(), 7)).plus(y_margin.times(fraction_of(10, 3)))
 }
 
 // Under these tolerances, an answer that matches any value in a range matches the nearest.
@@ -514,7 +509,7 @@ type Terms = List<Term> where 6 <= it.size <= 12
 test "sound work is never wrong, however many choices there are" (terms: Terms, keeps_sum: Bool) {
   var written: List<Ratio> = [ratio.whole(2)], sum = ratio.whole(0)
   for term in terms {
-    value = fraction(term.sevenths, 7)
+    value = fraction_of(term.sevenths, 7)
     written.push(value.to_places(1))
     sum = sum.plus(if term.is_kept { value } else { value.to_places(1) })
   }

@@ -1,6 +1,4 @@
-fn written(text: Str) -> Ratio { ratio.read(text) else panic("the test wrote a number") }
-
-fn exactly(text: Str) -> Number { exact(written(text)) }
+import ./helpers { exactly, written }
 
 type Finite = F64 where it.is_finite()
 

@@ -1,6 +1,5 @@
+import ./helpers { scheme_of, written }
 import ./ratio { Ratio }
-
-fn written(text: Str) -> Ratio { ratio.read(text) else panic("the test wrote a number") }
 
 // The second part's true value comes from a = 7, and someone who writes 9 gets another.
 data Question { top: Top, bottom: Bottom, scale: Scale, has_root: Bool }
@@ -12,7 +11,7 @@ type Depth = Int where 0 <= it <= 14
 
 fn Question.under(self, rule: Str) -> Scheme {
   formula = "{if @has_root { "sqrt(a)" } else { "a" }} * {@top}e{@scale} / {@bottom}"
-  scheme.read("part a = 7\nexact\nmarks 1\npart b = {formula}\nuses a\n{rule}\nmarks 1")
+  scheme_of("part a = 7; exact; marks 1; part b = {formula}; uses a; {rule}; marks 1")
 }
 
 fn own_value(part: Part) -> Number {

@@ -1,10 +1,8 @@
+import ./helpers { scheme_of, written }
 import ./marking { Answer }
-import ./scheme { Scheme }
-
-fn written(text: Str) -> Ratio { ratio.read(text) else panic("the test wrote a number") }
 
 fn earned(question: Str, paper: [Ratio]) -> List<Bool> {
-  marking.mark(scheme.read(question.replace(";", "\n")), paper.map(n => Answer.number(n)))
+  marking.mark(scheme_of(question), paper.map(n => Answer.number(n)))
     .map(verdict => verdict.earns_marks())
 }
 
@@ -62,7 +60,7 @@ test "no other tolerance accepts more than it did, and no more is close" {
   expect earned(question, [written("4"), written("1.33")]) == [false, false]
 
   // This is only a correct rounding of the spread's upper end.
-  exact = scheme.read(question.replace("a; {rule}", "a; exact").replace(";", "\n"))
+  exact = scheme_of(question.replace("a; {rule}", "a; exact"))
   expect marking.mark(exact, [:number(written("4.00499")), :number(written("1.34"))])[1]
     is :wrong(_)
 }

@@ -1,7 +1,5 @@
+import ./helpers { scheme_of }
 import ./ratio { Ratio }
-
-// Reads a scheme whose lines are separated by semicolons.
-pub fn scheme_of(lines: Str) -> Scheme { read(lines.replace(";", "\n")) }
 
 fn refusal_of(lines: Str) -> Text {
   _ = scheme_of(lines) catch e { return "{e.line}: {e.message}" }

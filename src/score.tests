@@ -5,7 +5,7 @@ data Link { first: u8, second: u8, factor: Factor, offset: i8, marks: u8 }
 type Factor = Int where -2 <= it <= 2
 type Chain = List<Link> where 1 <= it.size <= 12
 
-fn scheme_of(links: [Link]) -> Scheme {
+fn question_of(links: [Link]) -> Scheme {
   var text = ""
   for at, link in links {
     if at == 0 {
@@ -49,13 +49,13 @@ test "marks are lost just where a new mistake leaves the answer untrue" (
     if errors[at] == 0 or written[at] == truth[at] { expected += link.marks }
   }
 
-  question = scheme_of(links)
+  question = question_of(links)
   verdicts = marking.mark(question, written.map(n => Answer.number(ratio.whole(n))))
   expect total(question, verdicts) == Score { earned: expected, flagged: 0 }
 }
 
 test "flagged marks are counted apart from those that are earned or lost" {
-  question = scheme_of([1, 2, 4, 8].map(marks => Link {
+  question = question_of([1, 2, 4, 8].map(marks => Link {
     first: 0,
     second: 0,
     factor: 0,

@@ -1,8 +1,8 @@
 // The expected values are from mpmath, to 55 figures.
-import ./ratio { number }
+import ./helpers { written }
 
 test "pi is right" {
-  expect pi.to_figures(55) == number("3.141592653589793238462643383279502884197169399375105821")
+  expect pi.to_figures(55) == written("3.141592653589793238462643383279502884197169399375105821")
 }
 
 test "square roots are right" {
@@ -13,7 +13,7 @@ test "square roots are right" {
     ("3e-301", "5.477225575051661134569697828008021339527446949979832542e-151"),
     ("5e300", "2.236067977499789696409173668731276235440618359611525724e150"),
   )
-  expect sqrt(number(x)).to_figures(55) == number(expected)
+  expect sqrt(written(x)).to_figures(55) == written(expected)
 }
 
 test "powers of e are right" {
@@ -25,7 +25,7 @@ test "powers of e are right" {
     ("709", "8.218407461554972189241372386597816393244505967100303152e307"),
     ("-709", "1.216780750623423065516434670348719978487679401404069073e-308"),
   )
-  expect exp(number(x)).to_figures(55) == number(expected)
+  expect exp(written(x)).to_figures(55) == written(expected)
 }
 
 test "logarithms are right, even just beside 1" {
@@ -38,7 +38,7 @@ test "logarithms are right, even just beside 1" {
     ("3e-301", "-691.9795007025396411980201826230711007832840575194379163"),
     ("5e300", "692.3849658106478055799981957385354499198560479429004105"),
   )
-  expect ln(number(x)).to_figures(55) == number(expected)
+  expect ln(written(x)).to_figures(55) == written(expected)
 }
 
 test "logarithms to base 10 are right" {
@@ -47,7 +47,7 @@ test "logarithms to base 10 are right" {
     ("1000", "3.0"),
     ("1e-300", "-300.0"),
   )
-  expect log10(number(x)).to_figures(55) == number(expected)
+  expect log10(written(x)).to_figures(55) == written(expected)
 }
 
 test "sines are right, for tiny and huge angles too" {
@@ -60,7 +60,7 @@ test "sines are right, for tiny and huge angles too" {
     ("1e-300", "1.0e-300"),
     ("1e9", "0.5458434494486995642443872708975145289950229302628922077"),
   )
-  expect sin(number(x)).to_figures(55) == number(expected)
+  expect sin(written(x)).to_figures(55) == written(expected)
 }
 
 test "cosines are right" {
@@ -71,7 +71,7 @@ test "cosines are right" {
     ("1.57", "0.0007963267107333254854085336453541858801753940197661178653"),
     ("-1e9", "0.8378871813639023343897756435515723560595769480881178786"),
   )
-  expect cos(number(x)).to_figures(55) == number(expected)
+  expect cos(written(x)).to_figures(55) == written(expected)
 }
 
 test "the angle to a point is right, in every direction" {
@@ -86,5 +86,5 @@ test "the angle to a point is right, in every direction" {
     ("-5", "-1", "-2.944197093739912480092593618084712590749584295587253719"),
     ("1", "1e-300", "1.0e-300"),
   )
-  expect angle_to(number(x), number(y)).to_figures(55) == number(expected)
+  expect angle_to(written(x), written(y)).to_figures(55) == written(expected)
 }

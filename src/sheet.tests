@@ -1,13 +1,8 @@
 import ./answers { Candidate }
+import ./helpers { Ending }
 import ./refusal { Refusal }
 import ./scheme
 import ./worksheet { Entry, Filled }
-
-table Ending | text: Str {
-  lf         | "\n"
-  crlf       | "\r\n"
-  cr         | "\r"
-}
 
 table EmptyCell | text: Str {
   nothing       | ""

@@ -1,6 +1,4 @@
-fn written(text: Str) -> Ratio { ratio.read(text) else panic("the test wrote a number") }
-
-fn exactly(text: Str) -> Number { number.exact(written(text)) }
+import ./helpers { exactly, written }
 
 fn read(text: Str) -> Tolerance {
   var input = line.scanner(text)
