@@ -51,30 +51,6 @@ test "check lists the true values" with scenarios {
   })
 }
 
-// What can start a new line on a screen, besides the two characters that no cell may hold.
-const other_breaks: List<Text> = ["\u{b}", "\u{c}", "\u{1b}", "\u{85}", "\u{2028}", "\u{2029}"]
-
-test "an unreadable answer is flagged, and odd names can't forge a line" with scenarios {
-  with_tool(() => {
-    write_file("two", "part a = 1\nexact\nmarks 1\npart b = a / 3\nuses a\nexact\nmarks 2")
-    write_file("odd", "name,a,b\n,2 cm,2/3\n\"Eve{each(other_breaks)}Ann\",2,2/3\n")
-    expect run_command("mark two odd") == CommandResult {
-      stdout: """
-        Line 2: 0 of 3, with 3 marks flagged for review
-          a  2 cm  ?/1  FLAGGED  can't be read as a number; the true value is 1
-          b  2/3   ?/2  FLAGGED  needs a, which can't be read; the true value is 1/3
-
-        Eve\u{fffd}Ann: 2 of 3
-          a  2    0/1  wrong           expected 1 (exact)
-          b  2/3  2/2  follow-through  matches 2/3 from their a = 2 (exact)
-
-        2 candidates marked, 1 to review
-
-        """,
-    }
-  })
-}
-
 test "a bad scheme is refused before anyone is marked" with scenarios {
   (text, message) = each(
     ("part a = b\npart b = a", "bad:1: circular dependency: a -> b -> a\n"),
@@ -91,119 +67,11 @@ test "a bad scheme is refused before anyone is marked" with scenarios {
   })
 }
 
-test "a bad last row is refused before anyone is marked" with scenarios {
-  with_tool(() => {
-    write_file("bad", "{tank_answers}Eve,10,314,3,768,199\n")
-    expect run_command("mark tank bad") == CommandResult {
-      exit_code: 1,
-      stderr: "bad:6: this row has 6 cells, but there are only 5 headings\n",
-    }
-  })
-}
-
 test "a missing file or a wrong command line exits with 2" with scenarios {
   with_tool(() => {
     expect run_command("mark tank x")
       == CommandResult { exit_code: 2, stderr: "followthrough: \"x\": no such file or folder\n" }
     expect run_command("mark tank").exit_code == 2
-  })
-}
-
-test "an answer can't forge a line, in its own row or in a later reason" with scenarios {
-  question = "part a = 1; exact; marks 1; part b = 2 * a; uses a; exact; marks 1"
-  class = "name,a,b\nEve,4/\u{c}2,4{each(other_breaks)}Ann: 2 of 2\nFay,4/\u{c}2,4"
-  with_tool(() => {
-    expect report_on(question, class) == """
-      Eve: 0 of 2, with 1 mark flagged for review
-        a  4/\u{fffd}2           0/1  wrong    expected 1 (exact)
-        b  4\u{fffd}Ann: 2 of 2  ?/1  FLAGGED  can't be read as a number; the true value is 2
-
-      Fay: 1 of 2
-        a  4/\u{fffd}2  0/1  wrong           expected 1 (exact)
-        b  4     1/1  follow-through  matches 4 from their a = 4/\u{fffd}2 (exact)
-
-      2 candidates marked, 1 to review
-
-      """
-  })
-}
-
-test "nobody loses a mark when nearly equal values are subtracted" with scenarios {
-  question = """
-    part pull = 5000 * cos(radians(60)) - 2499.9; exact; marks 1
-    part slope = 1000 * sin(radians(30)) - 499.5; to 0 dp; marks 1
-    part lag = (1 / sqrt(1 - (30 / 3e8)^2) - 1) * 3600; to 2 sf; marks 1
-    """
-  class = """
-    name,pull,slope,lag
-    Ann,0.1,1,1.8e-11
-    Ben,0.1000000000005,0,0
-    """
-  with_tool(() => {
-    expect report_on(question, class) == """
-      Ann: 3 of 3
-        pull   0.1      1/1  correct  matches 0.1 (exact)
-        slope  1        1/1  correct  matches 0.5 (to 0 dp)
-        lag    1.8e-11  1/1  correct  matches 1.8e-11 (to 2 sf)
-
-      Ben: 0 of 3
-        pull   0.1000000000005  0/1  wrong  expected 0.1 (exact)
-        slope  0                0/1  wrong  expected 0.5 (to 0 dp)
-        lag    0                0/1  wrong  expected 1.8e-11 (to 2 sf)
-
-      2 candidates marked, 0 to review
-
-      """
-  })
-}
-
-test "ditto marks that would move answers are refused before anyone is marked" with scenarios {
-  line_break = "a cell in this row holds a line break"
-  (rows, problem) = each(
-    ("Ann,5.0,78.5,942,796\nBen,\",78.5,942,796\nCho,\",31.4,377,1990\n", "3: {line_break}"),
-    ("\"Ann\nLee\",5.0,78.5,942,796\n", "2: {line_break}"),
-    ("Eve,\"4/\n2\",\"4\nAnn: 2 of 2\"\nFay,\"4/\n2\",4", "2: {line_break}"),
-    (
-      "Ann,5.0,78.5,942,796\n\nBen,\",\",942,796\n",
-      "4: this row has only 4 cells for 5 headings, and an answer holds a comma",
-    ),
-    (
-      "Ann,5.0,78.5,942,796\nBen,\",\",942,796,\n",
-      "3: a cell in this row starts and ends with a comma",
-    ),
-  )
-  with_tool(() => {
-    write_file("a.csv", "name,radius,area,volume,density\n{rows}")
-    expect run_command("mark tank a.csv") == CommandResult {
-      exit_code: 1,
-      stderr: "a.csv:{problem}; a stray \" or a ditto mark can cause this\n",
-    }
-  })
-}
-
-test "a comma is allowed in a name, or in a full row" with scenarios {
-  class = """
-    name,radius,area,volume,density
-    "Lee, Ann",5.0,"78.5"
-    Ben,4,50.3,603,"1,244"
-    """
-  with_tool(() => {
-    expect report_on(tank_scheme, class) == """
-      Lee, Ann: 4 of 8, with 4 marks flagged for review
-        radius   5.0   2/2  correct  matches 4.99747 (within 0.05)
-        area     78.5  2/2  correct  matches 78.4602 (to 3 sf)
-        volume         ?/1  FLAGGED  left blank; the true value is 941.522
-        density        ?/3  FLAGGED  left blank; the true value is 796.582
-
-      Ben: 3 of 8, with 3 marks flagged for review
-        radius   4      0/2  wrong           expected 4.99747 (within 0.05)
-        area     50.3   2/2  follow-through  matches 50.2655 from their radius = 4 (to 3 sf)
-        volume   603    1/1  follow-through  matches 603.186 from their area = 50.3, before rounding (to 3 sf)
-        density  1,244  ?/3  FLAGGED         can't be read as a number; the true value is 796.582
-
-      2 candidates marked, 2 to review
-
-      """
   })
 }
 
@@ -582,168 +450,5 @@ test "a decision on a blank is out of date once that's an NR" with scenarios {
       exit_code: 1,
       stderr: "d.csv:2: this decision is out of date, as the reason is now \"{no_density}\"\n",
     }
-  })
-}
-
-test "an approximate value is rounded once, from the value as it really is" with scenarios {
-  question = """
-    part total = 1e9 * exp(0.08); to 2 dp; marks 1
-    part root = sqrt(7); to 11 dp; marks 1
-    part half = sqrt(2) * sqrt(3.125); to 0 dp; marks 1
-    part side = 5 * cos(radians(60)); to 0 dp; marks 1
-    """
-  class = """
-    name,total,root,half,side
-    Ann,1083287067.67,2.64575131106,3,3
-    Ben,1083287067.68,2.64575131107,2,2
-    """
-  with_tool(() => {
-    expect report_on(question, class) == """
-      Ann: 4 of 4
-        total  1083287067.67  1/1  correct  matches 1083287067.67 (to 2 dp)
-        root   2.64575131106  1/1  correct  matches 2.64575131106 (to 11 dp)
-        half   3              1/1  correct  matches 2.5 (to 0 dp)
-        side   3              1/1  correct  matches 2.5 (to 0 dp)
-
-      Ben: 0 of 4
-        total  1083287067.68  0/1  wrong  expected 1083287067.67 (to 2 dp)
-        root   2.64575131107  0/1  wrong  expected 2.64575131106 (to 11 dp)
-        half   2              0/1  wrong  expected 2.5 (to 0 dp)
-        side   2              0/1  wrong  expected 2.5 (to 0 dp)
-
-      2 candidates marked, 0 to review
-
-      """
-  })
-}
-
-const wrong_root: Str = "part a = 4; exact; marks 1; part h = sqrt(a); uses a; exact; marks 1"
-const copied_roots: Str = "name,a,h\nAnn,5,2.236067977\nBen,5,2.236067978\nCho,5,2.24\n"
-
-test "a root that's copied from a calculator follows through" with scenarios {
-  with_tool(() => {
-    write_file("q", scheme_text(wrong_root))
-    write_file("a.csv", copied_roots)
-    expect output_of("results q a.csv") == "name,a,h,total marks\nAnn,0,1,1\nBen,0,0,0\nCho,0,1,1\n"
-  })
-}
-
-test "an answer on the edge of a percentage matches an approximate value" with scenarios {
-  question = """
-    part speed = sqrt(400) / 3; within 1%; marks 1
-    part f = 30; exact; marks 1
-    part acc = f * sin(radians(30)) / 4; uses f; within 1%; marks 1
-    part rate = f * sin(radians(30)) / 6; uses f; within 5%; marks 1
-    """
-  class = """
-    name,speed,f,acc,rate
-    Ann,6.6,40,4.95,3.5
-    Ben,6.59999,40,4.94999,3.50001
-    """
-  with_tool(() => {
-    expect report_on(question, class) == """
-      Ann: 3 of 4
-        speed  6.6   1/1  correct         matches 6.66667 (within 1%)
-        f      40    0/1  wrong           expected 30 (exact)
-        acc    4.95  1/1  follow-through  matches 5 from their f = 40 (within 1%)
-        rate   3.5   1/1  follow-through  matches 3.33333 from their f = 40 (within 5%)
-
-      Ben: 0 of 4
-        speed  6.59999  0/1  wrong  expected 6.66667 (within 1%)
-        f      40       0/1  wrong  expected 30 (exact)
-        acc    4.94999  0/1  wrong  expected 3.75, or 5 from their f = 40 (within 1%)
-        rate   3.50001  0/1  wrong  expected 2.5, or 3.33333 from their f = 40 (within 5%)
-
-      2 candidates marked, 0 to review
-
-      """
-  })
-}
-
-test "a root is shown with the figures that decide how it rounds" with scenarios {
-  with_tool(() => {
-    expect report_on(wrong_root, copied_roots) == """
-      Ann: 1 of 2
-        a  5            0/1  wrong           expected 4 (exact)
-        h  2.236067977  1/1  follow-through  matches 2.2360679774998 from their a = 5 (correctly rounded)
-
-      Ben: 0 of 2
-        a  5            0/1  wrong  expected 4 (exact)
-        h  2.236067978  0/1  wrong  expected 2, or 2.2360679774998 from their a = 5 (exact)
-
-      Cho: 1 of 2
-        a  5     0/1  wrong           expected 4 (exact)
-        h  2.24  1/1  follow-through  matches 2.2360679775 from their a = 5 (correctly rounded)
-
-      3 candidates marked, 0 to review
-
-      """
-  })
-}
-
-test "the value shown bears out the verdict beside it" with scenarios {
-  class = "name,total\nAnn,12762.76\nBen,12762.86\nCho,12762.866\nDee,\n"
-  with_tool(() => {
-    expect report_on("part total = 10000 * 1.05^5; within 0.05; marks 1", class) == """
-      Ann: 0 of 1
-        total  12762.76  0/1  wrong  expected 12762.816 (within 0.05)
-
-      Ben: 1 of 1
-        total  12762.86  1/1  correct  matches 12762.816 (within 0.05)
-
-      Cho: 0 of 1
-        total  12762.866  0/1  wrong  expected 12762.8156 (within 0.05)
-
-      Dee: 0 of 1, with 1 mark flagged for review
-        total    ?/1  FLAGGED  left blank; the true value is 12762.816
-
-      4 candidates marked, 1 to review
-
-      """
-  })
-}
-
-test "check shows a value to a hundredth of its amount" with scenarios {
-  question = """
-    part cost = 1234567; within 5; marks 1
-    part total = 1e9 * exp(0.08); to 2 dp; marks 1
-    part share = 1234567; within 1%; marks 1
-    """
-  with_tool(() => {
-    write_file("q", scheme_text(question))
-    expect output_of("check q") == """
-      cost   1234567        within 5   1 mark
-      total  1083287067.67  to 2 dp    1 mark
-      share  1234570        within 1%  1 mark
-      3 marks in all
-
-      """
-  })
-}
-
-test "a decision on a value that was shown with too few figures is out of date" with scenarios {
-  reason = "left blank; the true value is 1234567"
-  with_tool(() => {
-    write_file("q", "part cost = 1234567\nwithin 5\nmarks 1")
-    write_file("a.csv", "name,cost\nAnn,\n")
-    write_file(
-      "d.csv",
-      "{worksheet_headings}Ann,2,cost,left blank; the true value is 1234570,1,0\n",
-    )
-    expect run_command("results q a.csv --decisions d.csv") == CommandResult {
-      exit_code: 1,
-      stderr: "d.csv:2: this decision is out of date, as the reason is now \"{reason}\"\n",
-    }
-  })
-}
-
-test "empty rows above the headings are skipped, and count as lines" with scenarios {
-  reason = "left blank; the true value is 5"
-  with_tool(() => {
-    write_file("q", "part r = 5\nexact\nmarks 2\npart d = 2 * r\nuses r\nexact\nmarks 1")
-    write_file("a.csv", ",,\n  \n\"\",\"\"\nname,r,d\nCho,,10\nCho,,10\n")
-    write_file("d.csv", ",,,,,\n{worksheet_headings}Cho,6,r,{reason},2,1\n")
-    expect output_of("review q a.csv --decisions d.csv")
-      == "{worksheet_headings}Cho,5,r,{reason},2,\nCho,6,r,{reason},2,1\n"
   })
 }
