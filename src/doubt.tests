@@ -56,7 +56,9 @@ test "a range can reach past the largest value that a formula can have" {
   expect after_a_mistake("within 200%", "a; exact", "1e4000 -1e4000") == "close"
 }
 
-test "nor is it where the formulas aren't straight lines" (thousandths: Thousandths) {
+test "going on from a wrong radius's hidden digits is never wrong, though the formulas curve" (
+  thousandths: Thousandths,
+) {
   question = scheme_of(
     "part radius = 50; within 0.05; marks 1;"
       + "part area = pi * radius^2; uses radius; to 3 sf; marks 1;"

@@ -218,7 +218,7 @@ test "one mistake costs at most its own part, whichever values are retyped or ke
   }
 }
 
-test "once a mistake is marked wrong, going on from its hidden digits never is" (
+test "once a mistake is marked wrong, work from its hidden digits is never wrong" (
   steps: Steps,
   place: u8,
   error: i8,

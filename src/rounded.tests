@@ -54,7 +54,7 @@ test "a true value that's approximate doesn't ask for a fraction" {
   expect accepted("a / 7", "0.571 4/7") == "4/7"
 }
 
-test "no other tolerance accepts more than it did, and no more is close" {
+test "a correct rounding only counts under exact, and never makes an answer close" {
   rule = each("within 0", "within 0.001%", "to 4 dp", "to 5 sf")
   question = "part a = 3; to 4 dp; marks 1; part b = a / 3; uses a; {rule}; marks 1"
   expect earned(question, [written("4"), written("1.33")]) == [false, false]

@@ -49,7 +49,7 @@ test "exact means exact, as far as the value is known" {
   expect accepted("to 0 dp", number.approximate(written("0.49999999999999999994")), "0 1") == "1"
 }
 
-test "a tolerance that's finer than the trusted figures still accepts the right answer" {
+test "a tolerance that's finer than an approximate value's figures accepts the right answer" {
   target = number.approximate(written("31415926535.89793"))
   expect accepted("to 6 dp", target, "31415926535.897932 31415926536") == "31415926535.897932"
 }
@@ -95,7 +95,7 @@ test "the fewest figures are added for an answer, and none if 15 aren't enough" 
   expect shown_beside("1999.997/3", "within 0.001", exactly("2000/3")) == "666.66667"
 }
 
-test "a value that's shown for an approximate one is matched within 1 part in 1e12 too" {
+test "a value that's shown for an approximate one is matched within 1 part in 1e12" {
   root = number.approximate(written("1.41421356237309504880"))
   expect shown_beside("1.4142135623731", "exact", root) == "1.414213562373"
   expect shown_beside("1.4142135623716", "exact", root) == "1.4142135623731"

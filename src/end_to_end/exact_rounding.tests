@@ -118,7 +118,7 @@ test "a correct rounding keeps three figures and every whole digit" with scenari
   })
 }
 
-test "rounding is still wrong for the true value, or where a fraction is asked for" with scenarios {
+test "rounding is wrong for the true value, or where a fraction is asked for" with scenarios {
   question = """
     part red = 2; exact; marks 1
     part chance = red / 21; uses red; exact; marks 2
@@ -159,7 +159,7 @@ test "rounding is still wrong for the true value, or where a fraction is asked f
   })
 }
 
-test "rounding a true value that's approximate is wrong too" with scenarios {
+test "rounding a true value that's approximate is wrong" with scenarios {
   with_tool(() => {
     expect report_on(triangle, triangle_scripts) == """
       Ann: 4 of 4

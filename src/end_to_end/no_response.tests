@@ -14,7 +14,7 @@ const skipped_scripts: Str = """
 
 const no_density: Str = "wrote NR: no response; the true value is 796.582"
 
-test "an NR is marked wrong, and a blank is still flagged" with scenarios {
+test "an NR is marked wrong, and a blank is flagged" with scenarios {
   with_tool(() => {
     expect report_on(tank_scheme, skipped_scripts) == """
       Ann: 5 of 8

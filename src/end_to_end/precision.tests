@@ -168,7 +168,7 @@ test "check shows a value to a hundredth of its amount" with scenarios {
   })
 }
 
-test "a decision on a value that was shown with too few figures is out of date" with scenarios {
+test "a decision is out of date if its reason shows a value to other figures" with scenarios {
   reason = "left blank; the true value is 1234567"
   with_tool(() => {
     write_file("q", "part cost = 1234567\nwithin 5\nmarks 1")
