@@ -51,9 +51,35 @@ test "check lists the true values" with scenarios {
   })
 }
 
+test "check takes a scheme's own pi, and lists each part that a formula uses" with scenarios {
+  question = """
+    given pi = 3.14; given r = 5
+    part area = pi * r^2; exact; marks 2
+    part tins = ceil(area / 12); uses area; exact; marks 1
+    part spare = tins * 12 - area; uses tins, area; within 0.5; marks 2
+    """
+  with_tool(() => {
+    write_file("q", scheme_text(question))
+    expect output_of("check q") == """
+      area   78.5  exact       2 marks
+      tins   7     exact       1 mark   uses area
+      spare  5.5   within 0.5  2 marks  uses tins, area
+      5 marks in all
+
+      """
+  })
+}
+
 test "a bad scheme is refused before anyone is marked" with scenarios {
   (text, message) = each(
     ("part a = b\npart b = a", "bad:1: circular dependency: a -> b -> a\n"),
+    (
+      scheme_text(
+        "part a = c + 1; uses c; exact; marks 1; part b = 2 * a; uses a; exact; marks 1;"
+          + "part c = b - 3; uses b; exact; marks 1"
+      ),
+      "bad:1: circular dependency: a -> c -> b -> a\n",
+    ),
     (
       tank_scheme.replace("mass /", "weight /"),
       "bad:20: density mentions weight, which isn't defined\n",

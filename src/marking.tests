@@ -1,6 +1,6 @@
 import math
 import printf
-import ./helpers { fraction_of, scheme_of }
+import ./helpers { scheme_of }
 
 // The true values are 5, 78.54, 942.5 and 1.061.
 fn cylinder() -> Scheme {

@@ -1,6 +1,6 @@
 // What's typed in a file of answers can't move an answer or forge a line of the report.
 import server/scenarios { CommandResult, run_command, write_file }
-import ../helpers { tank_scheme, worksheet_headings }
+import ../helpers { tank_headings, tank_scheme, worksheet_headings }
 import ../main { output_of, report_on, tank_answers, with_tool }
 
 // What can start a new line on a screen, besides the two characters that no cell may hold.
@@ -12,6 +12,16 @@ test "a bad last row is refused before anyone is marked" with scenarios {
     expect run_command("mark tank bad") == CommandResult {
       exit_code: 1,
       stderr: "bad:6: this row has 6 cells, but there are only 5 headings\n",
+    }
+  })
+}
+
+test "a row with too many cells is refused, unless they're all empty" with scenarios {
+  with_tool(() => {
+    write_file("a.csv", "{tank_headings}Ann,5.0,78.5,942,796\n,,,,,,,\nBen,4,50.3,603,1,244\n")
+    expect run_command("results tank a.csv") == CommandResult {
+      exit_code: 1,
+      stderr: "a.csv:4: this row has 6 cells, but there are only 5 headings\n",
     }
   })
 }

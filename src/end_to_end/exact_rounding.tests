@@ -342,6 +342,39 @@ test "values either side of a rounding in the 13th figure aren't the same" with 
   })
 }
 
+test "exact has no margin for a kept mistake, and follows a rounded part as written"
+    with scenarios {
+  question = """
+    part h = sqrt(3^2 + 4^2); exact; marks 1
+    part cost = 120 * h; uses h; to 2 dp; marks 1
+    part d = sqrt(2); to 3 sf; marks 1
+    part k = 1 / d; uses d; exact; marks 1
+    """
+  class = """
+    name,h,cost,d,k
+    Ann,5.83,699.71,1.41,0.707
+    Ben,5.83,699.60,1.41,0.709
+    """
+  with_tool(() => {
+    expect report_on(question, class) == """
+      Ann: 1 of 4
+        h     5.83    0/1  wrong    expected 5 (exact)
+        cost  699.71  0/1  wrong    expected 600, or 699.6 from their h = 5.83 (to 2 dp)
+        d     1.41    1/1  correct  matches 1.41421 (to 3 sf)
+        k     0.707   0/1  wrong    expected 0.7071067811865, or 100/141 from their d = 1.41 (exact)
+
+      Ben: 3 of 4
+        h     5.83    0/1  wrong           expected 5 (exact)
+        cost  699.60  1/1  follow-through  matches 699.6 from their h = 5.83 (to 2 dp)
+        d     1.41    1/1  correct         matches 1.41421 (to 3 sf)
+        k     0.709   1/1  follow-through  matches 100/141 from their d = 1.41 (correctly rounded)
+
+      2 candidates marked, 0 to review
+
+      """
+  })
+}
+
 test "later parts follow through from a rounded true value" with scenarios {
   question = "{triangle}; part rise = 260 * sine; uses sine; to 1 dp; marks 3"
   class = """

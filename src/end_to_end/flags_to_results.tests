@@ -210,3 +210,21 @@ test "a decision on an answer that has changed is refused, with nothing printed"
       == CommandResult { exit_code: 1, stderr: "d.csv:{message}\n" }
   })
 }
+
+test "a worksheet is refused for its first bad row, even an empty one that's too long"
+    with scenarios {
+  blank_radius = "2,radius,left blank; the true value is 4.99747,2,1"
+  (rows, message) = each(
+    ("Cho,{blank_radius}\n,,,,,,,\n", "this row has 8 cells, but there are only 6 headings"),
+    (
+      "\",\",\"1,2\"\nChu,{blank_radius}\nCho,2,area,\"not closed,2,1\n",
+      "no candidate is called \"Chu\"",
+    ),
+  )
+  with_tool(() => {
+    write_file("a.csv", "{tank_headings}Cho,,78.5,942,796\n")
+    write_file("d.csv", "{worksheet_headings}{rows}")
+    expect run_command("results tank a.csv --decisions d.csv")
+      == CommandResult { exit_code: 1, stderr: "d.csv:3: {message}\n" }
+  })
+}

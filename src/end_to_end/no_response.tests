@@ -83,6 +83,27 @@ test "an NR is shown as it was typed, and nothing else is one" with scenarios {
   })
 }
 
+test "a row of zeros earns follow-through marks, unlike a row of NRs" with scenarios {
+  with_tool(() => {
+    expect report_on(tank_scheme, "{tank_headings}Zed,0,0,0,0\nFay,NR,50.3,604,NR\n") == """
+      Zed: 3 of 8, with 3 marks flagged for review
+        radius   0  0/2  wrong           expected 4.99747 (within 0.05)
+        area     0  2/2  follow-through  matches 0 from their radius = 0 (to 3 sf)
+        volume   0  1/1  follow-through  matches 0 from their area = 0 (to 3 sf)
+        density  0  ?/3  FLAGGED         can't be worked out from their volume = 0, as it divides by zero; the true value is 796.582
+
+      Fay: 1 of 8, with 2 marks flagged for review
+        radius   NR    0/2  wrong           no response; the true value is 4.99747
+        area     50.3  ?/2  FLAGGED         needs radius, which wasn't attempted; the true value is 78.4602
+        volume   604   1/1  follow-through  matches 603.6 from their area = 50.3 (to 3 sf)
+        density  NR    0/3  wrong           no response; the true value is 796.582
+
+      2 candidates marked, 2 to review
+
+      """
+  })
+}
+
 test "work that builds on an NR goes to a human, unless it's correct" with scenarios {
   with_tool(() => {
     expect report_on(tank_scheme, "{tank_headings}Fay,NR,50.3,604,NR") == """

@@ -150,6 +150,22 @@ test "the value shown bears out the verdict beside it" with scenarios {
   })
 }
 
+test "a root is shown with another figure for an answer that only just misses it" with scenarios {
+  class = "name,d\nAnn,1.4142135623731\nBen,1.4142135623716\n"
+  with_tool(() => {
+    expect report_on("part d = sqrt(2); exact; marks 1", class) == """
+      Ann: 1 of 1
+        d  1.4142135623731  1/1  correct  matches 1.414213562373 (exact)
+
+      Ben: 0 of 1
+        d  1.4142135623716  0/1  wrong  expected 1.4142135623731 (exact)
+
+      2 candidates marked, 0 to review
+
+      """
+  })
+}
+
 test "check shows a value to a hundredth of its amount" with scenarios {
   question = """
     part cost = 1234567; within 5; marks 1
