@@ -21,7 +21,12 @@ test "an empty cell and a short row are blanks" {
 
 test "an answer is a decimal or a fraction" {
   cell = each("-0.5", "-1/2", "-5E-1", "\u{2212}.5")
-  expect read_two_parts("name,a,b\nAnn,{cell}")[0].answers()[0].value()?.settled().text() == "-0.5"
+  expect read_two_parts("name,a,b\nAnn,{cell}")[0]
+      .answers()[0]
+      .value()
+      ?.exact_or_13_figures()
+      .text()
+    == "-0.5"
 }
 
 test "NR is a no response in either case, once it's trimmed" {

@@ -142,18 +142,19 @@ proof fn shorter_lists_make_fewer(shorter: [List<Number>], options: [List<Number
   if end > 0 { shorter_lists_make_fewer(shorter, options, end - 1) }
 }
 
-// Keeps the first of any values that are the same as far as their figures are trusted.
+// Keeps the first of any values that are the same once any that's approximate has 13 figures.
 fn without_lookalikes(values: [Number]) -> List<Number> {
   claim is_merged(result, values)
-  claim result == first_of_each(values, values.map(value => value.settled()), values.size)
+  claim result
+    == first_of_each(values, values.map(value => value.exact_or_13_figures()), values.size)
 
-  settled = values.map(value => value.settled())
+  keys = values.map(value => value.exact_or_13_figures())
   var seen = Set<Ratio>(), kept = List<Number>()
   for at, value in values {
-    invariant is_merged(kept, values[..at]) and kept == first_of_each(values, settled, at)
-    invariant every key: Ratio { seen.has(key) == settled[..at].has(key) }
+    invariant is_merged(kept, values[..at]) and kept == first_of_each(values, keys, at)
+    invariant every key: Ratio { seen.has(key) == keys[..at].has(key) }
 
-    if seen.add(settled[at]) { kept.push(value) }
+    if seen.add(keys[at]) { kept.push(value) }
   }
 
   kept

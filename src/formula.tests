@@ -8,7 +8,10 @@ fn parse_all(text: Str) -> Formula {
 }
 
 fn value_of(text: Str, values: [Int] = []) -> Text {
-  parse_all(text).evaluate(values.map(n => number.exact(ratio.whole(n)))).settled().text()
+  parse_all(text)
+    .evaluate(values.map(n => number.exact(ratio.whole(n))))
+    .exact_or_13_figures()
+    .text()
 }
 
 fn mistake_in(text: Str) -> Text {

@@ -373,7 +373,7 @@ fn closest(given: Ratio, values: [Number]) -> Number? {
 
   var best = try values.first()
   for value in values[1..] {
-    if is_closer(given, value.settled(), best.settled()) { best = value }
+    if is_closer(given, value.exact_or_13_figures(), best.exact_or_13_figures()) { best = value }
   }
 
   best

@@ -1,5 +1,10 @@
 // The values that formulas work with. Each is a fraction, which is exact until it meets something
 // like pi or a square root. Those can only be worked out so far, and make the value approximate.
+//
+// An approximate value is taken to one of three precisions, and a method that rounds names its own:
+// - 50 figures are stored, since a subtraction can cancel the first ones.
+// - 18 judge an answer, so that only the computer's error is rounded off.
+// - 13 tell two values apart, and find the whole number that a value stands for.
 import ./decimals
 import ./fraction { Fraction }
 import ./ratio { Ratio }
@@ -8,8 +13,8 @@ import ./series
 // Repeated squaring doubles a fraction's length each time, so a longer result is rounded.
 const max_bits = 4_096
 
-// What's kept of such a result, of pi, and of a function's value.
-const kept_figures = 50
+// What's stored of such a result, of pi, and of a function's value.
+const stored_figures = 50
 
 // As on a calculator, a result above this range is an error, and one below it is zero.
 const largest = ratio.power_of_ten(1_000)
@@ -22,15 +27,8 @@ const smallest_for_functions = ratio.power_of_ten(-308)
 // A power of e that's past this either way is outside that range.
 const largest_logarithm = ratio.whole(710)
 
-// The other kept figures are spare. A subtraction can cancel the first ones, and the last few hold
-// the rounding errors of earlier steps.
-pub const trusted_figures = 13
-
-// A tolerance is judged from this many, so that only a value within the computer's error of a half
-// is moved onto it. That error can reach the 20th figure, after the most that may be cancelled.
-const judged_figures = 18
-
-// The same allowance for an edge, which needn't be a decimal: 1 part in 1e17 each way.
+// An edge needn't be a decimal, so it has what 18 figures allow as a share: 1 part in 1e17 each
+// way.
 const just_under = ratio.whole(1).minus(ratio.power_of_ten(-17))
 const just_over = ratio.whole(1).plus(ratio.power_of_ten(-17))
 
@@ -42,7 +40,7 @@ const agreement = ratio.power_of_ten(-12)
 
 pub type Number { value: Ratio, pub readonly is_exact: Bool }
 
-// All of its figures, even those that aren't trusted.
+// All of its figures, with none rounded off.
 pub spec fn Number.in_full(self) -> Fraction { @value.value() }
 
 // Whether it's the value itself, or is approximate and well within 1 part in 1e16 of it.
@@ -68,7 +66,7 @@ pub table Fault    | reason: Str {
 pub fn exact(take value: Ratio) -> Number { Number { value, is_exact: true } }
 
 pub fn approximate(value: Ratio) -> Number {
-  Number { value: value.to_figures(kept_figures), is_exact: false }
+  Number { value: value.to_figures(stored_figures), is_exact: false }
 }
 
 // Makes the result of a function or a fractional power.
@@ -104,7 +102,7 @@ fn shortened(take value: Ratio, is_exact: Bool) -> Number {
 
   is_tiny = value.abs().is_at_most(smallest)
   Number {
-    value: if is_tiny { ratio.whole(0) } else { value.to_figures(kept_figures) },
+    value: if is_tiny { ratio.whole(0) } else { value.to_figures(stored_figures) },
     is_exact: false,
   }
 }
@@ -133,9 +131,10 @@ pub fn Number.argument(self) -> Ratio {
 // It compares all of their figures, since a later subtraction may leave only the last ones.
 pub fn Number.is_at_most(self, other: Number) -> Bool { @value.is_at_most(other.value) }
 
-// The value to judge an answer by. Only the computer's error is rounded off, so that
-// sqrt(2) * sqrt(3.125) is the half that it stands for.
-pub fn Number.precise(self) -> Ratio {
+// The value to judge an answer by. The computer's error can reach the 20th figure, after the most
+// that may be cancelled. Only that is rounded off, so sqrt(2) * sqrt(3.125) is the half that it
+// stands for, and a value that's further from a half isn't moved onto it.
+pub fn Number.exact_or_18_figures(self) -> Ratio {
   claim if @is_exact {
     result.value() == @in_full()
   } else {
@@ -145,7 +144,7 @@ pub fn Number.precise(self) -> Ratio {
   claim @may_be(result.value())
 
   if @is_exact { return @value }
-  rounded = @value.to_figures(judged_figures)
+  rounded = @value.to_figures(18)
   proof decimals.eighteen_figures_are_near(@in_full(), rounded.value())
   rounded
 }
@@ -164,23 +163,23 @@ pub fn Number.limits(self) -> (Ratio, Ratio) {
   if @value.is_negative() { (outer, inner) } else { (inner, outer) }
 }
 
-// The value for `floor` and the like, and for telling values apart. Untrusted figures are rounded
-// off, so it's too coarse to judge an answer by.
-pub fn Number.settled(self) -> Ratio {
+// The value for `floor` and the like, and for telling values apart. It's too coarse to judge an
+// answer by.
+pub fn Number.exact_or_13_figures(self) -> Ratio {
   claim if @is_exact {
     result.value() == @in_full()
   } else {
     result.value().equals(@in_full().to_figures(13))
   }
 
-  if @is_exact { @value } else { @value.to_figures(trusted_figures) }
+  if @is_exact { @value } else { @value.to_figures(13) }
 }
 
-// Its first figures, even if it's exact, for comparing it with a value that isn't.
-pub fn Number.to_trusted_figures(self) -> Ratio {
+// It's rounded even if it's exact, for comparing it with a value that isn't.
+pub fn Number.to_13_figures(self) -> Ratio {
   claim result.value().equals(@in_full().to_figures(13))
 
-  @value.to_figures(trusted_figures)
+  @value.to_figures(13)
 }
 
 // Whether a written number is this value, as far as the value is known.
@@ -210,7 +209,9 @@ pub fn Number.abs(self) -> Number {
   Number { ..self, value: @value.abs() }
 }
 
-pub fn Number.to_whole(self, rounding: Round) -> Number { exact(@settled().to_whole(rounding)) }
+pub fn Number.to_whole(self, rounding: Round) -> Number {
+  exact(@exact_or_13_figures().to_whole(rounding))
+}
 
 // The result of arithmetic on exact numbers is exact, unless it outgrows 4,096 bits.
 pub spec fn Number.loses_nothing_of(self, answer: Ratio, left: Number, right: Number) -> Bool {
@@ -275,7 +276,7 @@ pub fn Number.power(self, exponent: Number) -> Number {
   claim if succeeds and result.is_exact { @is_exact and exponent.is_exact }
 
   // A negative base needs a whole exponent, and rounding error mustn't hide that it has one.
-  times = if @value.is_negative() { exponent.settled() } else { exponent.value }
+  times = if @value.is_negative() { exponent.exact_or_13_figures() } else { exponent.value }
   if @value.is_zero() and times.is_zero() { fail Fault.zero_to_the_zero }
   if @value.is_negative() and not times.is_whole() { fail Fault.negative_base }
   if times.is_negative() {

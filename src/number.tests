@@ -12,14 +12,14 @@ test "decimal arithmetic is exact" {
 test "a root's rounding error doesn't show" {
   two = exactly("2").power(exactly("0.5")).power(exactly("2"))
   expect two.value != written("2")
-  expect two.settled() == written("2")
+  expect two.exact_or_13_figures() == written("2")
   expect two.agrees_with(written("2")) and not two.agrees_with(written("2.00000000001"))
   expect exactly("1").divided_by(two.minus(exactly("2"))) fails :division_by_zero
 }
 
-test "a value agrees with its own settled form" (x: Finite) {
+test "a value agrees with its own first 13 figures" (x: Finite) {
   value = approximate(written("{x}"))
-  expect value.agrees_with(value.settled())
+  expect value.agrees_with(value.exact_or_13_figures())
 }
 
 test "impossible arithmetic says why" {
@@ -32,17 +32,18 @@ test "impossible arithmetic says why" {
 }
 
 test "a long exponent keeps its sign" {
-  expect exactly("-1").power(exactly("100000000000000000001")).settled() == written("-1")
-  expect exactly("-1").power(exactly("100000000000000000000")).settled() == written("1")
+  expect exactly("-1").power(exactly("100000000000000000001")).exact_or_13_figures()
+    == written("-1")
+  expect exactly("-1").power(exactly("100000000000000000000")).exact_or_13_figures() == written("1")
 }
 
 test "a fraction that keeps growing is rounded, and stays accurate" {
   var value = exactly("1.000000000001")
   for _ in 0..40 { value = value.times(value) }
   expect not value.is_exact
-  expect value.settled() == written("3.002699230902")
+  expect value.exact_or_13_figures() == written("3.002699230902")
 }
 
 test "a result that's too small to keep is zero" {
-  expect exactly("9").power(exactly("-1e9")).settled() == written("0")
+  expect exactly("9").power(exactly("-1e9")).exact_or_13_figures() == written("0")
 }

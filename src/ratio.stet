@@ -8,8 +8,8 @@ import ./fraction { Fraction }
 // take hours to read.
 const max_exponent = 5_000
 
-// It has a positive denominator. Unless it's from `unreduced_times` it's in lowest terms, so `==`
-// compares values.
+// It has a positive denominator. Unless it's from `unreduced_times`, it's in lowest terms, and then
+// `==` compares values.
 pub type Ratio { numerator: Integer, denominator: Integer }
   claim @denominator.value() > 0
 
@@ -123,7 +123,8 @@ pub fn Ratio.is_negative(self) -> Bool {
 
 pub fn Ratio.is_whole(self) -> Bool { @denominator == Integer.from_int(1) }
 
-// It's the same as `==`, but a proof needn't know that the fractions are in lowest terms.
+// Unlike `==`, this doesn't need them to be in lowest terms, which `Number.limits` aren't. Nor does
+// a proof have to know that they are.
 pub fn Ratio.equals(self, other: Ratio) -> Bool {
   claim result == @value().equals(other.value())
 

@@ -69,7 +69,7 @@ test "the values in a reason bear out its verdict, unless 15 figures can't" (
   question = drawn.under(each("exact", "within 0.05", "within 3%", "to 2 dp", "to 7 sf"))
   part = question.parts[1]
   target = each(part.true_value, own_value(part))
-  for answer in testing_answers(part, target.precise(), depth) {
+  for answer in testing_answers(part, target.exact_or_18_figures(), depth) {
     why = reason_for(question, answer.text())
     is_match = why.starts_with("matches")
     expect is_match or why.starts_with("expected")
@@ -81,7 +81,7 @@ test "the values in a reason bear out its verdict, unless 15 figures can't" (
       // It's shown as it is with no answer beside it, and no longer form would have done.
       expect shown.text() == part.tolerance.show(real)
       for figures in 6..=15 {
-        longer = real.precise().to_figures(figures)
+        longer = real.exact_or_18_figures().to_figures(figures)
         if shown.to_figures(figures) == shown and longer != shown {
           expect would_match(part, answer, longer, real) != is_match
         }
@@ -100,14 +100,14 @@ test "under within an amount, a value is shown to a hundredth of it, unless 15 f
   question = drawn.under("within {amount}e-{depth}")
   part = question.parts[1]
   listed = true_values(question).lines()[1].words().get(1) else panic("check lists a value")
-  cells: List<Text> = ["", "NR", "0", own_value(part).precise().text()]
+  cells: List<Text> = ["", "NR", "0", own_value(part).exact_or_18_figures().text()]
   values = cells.flat_map(cell => values_in(reason_for(question, cell), part))
   expect values.size >= cells.size
 
   leeway = written("{amount}e-{depth + 2}")
   for (shown, real) in values + [(written(listed), part.true_value)] {
-    if real.precise().to_figures(15).is_within(leeway, real.precise()) {
-      expect shown.is_within(leeway, real.precise())
+    if real.exact_or_18_figures().to_figures(15).is_within(leeway, real.exact_or_18_figures()) {
+      expect shown.is_within(leeway, real.exact_or_18_figures())
     }
   }
 }

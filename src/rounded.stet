@@ -8,7 +8,7 @@ import ./ratio { Ratio }
 
 // README.md's rule, with its two exceptions.
 pub spec fn allows(answer: Fraction, value: Number, true_value: Number) -> Bool {
-  is_rounding_of(answer, value.precise().value())
+  is_rounding_of(answer, value.exact_or_18_figures().value())
     and not counts_as_true(value, true_value)
     and (not true_value.is_exact or true_value.in_full().is_decimal())
 }
@@ -41,17 +41,20 @@ pub fn accepts(answer: Ratio, value: Number, true_value: Number) -> Bool {
   }
 
   not is_true_value(value, true_value)
-    and rounds_to(value.precise(), answer)
-    and (not true_value.is_exact or true_value.settled().is_decimal())
+    and rounds_to(value.exact_or_18_figures(), answer)
+    and (not true_value.is_exact or true_value.exact_or_13_figures().is_decimal())
 }
 
-// Settling each isn't enough, as an exact 5/13 would then differ from 5 / sqrt(169).
+// Beside an approximate value, an exact one is rounded too, or 5/13 would differ from 5 /
+// sqrt(169).
 fn is_true_value(value: Number, true_value: Number) -> Bool {
   claim result == counts_as_true(value, true_value)
 
-  if value.is_exact and true_value.is_exact { return value.settled().equals(true_value.settled()) }
+  if value.is_exact and true_value.is_exact {
+    return value.exact_or_13_figures().equals(true_value.exact_or_13_figures())
+  }
 
-  (own, truth) = (value.to_trusted_figures(), true_value.to_trusted_figures())
+  (own, truth) = (value.to_13_figures(), true_value.to_13_figures())
   own.equals(truth)
 }
 

@@ -12,7 +12,8 @@ test "true values follow from the givens" {
       + "given pi = 3.14; part b = pi * a; uses a; exact; marks 2;"
       + "part c = b - a; uses a; uses b; exact; marks 4"
   )
-  expect scheme.parts.map(part => part.true_value.settled().text()) == ["25", "78.5", "53.5"]
+  expect scheme.parts.map(part => part.true_value.exact_or_13_figures().text())
+    == ["25", "78.5", "53.5"]
   expect scheme.parts[2].method.used_parts() == [1, 0]
   expect scheme.total_marks() == 7
 }
@@ -178,6 +179,6 @@ test "a difference is right to 13 figures, though the figures before those cance
     question = scheme_of(
       "given x = {size}e-4; given gap = {gap}; part a = {way} - (x - gap); exact; marks 1"
     )
-    expect "{way}: {question.parts[0].true_value.settled().text()}" == "{way}: {gap}"
+    expect "{way}: {question.parts[0].true_value.exact_or_13_figures().text()}" == "{way}: {gap}"
   }
 }

@@ -12,6 +12,9 @@ const max_digits = 100
 // A value is shown to at least this many significant figures.
 const shown_figures = 6
 
+// An approximate value has at most this many, before any are added.
+const max_approximate_figures = 13
+
 // Figures are added to it up to this many. README.md gives the limit.
 const max_lengthened_figures = 15
 
@@ -97,7 +100,7 @@ pub spec fn Tolerance.allows_for(self, answer: Fraction, target: Number) -> Bool
     :within(_) | :percent(_) => any value: Fraction {
       target.may_be(value) and @allows(answer, value)
     }
-    :places(_) | :figures(_) => @allows(answer, target.precise().value())
+    :places(_) | :figures(_) => @allows(answer, target.exact_or_18_figures().value())
   }
 }
 
@@ -111,7 +114,7 @@ pub fn Tolerance.accepts(self, answer: Ratio, target: Number) -> Bool {
   if target.agrees_with(answer) { return true }
   if self is :exact { return false }
   if target.is_exact or self is :places(_) | :figures(_) {
-    return @covers(answer, target.precise())
+    return @covers(answer, target.exact_or_18_figures())
   }
 
   // No count of figures puts 20/3 on its edge, so the value is tried at each end of its error.
@@ -228,10 +231,14 @@ pub fn Tolerance.accepts_near(self, answer: Ratio, center: Number, spread: Numbe
   claim result
     == (@accepts(answer, lowest)
       or @accepts(answer, highest)
-      or @allows_any_between(answer.value(), lowest.precise().value(), highest.precise().value()))
+      or @allows_any_between(
+        answer.value(),
+        lowest.exact_or_18_figures().value(),
+        highest.exact_or_18_figures().value(),
+      ))
 
   (low, high) = (center.shifted_by(spread.negated()), center.shifted_by(spread))
-  (least, most) = (low.precise(), high.precise())
+  (least, most) = (low.exact_or_18_figures(), high.exact_or_18_figures())
   proof ranges.the_ends_are_enough(self, answer.value(), least.value(), most.value())
 
   // An answer outside the range can only match a value in it by matching an end. That's usually
@@ -286,15 +293,15 @@ pub fn Tolerance.show_alike(self, target: Number, matches: fn(Number) -> Bool) -
 fn Tolerance.rounded(self, target: Number) -> Rounded {
   brief = @briefly(target)
   :within(amount) = self else return brief
-  (leeway, real) = (amount.times(hundredth), target.precise())
+  (leeway, real) = (amount.times(hundredth), target.exact_or_18_figures())
   brief.lengthened(target, value => value.is_within(leeway, real))
 }
 
-// It has enough figures that it's a right answer and rounds the same way, or else all that are
-// trusted.
+// It has enough figures that it's a right answer and rounds the same way, or else the most that
+// it may have.
 fn Tolerance.briefly(self, target: Number) -> Rounded {
-  real = target.precise()
-  most = if target.is_exact { max_digits + 1 } else { number.trusted_figures }
+  real = target.exact_or_18_figures()
+  most = if target.is_exact { max_digits + 1 } else { max_approximate_figures }
   for figures in shown_figures..most {
     value = real.to_figures(figures)
     if @accepts(value, target) and @accepts(real, number.exact(value)) {
@@ -302,14 +309,14 @@ fn Tolerance.briefly(self, target: Number) -> Rounded {
     }
   }
 
-  Rounded { value: target.settled(), figures: most }
+  Rounded { value: target.exact_or_13_figures(), figures: most }
 }
 
 // Adds the fewest figures that are enough, or none if the most that may be added aren't.
 fn Rounded.lengthened(take self, target: Number, is_enough: fn(Ratio) -> Bool) -> Rounded {
   if is_enough(@value) { return self }
 
-  real = target.precise()
+  real = target.exact_or_18_figures()
   for figures in @figures + 1..=max_lengthened_figures {
     value = real.to_figures(figures)
     if is_enough(value) { return Rounded { value, figures } }
