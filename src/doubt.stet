@@ -41,7 +41,7 @@ pub fn is_close(scheme: Scheme, answers: [Answer], at: Size, own: Number) -> Boo
   part = scheme.parts[at]
   :number(given) = answers[at] else return false
   reach = spread(scheme, answers, part.method, own)
-  not reach.exact_or_13_figures().is_zero() and part.tolerance.accepts_near(given, own, reach)
+  not reach.is_zero() and part.tolerance.accepts_near(given, own, reach)
 }
 
 pub proof fn close_is_within_the_spread(scheme: Scheme, answers: [Answer], at: Size, own: Number) {
@@ -52,9 +52,7 @@ pub proof fn close_is_within_the_spread(scheme: Scheme, answers: [Answer], at: S
     if answers[at] is :number(given) {
       arguments = written_arguments(part.method, answers)
       reach = spread_of_first(arguments.size, scheme, part.method, arguments, own)
-      is_found
-        == (not reach.exact_or_13_figures().is_zero()
-          and part.tolerance.accepts_near(given, own, reach))
+      is_found == (not reach.is_zero() and part.tolerance.accepts_near(given, own, reach))
     } else {
       not is_found
     }
@@ -96,7 +94,7 @@ spec fn spread_of_first(
   others = spread_of_first(position, scheme, method, arguments, own)
   :part(used) = method.inputs[position] else return others
   source = scheme.parts.get(used) else return others
-  margin = source.tolerance.margin(arguments[position].exact_or_13_figures())
+  margin = source.tolerance.margin(arguments[position].exact_value())
   if margin.is_zero() { return others }
   others.shifted_by(change_within(margin, position, method, arguments, own))
 }
@@ -111,7 +109,7 @@ spec fn change_within(
 ) -> Number {
   require 0 <= position < arguments.size
 
-  written = arguments[position].exact_or_13_figures()
+  written = arguments[position].exact_value()
   larger(
     change(method, arguments.with_item_at(position, number.exact(written.minus(margin))), own),
     change(method, arguments.with_item_at(position, number.exact(written.plus(margin))), own),
@@ -131,7 +129,7 @@ fn spread(scheme: Scheme, answers: [Answer], method: Method, own: Number) -> Num
     invariant total == spread_of_first(position, scheme, method, written, own)
 
     :part(used) = input else continue
-    margin = scheme.parts[used].tolerance.margin(arguments[position].exact_or_13_figures())
+    margin = scheme.parts[used].tolerance.margin(arguments[position].exact_value())
     if margin.is_zero() { continue }
 
     total = total.shifted_by(larger_change(method, edit arguments, position, margin, own))
@@ -153,7 +151,7 @@ fn larger_change(
   claim arguments == old arguments
   claim result == change_within(margin, position, method, old arguments, own)
 
-  written = arguments[position].exact_or_13_figures()
+  written = arguments[position].exact_value()
   kept = replace(edit arguments[position], number.exact(written.minus(margin)))
   prove arguments == (old arguments).with_item_at(position, number.exact(written.minus(margin)))
   down = change(method, arguments, own)
@@ -176,7 +174,7 @@ fn change(method: Method, arguments: [Number], own: Number) -> Number? {
   value.shifted_by(own.negated()).abs()
 }
 
-// It skips a move that's impossible, and is zero if both are.
+// It skips a move that's impossible, and is zero if both are. Changes that agree to 13 figures tie.
 fn larger(take down: Number?, take up: Number?) -> Number {
   spec changes = [old down, old up].filter_map(each => each)
   claim if changes.is_empty() { result == zero } else { changes.has(result) }

@@ -40,7 +40,7 @@ pub fn Function.apply(self, arguments: [Number]) -> Number {
   x = arguments[0]
   match self {
     :sqrt => {
-      if x.exact_or_13_figures().is_negative() { fail Fault.negative_root }
+      if x.is_negative() { fail Fault.negative_root }
       number.of_function(series.sqrt(x.argument()))
     }
     :cbrt => number.of_function(series.cbrt(x.argument()))
@@ -65,7 +65,7 @@ pub fn Function.apply(self, arguments: [Number]) -> Number {
 }
 
 fn logarithm_argument(x: Number) -> Ratio {
-  if x.exact_or_13_figures().is_at_most(ratio.whole(0)) { fail Fault.bad_logarithm }
+  if x.is_negative() or x.is_zero() { fail Fault.bad_logarithm }
 
   // A value that's 1 but for noise has a logarithm of zero.
   if x.minus(one).argument().is_zero() { ratio.whole(1) } else { x.argument() }
@@ -84,6 +84,6 @@ fn cosine(x: Number) -> Number { number.of_function(series.cos(angle(x))).withou
 // The other short side of a right-angled triangle whose hypotenuse is 1.
 fn other_side(side: Number) -> Ratio {
   square = one.minus(side.times(side))
-  if square.exact_or_13_figures().is_negative() { fail Fault.not_a_sine }
+  if square.is_negative() { fail Fault.not_a_sine }
   series.sqrt(square.argument())
 }

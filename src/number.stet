@@ -131,6 +131,28 @@ pub fn Number.argument(self) -> Ratio {
 // It compares all of their figures, since a later subtraction may leave only the last ones.
 pub fn Number.is_at_most(self, other: Number) -> Bool { @value.is_at_most(other.value) }
 
+// Rounding never changes a sign, so these two need none.
+pub fn Number.is_zero(self) -> Bool {
+  claim result == (@in_full().top == 0)
+
+  @value.is_zero()
+}
+
+pub fn Number.is_negative(self) -> Bool {
+  claim result == (@in_full().top < 0)
+
+  @value.is_negative()
+}
+
+// The value of a number that's known to be exact, such as a written answer.
+pub fn Number.exact_value(self) -> Ratio {
+  require @is_exact
+
+  claim result.value() == @in_full()
+
+  @value
+}
+
 // The value to judge an answer by. The computer's error can reach the 20th figure, after the most
 // that may be cancelled. Only that is rounded off, so sqrt(2) * sqrt(3.125) is the half that it
 // stands for, and a value that's further from a half isn't moved onto it.
