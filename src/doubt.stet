@@ -1,10 +1,12 @@
 // The page doesn't always show the digits that a candidate went on from. This estimates whether an
 // answer could be sound work from those digits, which only a human with the script can settle.
+import ./fraction
 import ./marking { Answer }
 import ./meanings
 import ./number { Number }
 import ./ratio { Ratio }
 import ./scheme { Method, Scheme }
+import ./tolerance { Tolerance }
 
 const zero = number.exact(ratio.whole(0))
 
@@ -67,6 +69,33 @@ spec fn uses_only_exact_parts(scheme: Scheme, method: Method) -> Bool {
   }
 }
 
+// How far a written answer may be from the value that was in the calculator.
+pub fn margin_of(rule: Tolerance, answer: Ratio) -> Ratio {
+  claim result.value().equals(match rule {
+    :exact => fraction.whole(0)
+    :within(amount) => amount.value()
+    :percent(share) => answer.value().abs().times(share.value().percent())
+    :places(n) => fraction.half_a_unit(n)
+    :figures(_) if answer.value().top == 0 => fraction.whole(0)
+    :figures(n) => fraction.half_a_unit(n - 1 - answer.value().leading_exponent())
+  })
+
+  match rule {
+    :exact => ratio.whole(0)
+    :within(amount) => amount
+    :percent(share) => answer.abs().times(share).times(tolerance.hundredth)
+    :places(n) => half_a_unit(n)
+    :figures(_) if answer.is_zero() => ratio.whole(0)
+    :figures(n) => half_a_unit(answer.places_for(n))
+  }
+}
+
+fn half_a_unit(place: Int) -> Ratio {
+  claim result.value().equals(fraction.half_a_unit(place))
+
+  ratio.whole(5).times(ratio.power_of_ten(-place - 1))
+}
+
 fn written_arguments(method: Method, answers: [Answer]) -> List<Number> {
   claim result.size == method.inputs.size and every at, input in method.inputs {
     match input {
@@ -94,7 +123,7 @@ spec fn spread_of_first(
   others = spread_of_first(position, scheme, method, arguments, own)
   :part(used) = method.inputs[position] else return others
   source = scheme.parts.get(used) else return others
-  margin = source.tolerance.margin(arguments[position].exact_value())
+  margin = margin_of(source.tolerance, arguments[position].exact_value())
   if margin.is_zero() { return others }
   others.shifted_by(change_within(margin, position, method, arguments, own))
 }
@@ -129,7 +158,7 @@ fn spread(scheme: Scheme, answers: [Answer], method: Method, own: Number) -> Num
     invariant total == spread_of_first(position, scheme, method, written, own)
 
     :part(used) = input else continue
-    margin = scheme.parts[used].tolerance.margin(arguments[position].exact_value())
+    margin = margin_of(scheme.parts[used].tolerance, arguments[position].exact_value())
     if margin.is_zero() { continue }
 
     total = total.shifted_by(larger_change(method, edit arguments, position, margin, own))

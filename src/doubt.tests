@@ -1,7 +1,8 @@
 import math
 import printf
-import ./helpers { fraction_of, scheme_of }
+import ./helpers { fraction_of, scheme_of, written }
 import ./marking { answers_of, mark, outline, sum_of }
+import ./syntax { tolerance_of }
 
 // The first part's true value is 7, and the second is worked out from it.
 fn after_a_mistake(tolerance: Str, second_part: Str, row: Str) -> Text {
@@ -35,6 +36,22 @@ test "a near miss among right answers is only in doubt past the limit" {
   // Each of these stands for an exact 1 and an approximate one, which count once.
   expect outline(sum_of(List.filled(8, "sqrt(a / 2)")), "2 {"1 ".repeat(8)} 8.01 801")
     .ends_with("correct wrong follows")
+}
+
+test "an answer's margin comes from its tolerance" {
+  (rule, answer, margin) = each(
+    ("exact", "7", "0"),
+    ("within 0.05", "0", "0.05"),
+    ("within 2%", "-150", "3"),
+    ("to 0 dp", "0", "0.5"),
+    ("to 2 dp", "1.23456", "0.005"),
+    ("to 3 sf", "-1270", "5"),
+    ("to 3 sf", "9.996", "0.005"),
+    ("to 3 sf", "10", "0.05"),
+    ("to 1 sf", "1/30", "0.005"),
+    ("to 3 sf", "0", "0"),
+  )
+  expect margin_of(tolerance_of(rule), written(answer)) == written(margin)
 }
 
 test "the larger change counts on both sides, and includes its ends" {
@@ -75,16 +92,16 @@ test "going on from a wrong radius's hidden digits is never wrong, though the fo
 }
 
 test "sound work is never wrong, however many choices there are" (terms: Terms, keeps_sum: Bool) {
-  var written: List<Ratio> = [ratio.whole(2)], sum = ratio.whole(0)
+  var paper: List<Ratio> = [ratio.whole(2)], sum = ratio.whole(0)
   for term in terms {
     value = fraction_of(term.sevenths, 7)
-    written.push(value.to_places(1))
+    paper.push(value.to_places(1))
     sum = sum.plus(if term.is_kept { value } else { value.to_places(1) })
   }
 
   last = ratio.whole(100).times(if keeps_sum { sum } else { sum.to_places(2) })
-  written.extend([sum.to_places(2), last.to_places(1)])
+  paper.extend([sum.to_places(2), last.to_places(1)])
   formulas = terms.map(term => "a * {term.sevenths} / 14")
-  verdicts = mark(sum_of(formulas.map(text => text[..])), written.map(n => Answer.number(n)))
+  verdicts = mark(sum_of(formulas.map(text => text[..])), paper.map(n => Answer.number(n)))
   expect not verdicts.any(verdict => verdict is :wrong(_))
 }

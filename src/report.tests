@@ -1,3 +1,4 @@
+import ./doubt
 import ./helpers { scheme_of, written }
 import ./ratio { Ratio }
 
@@ -53,7 +54,7 @@ fn would_match(part: Part, answer: Ratio, shown: Ratio, real: Number) -> Bool {
 
 // Answers on and just beside the places where a verdict on this value can change.
 fn testing_answers(part: Part, value: Ratio, depth: Int) -> List<Ratio> {
-  margin = part.tolerance.margin(value)
+  margin = doubt.margin_of(part.tolerance, value)
   edges = [value.minus(margin), value.plus(margin)].map(edge => edge.to_figures(depth + 3))
   edges.flat_map(
     edge => [-1, 0, 1].map(

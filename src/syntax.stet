@@ -2,7 +2,7 @@
 import scan { Scanner }
 import ./formula { Formula }
 import ./line
-import ./tolerance { Tolerance }
+import ./tolerance { Figures, Places, Tolerance, max_digits }
 import ./refusal { Refusal }
 
 pub type Marks = u32
@@ -69,8 +69,8 @@ fn Clauses.parse(edit self, edit input: Scanner, keyword: Str, start: Size) {
     }
 
     @tolerance = match keyword {
-      "within" => tolerance.parse_within(edit input)
-      "to" => tolerance.parse_rounding(edit input)
+      "within" => parse_within(edit input)
+      "to" => parse_rounding(edit input)
       else => Tolerance.exact
     }
   }
@@ -82,4 +82,22 @@ fn parse_marks(edit input: Scanner) -> Marks {
   }
 
   fail input.error("expected a whole number of marks, up to {Marks.max_value()}")
+}
+
+// Reads what follows the word `within`, such as `0.05` or `2%`.
+fn parse_within(edit input: Scanner) -> Tolerance {
+  amount = line.expect_decimal(edit input)
+  if input.eat_token("%") { :percent(amount) } else { :within(amount) }
+}
+
+// Reads what follows the word `to`, such as `2 dp` or `3 sf`.
+fn parse_rounding(edit input: Scanner) -> Tolerance {
+  count = line.expect_decimal(edit input).to_int()
+  unit = line.eat_name(edit input)
+  if count is some(n) {
+    if unit == "dp" and Places.of(n) is some(places) { return :places(places) }
+    if unit == "sf" and Figures.of(n) is some(figures) { return :figures(figures) }
+  }
+
+  fail input.error("expected 0 to {max_digits} dp, or 1 to {max_digits} sf")
 }

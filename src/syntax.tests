@@ -1,3 +1,9 @@
+pub fn tolerance_of(text: Str) -> Tolerance {
+  var input = line.scanner(text)
+  if input.eat("within") { return parse_within(edit input) }
+  if input.eat("to") { parse_rounding(edit input) } else { :exact }
+}
+
 fn mistake_in(text: Str) -> Text {
   _ = parse(text) catch e { return "{e.line}:{e.column else 0}: {e.message}" }
   "no mistake"
@@ -37,4 +43,10 @@ test "a mistake is reported with its line and column" {
     ("part a = 1\nmarks -1", "2:7: expected a number"),
   )
   expect mistake_in(text) == expected
+}
+
+test "a tolerance that makes no sense is refused" {
+  expect tolerance_of(
+    each("within -1", "within", "to 0 sf", "to 1.5 dp", "to 101 dp", "to 2")
+  ) fails scan.ParseError { .. }
 }

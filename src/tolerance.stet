@@ -1,13 +1,11 @@
 // How close an answer has to be.
-import scan { Scanner }
 import ./fraction { Fraction }
-import ./line
 import ./number { Number }
 import ./ranges
 import ./ratio { Ratio }
 
 // Rounding builds a power of ten this long, so the count needs a limit.
-const max_digits = 100
+pub const max_digits = 100
 
 // A value is shown to at least this many significant figures.
 const shown_figures = 6
@@ -18,30 +16,12 @@ const max_approximate_figures = 13
 // Figures are added to it up to this many. README.md gives the limit.
 const max_lengthened_figures = 15
 
-const hundredth = ratio.power_of_ten(-2)
+pub const hundredth = ratio.power_of_ten(-2)
 
 pub type Places = Int where 0 <= it <= max_digits
 pub type Figures = Int where 1 <= it <= max_digits
 
 pub type Tolerance = exact | within(Ratio) | percent(Ratio) | places(Places) | figures(Figures)
-
-// Reads what follows the word `within`, such as `0.05` or `2%`.
-pub fn parse_within(edit input: Scanner) -> Tolerance {
-  amount = line.expect_decimal(edit input)
-  if input.eat_token("%") { :percent(amount) } else { :within(amount) }
-}
-
-// Reads what follows the word `to`, such as `2 dp` or `3 sf`.
-pub fn parse_rounding(edit input: Scanner) -> Tolerance {
-  count = line.expect_decimal(edit input).to_int()
-  unit = line.eat_name(edit input)
-  if count is some(n) {
-    if unit == "dp" and Places.of(n) is some(places) { return :places(places) }
-    if unit == "sf" and Figures.of(n) is some(figures) { return :figures(figures) }
-  }
-
-  fail input.error("expected 0 to {max_digits} dp, or 1 to {max_digits} sf")
-}
 
 // README.md's table of tolerances.
 pub spec fn Tolerance.allows(self, answer: Fraction, value: Fraction) -> Bool {
@@ -246,33 +226,6 @@ pub fn Tolerance.accepts_near(self, answer: Ratio, center: Number, spread: Numbe
   (least.is_at_most(answer) and answer.is_at_most(most))
     or @accepts(answer, low)
     or @accepts(answer, high)
-}
-
-// How far a written answer may be from the value that was in the calculator.
-pub fn Tolerance.margin(self, answer: Ratio) -> Ratio {
-  claim result.value().equals(match self {
-    :exact => fraction.whole(0)
-    :within(amount) => amount.value()
-    :percent(share) => answer.value().abs().times(share.value().percent())
-    :places(n) => fraction.half_a_unit(n)
-    :figures(_) if answer.value().top == 0 => fraction.whole(0)
-    :figures(n) => fraction.half_a_unit(n - 1 - answer.value().leading_exponent())
-  })
-
-  match self {
-    :exact => ratio.whole(0)
-    :within(amount) => amount
-    :percent(share) => answer.abs().times(share).times(hundredth)
-    :places(n) => half_a_unit(n)
-    :figures(_) if answer.is_zero() => ratio.whole(0)
-    :figures(n) => half_a_unit(answer.places_for(n))
-  }
-}
-
-fn half_a_unit(place: Int) -> Ratio {
-  claim result.value().equals(fraction.half_a_unit(place))
-
-  ratio.whole(5).times(ratio.power_of_ten(-place - 1))
 }
 
 // A value as it's to be shown, and the count of figures that it was rounded to.

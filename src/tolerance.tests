@@ -1,13 +1,8 @@
 import ./helpers { exactly, written }
-
-fn read(text: Str) -> Tolerance {
-  var input = line.scanner(text)
-  if input.eat("within") { return parse_within(edit input) }
-  if input.eat("to") { parse_rounding(edit input) } else { :exact }
-}
+import ./syntax { tolerance_of }
 
 fn accepted(tolerance: Str, target: Number, answers: Str) -> Text {
-  rule = read(tolerance)
+  rule = tolerance_of(tolerance)
   answers.words().filter(answer => rule.accepts(written(answer), target)).join(" ")
 }
 
@@ -19,7 +14,7 @@ test "a distance includes both of its ends" {
 
 test "a distance matches whole-number arithmetic" (target: i16, offset: i8, allowed: u8) {
   answer = written("{Int(target) + offset}e-2")
-  expect read("within {allowed}e-2").accepts(answer, exactly("{target}e-2"))
+  expect tolerance_of("within {allowed}e-2").accepts(answer, exactly("{target}e-2"))
     == (Int(offset).abs() <= allowed)
 }
 
@@ -56,33 +51,27 @@ test "a tolerance that's finer than an approximate value's figures accepts the r
 
 test "a tolerance is described as it's written" {
   text = each("exact", "within 0.05", "within 2.5%", "to 0 dp", "to 3 sf")
-  expect read(text).description() == text
-}
-
-test "a tolerance that makes no sense is refused" {
-  expect read(
-    each("within -1", "within", "to 0 sf", "to 1.5 dp", "to 101 dp", "to 2")
-  ) fails scan.ParseError { .. }
+  expect tolerance_of(text).description() == text
 }
 
 test "a target is shown with as many figures as its tolerance needs" {
-  expect read("within 1%").show(exactly("2/3")) == "0.666667"
-  expect read("within 0.05").show(exactly("1234567.891")) == "1234567.891"
-  expect read("to 2 dp").show(exactly("2.34499996")) == "2.34499996"
-  expect read("exact").show(exactly("2/3")) == "2/3"
+  expect tolerance_of("within 1%").show(exactly("2/3")) == "0.666667"
+  expect tolerance_of("within 0.05").show(exactly("1234567.891")) == "1234567.891"
+  expect tolerance_of("to 2 dp").show(exactly("2.34499996")) == "2.34499996"
+  expect tolerance_of("exact").show(exactly("2/3")) == "2/3"
 }
 
 test "the fewest figures are added for an amount, and none if 15 aren't enough" {
-  expect read("within 0.1").show(exactly("1234567.891")) == "1234567.89"
-  expect read("within 0.099").show(exactly("1234567.891")) == "1234567.891"
-  expect read("within 1e-12").show(exactly("2/3")) == "0.66666666666667"
-  expect read("within 1e-13").show(exactly("2/3")) == "0.666666666666667"
-  expect read("within 1e-14").show(exactly("2/3")) == "0.66666666666667"
-  expect read("within 0").show(number.approximate(written("2/3"))) == "0.6666666666667"
+  expect tolerance_of("within 0.1").show(exactly("1234567.891")) == "1234567.89"
+  expect tolerance_of("within 0.099").show(exactly("1234567.891")) == "1234567.891"
+  expect tolerance_of("within 1e-12").show(exactly("2/3")) == "0.66666666666667"
+  expect tolerance_of("within 1e-13").show(exactly("2/3")) == "0.666666666666667"
+  expect tolerance_of("within 1e-14").show(exactly("2/3")) == "0.66666666666667"
+  expect tolerance_of("within 0").show(number.approximate(written("2/3"))) == "0.6666666666667"
 }
 
 fn shown_beside(answer: Str, tolerance: Str, target: Number) -> Text {
-  rule = read(tolerance)
+  rule = tolerance_of(tolerance)
   rule.show_alike(target, value => rule.accepts(written(answer), value))
 }
 
@@ -101,22 +90,6 @@ test "a value that's shown for an approximate one is matched within 1 part in 1e
   expect shown_beside("1.4142135623716", "exact", root) == "1.4142135623731"
 }
 
-test "an answer's margin comes from its tolerance" {
-  (tolerance, answer, margin) = each(
-    ("exact", "7", "0"),
-    ("within 0.05", "0", "0.05"),
-    ("within 2%", "-150", "3"),
-    ("to 0 dp", "0", "0.5"),
-    ("to 2 dp", "1.23456", "0.005"),
-    ("to 3 sf", "-1270", "5"),
-    ("to 3 sf", "9.996", "0.005"),
-    ("to 3 sf", "10", "0.05"),
-    ("to 1 sf", "1/30", "0.005"),
-    ("to 3 sf", "0", "0"),
-  )
-  expect read(tolerance).margin(written(answer)) == written(margin)
-}
-
 type Hundredths = Int where -130 <= it <= 130
 type Reach = Int where 0 <= it <= 40
 
@@ -128,20 +101,20 @@ test "an answer is near just when it matches some value in the range" (
   given = written("{answer}e-2")
   values = List.filled_by(4 * spread + 1, at => exactly("{10 * (center - spread) + 5 * at}e-3"))
   for text in ["exact", "within 0.1", "within 10%", "within 300%", "to 1 dp", "to 1 sf"] {
-    rule = read(text)
+    rule = tolerance_of(text)
     expect rule.accepts_near(given, exactly("{center}e-2"), exactly("{spread}e-2"))
       == values.any(value => rule.accepts(given, value))
   }
 }
 
 test "a share of over 100% can match only the far end of a range" {
-  expect read("within 300%").accepts_near(written("1"), exactly("-0.3"), exactly("0.2"))
+  expect tolerance_of("within 300%").accepts_near(written("1"), exactly("-0.3"), exactly("0.2"))
 }
 
 test "the end of an approximate range isn't lost to the computer's rounding" {
   center = number.approximate(written("0.29999999999999993"))
-  expect read("exact").accepts_near(written("0.4"), center, exactly("0.1"))
-  expect not read("exact").accepts_near(written("0.4000000001"), center, exactly("0.1"))
+  expect tolerance_of("exact").accepts_near(written("0.4"), center, exactly("0.1"))
+  expect not tolerance_of("exact").accepts_near(written("0.4000000001"), center, exactly("0.1"))
 }
 
 type Digits = Int where 1 <= it <= 99_999_999_999
@@ -191,6 +164,7 @@ test "an edge is in the same place, whether the value is exact or approximate" (
 
 test "a close answer can be on the edge of an approximate range's end" {
   center = number.approximate(written("23/3"))
-  expect read("within 1%").accepts_near(written("6.6"), center, exactly("1"))
-  expect not read("within 1%").accepts_near(written("6.599999999999999"), center, exactly("1"))
+  expect tolerance_of("within 1%").accepts_near(written("6.6"), center, exactly("1"))
+  expect not tolerance_of("within 1%")
+    .accepts_near(written("6.599999999999999"), center, exactly("1"))
 }
