@@ -10,8 +10,8 @@ import ./syntax { Marks }
 pub type Answer = number(Ratio) | no_response | blank | unreadable
 
 // Why a part goes to a human. `missing` has the position of a part that it needs a number from, and
-// `close` has what its formula gives from the written answers.
-pub type Flag = blank | unreadable | missing(Size) | impossible(Fault) | close(Number)
+// the answer that's there instead. `close` has what its formula gives from the written answers.
+pub type Flag = blank | unreadable | missing(Size, Answer) | impossible(Fault) | close(Number)
 
 // The Number is what the part's formula gives from the candidate's own earlier answers.
 // `no_response` is marked wrong too, with nothing worked out. `decided` has the marks that an
@@ -242,7 +242,7 @@ pub fn first_verdicts(scheme: Scheme, answers: [Answer], unrounded: [Number?]) -
       is_judged(verdicts[done], scheme.parts[done], answers[done], written, unrounded)
     }
 
-    verdicts.push(judge(part, answers[at], written, unrounded))
+    verdicts.push(judge(part, answers, at, written, unrounded))
   }
 
   verdicts
@@ -265,10 +265,18 @@ spec fn is_judged(
     and if verdict is :wrong(own) { part.method.work_out(written) == :value(own) }
 }
 
-fn judge(part: Part, answer: Answer, written: [Number?], unrounded: [Number?]) -> Verdict {
-  claim is_judged(result, part, answer, written, unrounded)
+fn judge(
+  part: Part,
+  answers: [Answer],
+  at: Size,
+  written: [Number?],
+  unrounded: [Number?],
+) -> Verdict {
+  require at < answers.size
 
-  given = match answer {
+  claim is_judged(result, part, answers[at], written, unrounded)
+
+  given = match answers[at] {
     :number(given) => given
     :no_response => return :no_response
     :blank => return :flagged(:blank)
@@ -279,7 +287,7 @@ fn judge(part: Part, answer: Answer, written: [Number?], unrounded: [Number?]) -
 
   own = match part.method.work_out(written) {
     :value(own) => own
-    :missing(at) => return :flagged(:missing(at))
+    :missing(used) => return :flagged(:missing(used, answers[used]))
     :impossible(fault) => return :flagged(:impossible(fault))
   }
 

@@ -37,7 +37,7 @@ pub fn outline(scheme: Scheme, row: Str) -> Text {
       :no_response => "NR"
       :flagged(:blank) => "blank"
       :flagged(:unreadable) => "unreadable"
-      :flagged(:missing(at)) => "missing({at})"
+      :flagged(:missing(at, _)) => "missing({at})"
       :flagged(:impossible(fault)) => "impossible({fault})"
       :flagged(:close(_)) => "close"
       :decided(_, _) => "decided"

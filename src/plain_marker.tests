@@ -202,7 +202,7 @@ fn expect_model_agrees(steps: [Step], paper: [Answer]) {
 
   // The model doesn't say which part has no number.
   verdicts = mark(question, paper)
-    .map(v => if v is :flagged(:missing(_)) { Verdict.flagged(:blank) } else { v })
+    .map(v => if v is :flagged(:missing(_, _)) { Verdict.flagged(:blank) } else { v })
   expect verdicts == model_verdicts(steps, paper, question)
 }
 

@@ -2,7 +2,8 @@
 import printf
 import unicode
 import ./answers { Candidate }
-import ./marking { Flag, Verdict }
+import ./display
+import ./marking { Answer, Flag, Verdict }
 import ./number { Number }
 import ./scheme { Part, Scheme }
 import ./score
@@ -14,7 +15,7 @@ pub fn true_values(scheme: Scheme) -> Text {
     used = part.method.used_parts().map(at => scheme.parts[at].name)
     var row: List<Text> = [
       part.name,
-      show(part, part.true_value),
+      display.alone(part.tolerance, part.true_value),
       part.tolerance.description(),
       marks(part.marks),
     ]
@@ -105,18 +106,6 @@ pub fn shown_marks(part: Part, verdict: Verdict) -> Text {
 
 fn marks(count: Int) -> Text { count.with_noun("mark", "marks") }
 
-fn show(part: Part, value: Number) -> Text { part.tolerance.show(value) }
-
-// Shows a value so that the answer in `cell` matches what's shown just when it matches the value.
-fn show_beside(cell: Str, part: Part, value: Number) -> Text {
-  :number(given) = answers.read_answer(cell) else panic("only a number is compared with a value")
-  if value == part.true_value {
-    part.tolerance.show_alike(value, each => part.tolerance.accepts(given, each))
-  } else {
-    part.tolerance.show_alike(value, each => part.accepts_own(given, each))
-  }
-}
-
 fn label(verdict: Verdict) -> Str {
   match verdict {
     :correct => "correct"
@@ -129,61 +118,58 @@ fn label(verdict: Verdict) -> Str {
 
 pub fn reason(scheme: Scheme, candidate: Candidate, position: Size, verdict: Verdict) -> Text {
   part = scheme.parts[position]
-  cell = candidate.cells[position]
+  answer = answers.read_answer(candidate.cells[position])
   tolerance = part.tolerance.description()
   used = part.method.used_parts()
   their_values = used.map(at => "{scheme.parts[at].name} = {candidate.cells[at]}").join(", ")
   match verdict {
-    :correct => "matches {show_beside(cell, part, part.true_value)} ({tolerance})"
-    :follows_through(own) => {
-      rule = matched_by(part, cell, own)
-      "matches {show_beside(cell, part, own)} from their {their_values} ({rule})"
-    }
-    :follows_unrounded(own) => {
-      rule = matched_by(part, cell, own)
-      "matches {show_beside(cell, part, own)} from their {their_values}, before rounding ({rule})"
+    :correct => "matches {display.true_value(part, answer)} ({tolerance})"
+    :follows_through(own) | :follows_unrounded(own) => {
+      (theirs, rule) = (display.own_value(part, answer, own), matched_by(part, answer, own))
+      how = if verdict is :follows_unrounded(_) { ", before rounding" } else { "" }
+      "matches {theirs} from their {their_values}{how} ({rule})"
     }
     :wrong(own) => {
-      (truth, theirs) = (show_beside(cell, part, part.true_value), show_beside(cell, part, own))
+      truth = display.true_value(part, answer)
+
+      // Work that arrives at the true value is judged as that is, so it's shown the same way.
+      theirs = if own == part.true_value { truth } else { display.own_value(part, answer, own) }
       if theirs == truth { return "expected {truth} ({tolerance})" }
       "expected {truth}, or {theirs} from their {their_values} ({tolerance})"
     }
-    :no_response => "no response; the true value is {show(part, part.true_value)}"
-    :flagged(flag) => {
-      truth = show(part, part.true_value)
-      "{flag_reason(scheme, candidate, part, flag, their_values)}; the true value is {truth}"
-    }
+    :no_response => "no response; {true_value_note(part)}"
+    :flagged(flag) => "{flag_reason(scheme, part, flag, their_values)}; {true_value_note(part)}"
     :decided(_, undecided) => reason(scheme, candidate, position, undecided)
   }
 }
 
+fn true_value_note(part: Part) -> Text {
+  "the true value is {display.alone(part.tolerance, part.true_value)}"
+}
+
 // Names the rule by which a follow-through answer matches `own`.
-fn matched_by(part: Part, cell: Str, own: Number) -> Text {
-  is_rounded = part.tolerance is :exact
-    and answers.read_answer(cell) is :number(given)
-    and not part.tolerance.accepts(given, own)
+fn matched_by(part: Part, answer: Answer, own: Number) -> Text {
+  is_rounded =
+    part.tolerance is :exact and answer is :number(given) and not part.tolerance.accepts(given, own)
   if is_rounded { "correctly rounded" } else { part.tolerance.description() }
 }
 
-fn flag_reason(
-  scheme: Scheme,
-  candidate: Candidate,
-  part: Part,
-  flag: Flag,
-  their_values: Str,
-) -> Text {
+fn flag_reason(scheme: Scheme, part: Part, flag: Flag, their_values: Str) -> Text {
   match flag {
     :blank => "left blank"
     :unreadable => "can't be read as a number"
-    :missing(at) => "needs {scheme.parts[at].name}, which {why_missing(candidate.cells[at])}"
+    :missing(at, answer) => "needs {scheme.parts[at].name}, which {why_missing(answer)}"
     :impossible(fault) => "can't be worked out from their {their_values}, as {fault.reason}"
-    :close(own) => "close to {show(part, own)} from their {their_values}, so check their rounding"
+    :close(own) => {
+      theirs = display.alone(part.tolerance, own)
+      "close to {theirs} from their {their_values}, so check their rounding"
+    }
   }
 }
 
-// Why a cell has no number for a later part to use.
-fn why_missing(cell: Str) -> Str {
-  match answers.read_answer(cell) {
+// Why an answer has no number for a later part to use.
+fn why_missing(answer: Answer) -> Str {
+  match answer {
     :blank => "is blank"
     :no_response => "wasn't attempted"
     else => "can't be read"

@@ -80,7 +80,7 @@ test "the values in a reason bear out its verdict, unless 15 figures can't" (
       if would_match(part, answer, shown, real) == is_match { continue }
 
       // It's shown as it is with no answer beside it, and no longer form would have done.
-      expect shown.text() == part.tolerance.show(real)
+      expect shown.text() == display.alone(part.tolerance, real)
       for figures in 6..=15 {
         longer = real.exact_or_18_figures().to_figures(figures)
         if shown.to_figures(figures) == shown and longer != shown {

@@ -1,4 +1,4 @@
-// How close an answer has to be.
+// How close an answer has to be, and whether it is.
 import ./fraction { Fraction }
 import ./number { Number }
 import ./ranges
@@ -6,15 +6,6 @@ import ./ratio { Ratio }
 
 // Rounding builds a power of ten this long, so the count needs a limit.
 pub const max_digits = 100
-
-// A value is shown to at least this many significant figures.
-const shown_figures = 6
-
-// An approximate value has at most this many, before any are added.
-const max_approximate_figures = 13
-
-// Figures are added to it up to this many. README.md gives the limit.
-const max_lengthened_figures = 15
 
 pub const hundredth = ratio.power_of_ten(-2)
 
@@ -226,56 +217,6 @@ pub fn Tolerance.accepts_near(self, answer: Ratio, center: Number, spread: Numbe
   (least.is_at_most(answer) and answer.is_at_most(most))
     or @accepts(answer, low)
     or @accepts(answer, high)
-}
-
-// A value as it's to be shown, and the count of figures that it was rounded to.
-data Rounded { value: Ratio, figures: Int }
-
-// Writes a target that has no verdict to bear out.
-pub fn Tolerance.show(self, target: Number) -> Text { @rounded(target).value.text() }
-
-// Writes a target with any more figures that it takes for `matches` to say the same of what's
-// written as it does of the target.
-pub fn Tolerance.show_alike(self, target: Number, matches: fn(Number) -> Bool) -> Text {
-  is_match = matches(target)
-  shown = @rounded(target).lengthened(target, value => matches(target.like(value)) == is_match)
-  shown.value.text()
-}
-
-// Under `within` an amount, what's shown is off by at most a hundredth of it.
-fn Tolerance.rounded(self, target: Number) -> Rounded {
-  brief = @briefly(target)
-  :within(amount) = self else return brief
-  (leeway, real) = (amount.times(hundredth), target.exact_or_18_figures())
-  brief.lengthened(target, value => value.is_within(leeway, real))
-}
-
-// It has enough figures that it's a right answer and rounds the same way, or else the most that
-// it may have.
-fn Tolerance.briefly(self, target: Number) -> Rounded {
-  real = target.exact_or_18_figures()
-  most = if target.is_exact { max_digits + 1 } else { max_approximate_figures }
-  for figures in shown_figures..most {
-    value = real.to_figures(figures)
-    if @accepts(value, target) and @accepts(real, number.exact(value)) {
-      return Rounded { value, figures }
-    }
-  }
-
-  Rounded { value: target.exact_or_13_figures(), figures: most }
-}
-
-// Adds the fewest figures that are enough, or none if the most that may be added aren't.
-fn Rounded.lengthened(take self, target: Number, is_enough: fn(Ratio) -> Bool) -> Rounded {
-  if is_enough(@value) { return self }
-
-  real = target.exact_or_18_figures()
-  for figures in @figures + 1..=max_lengthened_figures {
-    value = real.to_figures(figures)
-    if is_enough(value) { return Rounded { value, figures } }
-  }
-
-  self
 }
 
 pub fn Tolerance.description(self) -> Text {
