@@ -1,11 +1,11 @@
 // Reads the file of answers: CSV, with the candidates' names first and then a column for each part.
 import csv
 import unicode
+import ./csv_file { cell_at, line_break, trimmed, trimmed_row }
 import ./marking { Answer }
 import ./ratio
-import ./scheme { Part, Scheme }
 import ./refusal { Refusal }
-import ./sheet { cell_at, line_break, trimmed, trimmed_row }
+import ./scheme { Part, Scheme }
 import ./syntax { Marks }
 
 // `cells` has what they wrote for each part, in the scheme's order. `decided` has the marks that an
@@ -86,11 +86,11 @@ spec fn are_all_in(table: [List<Text>], candidates: [Candidate], parts: [Part]) 
 }
 
 pub fn read(text: Str, scheme: Scheme) -> List<Candidate> {
-  claim if succeeds and csv.rows(sheet.repair(text).text, ',') returns table {
+  claim if succeeds and csv.rows(csv_file.repair(text).text, ',') returns table {
     are_all_in(table, result, scheme.parts)
   }
 
-  repaired = sheet.repair(text)
+  repaired = csv_file.repair(text)
   read_rows(repaired.text, repaired.broken_lines, scheme) catch csv.ParseError(e) {
     fail Refusal { line: e.line, message: "{e.kind.message()}" }
   }

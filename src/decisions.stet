@@ -92,8 +92,8 @@ spec fn are_decided_by(
 pub fn read(text: Str, scheme: Scheme, candidates: [Candidate]) -> List<Candidate> {
   require every candidate in candidates { candidate.decided.is_empty() }
 
-  claim if succeeds and worksheet.read(text) returns sheet {
-    sheet.fault is none and are_decided_by(sheet.entries, scheme, candidates, result)
+  claim if succeeds and worksheet.read(text) returns listed {
+    listed.fault is none and are_decided_by(listed.entries, scheme, candidates, result)
   }
 
   filled = worksheet.read(text)

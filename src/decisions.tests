@@ -1,8 +1,8 @@
 import sim
+import ./csv_file
 import ./helpers { tank_headings, tank_scheme, worksheet_headings }
 import ./report
 import ./results
-import ./sheet
 
 fn tank() -> Scheme { scheme.read(tank_scheme) }
 
@@ -122,7 +122,7 @@ test "a filled worksheet is accepted whatever the cells hold, and changes just i
   drawn: Class,
   copies: Bool,
 ) {
-  written = drawn.map(cells => sheet.line(cells.map(cell => typed(cell)))).join("")
+  written = drawn.map(cells => csv_file.row_text(cells.map(cell => typed(cell)))).join("")
   class = class_of(written.repeat(if copies { 2 } else { 1 })) catch e {
     expect e.message.contains("starts and ends with a comma")
     return
@@ -145,7 +145,7 @@ test "a filled worksheet is accepted whatever the cells hold, and changes just i
     expected.push(verdicts)
   }
 
-  decided = read(sheet.line(worksheet.headings) + lines.join(""), question, class)
+  decided = read(csv_file.row_text(worksheet.headings) + lines.join(""), question, class)
   expect decided.map(candidate => final_verdicts(question, candidate)) == expected
   for at, candidate in decided { expect_totals_agree(question, candidate, expected[at]) }
 }

@@ -1,8 +1,8 @@
 // A formula, such as `pi * radius^2`: how it's read, and how it's worked out.
 import scan { Scanner }
 import ./functions { Function }
-import ./line
 import ./number { Number }
+import ./tokens
 
 type Operator = add | subtract | multiply | divide | power
 
@@ -72,7 +72,7 @@ fn Formula.parse_operand(edit self, edit input: Scanner) {
   if input.eat_token("(") {
     @parse_sum(edit input)
     input.expect_token(")")
-  } else if line.eat_name(edit input) is some(name) {
+  } else if tokens.eat_name(edit input) is some(name) {
     if not input.eat_token("(") { return @push_name(name) }
     function =
       Function.from_name(name) else fail input.error_at(start, "there's no function called {name}")
@@ -82,7 +82,7 @@ fn Formula.parse_operand(edit self, edit input: Scanner) {
 
     @steps.push(:call(function))
   } else if input.skip_to_token() is some('0'..='9' | '.') {
-    @steps.push(:literal(number.exact(line.expect_decimal(edit input))))
+    @steps.push(:literal(number.exact(tokens.expect_decimal(edit input))))
   } else {
     fail input.error("expected a number, a name or a bracket")
   }

@@ -1,7 +1,7 @@
 import ./ratio
 
 fn parse_all(text: Str) -> Formula {
-  var input = line.scanner(text)
+  var input = tokens.scanner(text)
   formula = parse(edit input)
   input.expect_end()
   formula

@@ -3,12 +3,12 @@ import cli
 import io
 import system
 import ./answers { Candidate }
+import ./csv_file
 import ./decisions
 import ./refusal { Refusal }
 import ./report
 import ./results
 import ./scheme { Scheme }
-import ./sheet
 import ./worksheet
 
 // Marks multipart numeric answers, with credit for work that follows from an earlier mistake.
@@ -164,7 +164,7 @@ fn print_papers(question: Scheme, candidates: [Candidate]) -> Int {
 
 fn print_worksheet(question: Scheme, candidates: [Candidate], with_wrong: Bool) {
   io.with_stdout(add => {
-    add(sheet.line(worksheet.headings))
+    add(csv_file.row_text(worksheet.headings))
     for candidate in candidates { add(worksheet_lines(question, candidate, with_wrong)) }
   })
 }
@@ -177,22 +177,22 @@ fn worksheet_lines(question: Scheme, candidate: Candidate, with_wrong: Bool) -> 
 fn print_results(question: Scheme, candidates: [Candidate]) {
   claim if succeeds {
     io.printed()
-      == sheet.line(results.headings(question)).bytes
+      == csv_file.row_text(results.headings(question)).bytes
         + candidates.flat_map(candidate => results_line(question, candidate).bytes)
   }
 
   io.with_stdout(add => {
-    add(sheet.line(results.headings(question)))
+    add(csv_file.row_text(results.headings(question)))
     for candidate in candidates { add(results_line(question, candidate)) }
   })
 }
 
 fn results_line(question: Scheme, candidate: Candidate) -> Text {
   claim if decisions.final_verdicts(question, candidate) returns verdicts {
-    result == sheet.line(results.row(question, candidate, verdicts))
+    result == csv_file.row_text(results.row(question, candidate, verdicts))
   }
 
-  sheet.line(results.row(question, candidate, decisions.final_verdicts(question, candidate)))
+  csv_file.row_text(results.row(question, candidate, decisions.final_verdicts(question, candidate)))
 }
 
 fn run(command: Command) {

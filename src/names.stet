@@ -1,7 +1,7 @@
 // Checks that every name in a scheme stands for one thing, which is defined above its use.
 import graph
-import ./syntax { Definition }
 import ./refusal { Refusal }
+import ./syntax { Definition }
 
 // Each definition's position in the scheme, by its name.
 type Positions = Map<Text, Int>

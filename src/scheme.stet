@@ -6,10 +6,10 @@ import ./names
 import ./number { Fault, Number }
 import ./ranges
 import ./ratio { Ratio }
+import ./refusal { Refusal }
 import ./rounded
 import ./syntax { Clauses, Definition, Marks }
 import ./tolerance { Tolerance }
-import ./refusal { Refusal }
 
 // What a name in a formula stands for: a value that's the same for everyone, or a part's position.
 pub type Input = fixed(Number) | part(Size)

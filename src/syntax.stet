@@ -1,9 +1,9 @@
 // Reads a scheme's text into definitions. Whether their names make sense is for scheme.stet.
 import scan { Scanner }
 import ./formula { Formula }
-import ./line
-import ./tolerance { Figures, Places, Tolerance, max_digits }
 import ./refusal { Refusal }
+import ./tokens
+import ./tolerance { Figures, Places, Tolerance, max_digits }
 
 pub type Marks = u32
 
@@ -18,7 +18,7 @@ pub fn Definition.refusal(self, take message: Text) -> Refusal { Refusal { line:
 pub fn parse(text: Str) -> List<Definition> {
   var definitions = List<Definition>()
   for index, content in text.trim_prefix("\u{feff}").lines() {
-    var input = line.scanner(content)
+    var input = tokens.scanner(content)
     parse_line(edit input, index + 1, edit definitions) catch e {
       fail Refusal { line: index + 1, column: e.column, message: e.message }
     }
@@ -31,7 +31,7 @@ fn parse_line(edit input: Scanner, line_number: Int, edit definitions: List<Defi
   if input.skip_to_token() is none { return }
 
   start = input.offset()
-  keyword = line.eat_name(edit input) else ""
+  keyword = tokens.eat_name(edit input) else ""
   match keyword {
     "given" => definitions.push(parse_definition(edit input, line_number, :given))
     "part" => definitions.push(parse_definition(edit input, line_number, :part(Clauses {})))
@@ -47,7 +47,7 @@ fn parse_line(edit input: Scanner, line_number: Int, edit definitions: List<Defi
 }
 
 fn parse_definition(edit input: Scanner, line_number: Int, take kind: Kind) -> Definition {
-  name = line.expect_name(edit input)
+  name = tokens.expect_name(edit input)
   input.expect_token("=")
   Definition { name, line: line_number, formula: formula.parse(edit input), kind }
 }
@@ -55,8 +55,8 @@ fn parse_definition(edit input: Scanner, line_number: Int, take kind: Kind) -> D
 // Reads the rest of a line, whose keyword was at the offset `start`.
 fn Clauses.parse(edit self, edit input: Scanner, keyword: Str, start: Size) {
   if keyword == "uses" {
-    @used.push(line.expect_name(edit input))
-    while input.eat_token(",") { @used.push(line.expect_name(edit input)) }
+    @used.push(tokens.expect_name(edit input))
+    while input.eat_token(",") { @used.push(tokens.expect_name(edit input)) }
   } else if keyword == "marks" {
     if @marks is not none {
       fail input.error_at(start, "this part already has its marks")
@@ -77,7 +77,7 @@ fn Clauses.parse(edit self, edit input: Scanner, keyword: Str, start: Size) {
 }
 
 fn parse_marks(edit input: Scanner) -> Marks {
-  if line.expect_decimal(edit input).to_int() is some(n) and Marks.of(n) is some(marks) {
+  if tokens.expect_decimal(edit input).to_int() is some(n) and Marks.of(n) is some(marks) {
     return marks
   }
 
@@ -86,14 +86,14 @@ fn parse_marks(edit input: Scanner) -> Marks {
 
 // Reads what follows the word `within`, such as `0.05` or `2%`.
 fn parse_within(edit input: Scanner) -> Tolerance {
-  amount = line.expect_decimal(edit input)
+  amount = tokens.expect_decimal(edit input)
   if input.eat_token("%") { :percent(amount) } else { :within(amount) }
 }
 
 // Reads what follows the word `to`, such as `2 dp` or `3 sf`.
 fn parse_rounding(edit input: Scanner) -> Tolerance {
-  count = line.expect_decimal(edit input).to_int()
-  unit = line.eat_name(edit input)
+  count = tokens.expect_decimal(edit input).to_int()
+  unit = tokens.eat_name(edit input)
   if count is some(n) {
     if unit == "dp" and Places.of(n) is some(places) { return :places(places) }
     if unit == "sf" and Figures.of(n) is some(figures) { return :figures(figures) }

@@ -1,5 +1,5 @@
 pub fn tolerance_of(text: Str) -> Tolerance {
-  var input = line.scanner(text)
+  var input = tokens.scanner(text)
   if input.eat("within") { return parse_within(edit input) }
   if input.eat("to") { parse_rounding(edit input) } else { :exact }
 }

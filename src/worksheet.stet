@@ -1,17 +1,19 @@
 // The worksheet: CSV with a row for each part that an examiner may decide.
 import csv
 import ./answers { Candidate }
+import ./csv_file
 import ./marking { Verdict }
 import ./refusal { Refusal }
 import ./report
 import ./scheme { Scheme }
-import ./sheet
 
 pub const headings: List<Text> = ["name", "line", "part", "reason", "out of", "marks"]
 
 pub data Row { name: Text, line: Text, part: Text, reason: Text, out_of: Text, marks: Text }
 
-pub fn Row.text(self) -> Text { sheet.line([@name, @line, @part, @reason, @out_of, @marks]) }
+pub fn Row.text(self) -> Text {
+  csv_file.row_text([@name, @line, @part, @reason, @out_of, @marks])
+}
 
 // One candidate's rows, in the scheme's order.
 pub fn rows(
@@ -63,7 +65,7 @@ pub data Entry { line: Int, row: Row }
 pub data Filled { entries: List<Entry>, fault: Refusal? = none }
 
 pub fn read(text: Str) -> Filled {
-  repaired = sheet.repair(text)
+  repaired = csv_file.repair(text)
   var entries = List<Entry>()
   read_entries(repaired.text, repaired.broken_lines, edit entries) catch e {
     fault = match e {
@@ -79,7 +81,7 @@ pub fn read(text: Str) -> Filled {
 
 fn read_entries(text: Str, broken_lines: Set<Int>, edit entries: List<Entry>) {
   var reader = csv.reader(text, ',')
-  if not reader.next() or sheet.trimmed(reader.row) != headings {
+  if not reader.next() or csv_file.trimmed(reader.row) != headings {
     fail Refusal { line: reader.line, message: "expected the headings {headings.join(",")}" }
   }
 
@@ -93,7 +95,7 @@ fn read_entries(text: Str, broken_lines: Set<Int>, edit entries: List<Entry>) {
 
 fn check_cells(cells: [Text], line: Int, broken_lines: Set<Int>) {
   if broken_lines.has(line) or cells.any(cell => cell.has('\n') or cell.has('\r')) {
-    fail Refusal { line, message: sheet.line_break }
+    fail Refusal { line, message: csv_file.line_break }
   }
 
   if cells.size > headings.size {
@@ -103,7 +105,7 @@ fn check_cells(cells: [Text], line: Int, broken_lines: Set<Int>) {
 }
 
 fn read_row(written: [Text]) -> Row {
-  var cells = sheet.trimmed(written)
+  var cells = csv_file.trimmed(written)
   cells.grow_to(headings.size, "")
   Row {
     name: cells[0],

@@ -67,10 +67,10 @@ pub fn trimmed(cells: [Text]) -> List<Text> {
 }
 
 // Writes a row. The library's writer would also quote a name that starts with a byte order mark.
-pub fn line(cells: [Text]) -> Text { "{cells.map(cell => quoted(cell)).join(",")}\n" }
+pub fn row_text(cells: [Text]) -> Text { "{cells.map(cell => quoted(cell)).join(",")}\n" }
 
 fn quoted(cell: Str) -> Text {
   if cell.has(',') or cell.has('"') { "\"{cell.replace("\"", "\"\"")}\"" } else { cell }
 }
 
-expect line(["a b", "1,2", "5\"", "\u{feff}c", ""]) == "a b,\"1,2\",\"5\"\"\",\u{feff}c,\n"
+expect row_text(["a b", "1,2", "5\"", "\u{feff}c", ""]) == "a b,\"1,2\",\"5\"\"\",\u{feff}c,\n"
