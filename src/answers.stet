@@ -1,7 +1,7 @@
 // Reads the file of answers: CSV, with the candidates' names first and then a column for each part.
 import csv
 import unicode
-import ./csv_file { cell_at, line_break, trimmed, trimmed_row }
+import ./csv_file { Reader, Repaired, cell_at, trimmed_row }
 import ./marking { Answer }
 import ./ratio
 import ./refusal { Refusal }
@@ -85,91 +85,84 @@ spec fn are_all_in(table: [List<Text>], candidates: [Candidate], parts: [Part]) 
     and are_read_from(candidates, filled_rows(table, table.size), headings, parts)
 }
 
+// Unlike in a worksheet, the headings may hold a line break, an empty row is skipped however many
+// cells it has, and the signs of a ditto mark are refused.
 pub fn read(text: Str, scheme: Scheme) -> List<Candidate> {
   claim if succeeds and csv.rows(csv_file.repair(text).text, ',') returns table {
     are_all_in(table, result, scheme.parts)
   }
 
-  repaired = csv_file.repair(text)
-  read_rows(repaired.text, repaired.broken_lines, scheme) catch csv.ParseError(e) {
-    fail Refusal { line: e.line, message: "{e.kind.message()}" }
-  }
+  read_candidates(csv_file.repair(text), scheme)
 }
 
-fn read_rows(text: Str, broken_lines: Set<Int>, scheme: Scheme) -> List<Candidate> {
-  claim if succeeds and csv.rows(text, ',') returns table {
+fn read_candidates(file: Repaired, scheme: Scheme) -> List<Candidate> {
+  claim if succeeds and csv.rows(file.text, ',') returns table {
     are_all_in(table, result, scheme.parts)
   }
 
-  var reader = csv.reader(text, ',')
+  var reader = file.reader()
   if not reader.next() {
     fail Refusal { line: 1, message: "expected a row of headings" }
   }
 
-  headings = trimmed(reader.row)
-  columns = find_columns(headings, reader.line, scheme)
+  headings = reader.cells()
+  columns = find_columns(headings, reader.line(), scheme)
 
   var candidates = List<Candidate>()
-  spec whole = csv.table_of(csv.without_bom(text, true), ',')
+  spec whole = csv.table_of(csv.without_bom(file.text, true), ',')
   spec var done = 1
   while reader.next() {
-    invariant reader.separator_byte() == ',' and not reader.is_exact()
-    invariant 1 <= done <= whole.size and csv.table_of(reader.remaining(), ',') == whole[done..]
-    invariant if csv.rows(text, ',') returns table {
+    invariant 1 <= done <= whole.size and reader.is_before(whole[done..])
+    invariant if csv.rows(file.text, ',') returns table {
       are_read_from(candidates, filled_rows(table, done), headings, scheme.parts)
         and every at in 1..done { not is_run_together(table[at], headings.size) }
     }
 
-    prove if csv.rows(text, ',') returns table { reader.row == table[done] }
+    prove if csv.rows(file.text, ',') returns table { reader.written() == table[done] }
     spec done += 1
-    if broken_lines.has(reader.line) { fail run_together(reader.line, line_break) }
-    check_not_run_together(reader.row, reader.line, headings.size)
-    row = trimmed(reader.row)
-    if row.all(cell => cell.is_empty()) { continue }
-    candidates.push(read_candidate(row, reader.line, headings, columns))
+    refuse_ditto_marks(reader, headings.size)
+    if reader.is_empty() { continue }
+    candidates.push(read_candidate(reader, headings.size, columns))
   }
 
   candidates
 }
 
 // To CSV, all that's between two ditto marks is one cell, so later answers would move to another
-// part or another candidate. `row` isn't trimmed yet, as that could remove a line break.
-fn check_not_run_together(row: [Text], line: Int, width: Int) {
-  claim fails == is_run_together(row, width)
+// part or another candidate.
+fn refuse_ditto_marks(reader: Reader, width: Int) {
+  claim fails == (reader.had_stray_return() or is_run_together(reader.written(), width))
 
-  if row.any(cell => cell.has('\n') or cell.has('\r')) { fail run_together(line, line_break) }
+  if reader.has_line_break() { fail run_together(reader, csv_file.line_break) }
+
+  row = reader.written()
   if 1 < row.size < width and row[1..].any(answer => answer.has(',')) {
     problem = "this row has only {row.size} cells for {width} headings, and an answer holds a comma"
-    fail run_together(line, problem)
+    fail run_together(reader, problem)
   }
 
   if row.any(cell => has_comma_at_each_end(unicode.trim(cell))) {
-    fail run_together(line, "a cell in this row starts and ends with a comma")
+    fail run_together(reader, "a cell in this row starts and ends with a comma")
   }
 }
 
 fn has_comma_at_each_end(cell: Str) -> Bool { cell.starts_with(",") and cell.ends_with(",") }
 
-fn run_together(line: Int, problem: Str) -> Refusal {
-  Refusal { line, message: "{problem}; a stray \" or a ditto mark can cause this" }
+fn run_together(reader: Reader, problem: Str) -> Refusal {
+  reader.refusal("{problem}; a stray \" or a ditto mark can cause this")
 }
 
-fn read_candidate(take row: List<Text>, line: Int, headings: [Text], columns: [Int]) -> Candidate {
-  claim fails == (old row.size > headings.size)
+fn read_candidate(reader: Reader, width: Size, columns: [Int]) -> Candidate {
+  spec row = trimmed_row(reader.written())
+  claim fails == (row.size > width)
   claim if succeeds {
     result.decided.is_empty()
-      and result.name == cell_at(old row, 0)
-      and result.cells == columns.map(at => cell_at(old row, at))
+      and result.name == cell_at(row, 0)
+      and result.cells == columns.map(at => cell_at(row, at))
   }
 
-  // An extra comma, as in 1,500, moves every later answer under the wrong part.
-  if row.size > headings.size {
-    message = "this row has {row.size} cells, but there are only {headings.size} headings"
-    fail Refusal { line, message }
-  }
-
-  row.grow_to(headings.size, "")
-  Candidate { name: row[0], line, cells: columns.map(at => row[at]) }
+  cells = reader.cells_under(width)
+  Candidate { name: cells[0], line: reader.line(), cells: columns.map(at => cells[at]) }
 }
 
 // Whether, after the column of names, each part has one column and each column has a part.

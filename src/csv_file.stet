@@ -1,16 +1,16 @@
-// The kind of CSV that the program reads and writes.
+// The kind of CSV that the program reads and writes. The answers and a worksheet are both read a
+// row at a time from here, and their own modules say which rows they refuse.
 import csv
 import unicode
+import ./refusal { Refusal }
 
 // A stray quote, as in 12", only makes that answer unreadable.
 const leniency = csv.Leniency { quotes: :allow_bare, trim_around_quotes: true, allow_lone_cr: true }
 
-pub const line_break: Str = "a cell in this row holds a line break"
-
 pub spec fn trimmed_row(row: [Text]) -> List<Text> { row.map(cell => Text(unicode.trim(cell))) }
 
 // A file as strict CSV, and the numbers of its lines that had a carriage return inside them.
-pub data Repaired { text: Text, broken_lines: Set<Int> }
+pub type Repaired { pub readonly text: Text, broken_lines: Set<Int> }
 
 // Empty rows above the headings become blank lines, which a reader skips. That's done first, as the
 // first line that the library sees decides whether a lone carriage return ends a line.
@@ -36,7 +36,7 @@ fn start_of_headings(text: Str) -> Size {
 fn is_empty_row(row: Str) -> Bool {
   // Broken quoting is left for the reader to report.
   table = csv.rows(csv.repair(row, ',', leniency), ',') catch _ { return false }
-  table.all(cells => trimmed(cells).all(cell => cell.is_empty()))
+  table.all(cells => are_empty(cells))
 }
 
 fn count_line_ends(text: Str) -> Size {
@@ -57,13 +57,80 @@ fn stray_returns(text: Str, repaired: Str) -> Set<Int> {
   lines
 }
 
+// A place in a file. Its methods are about the row that `next` last moved to.
+pub type Reader { inner: csv.Reader, broken_lines: read Set<Int> }
+
+// Whether these are the rows that it has still to read.
+pub spec fn Reader.is_before(self, rows: [List<List<u8>>]) -> Bool {
+  @inner.separator_byte() == ','
+    and not @inner.is_exact()
+    and csv.table_of(@inner.remaining(), ',') == rows
+}
+
+pub fn Repaired.reader(self) -> Reader {
+  Reader { inner: csv.reader(@text, ','), broken_lines: @broken_lines }
+}
+
+// Returns false at the end of the file, and refuses broken quoting.
+pub fn Reader.next(edit self) -> Bool {
+  @inner.next() catch e { fail Refusal { line: e.line, message: "{e.kind.message()}" } }
+}
+
+pub fn Reader.line(self) -> Int { @inner.line }
+
+pub fn Reader.refusal(self, take message: Text) -> Refusal { Refusal { line: @line(), message } }
+
+// The cells before they're trimmed.
+pub fn Reader.written(self) -> [Text] { @inner.row }
+
+pub fn Reader.cells(self) -> List<Text> { trimmed(@written()) }
+
+pub fn Reader.is_empty(self) -> Bool { are_empty(@written()) }
+
+pub const line_break: Str = "a cell in this row holds a line break"
+
+// Whether the repair took a carriage return out of this row's line.
+pub spec fn Reader.had_stray_return(self) -> Bool { @broken_lines.has(@line()) }
+
+// It goes by what was written, as trimming could remove one.
+pub fn Reader.has_line_break(self) -> Bool {
+  claim result
+    == (@had_stray_return() or any cell in @written() { cell.has('\n') or cell.has('\r') })
+
+  @broken_lines.has(@line()) or @written().any(cell => cell.has('\n') or cell.has('\r'))
+}
+
+// Returns a cell for each of `width` headings. A longer row is refused, since an extra comma, as in
+// 1,500, moves every later cell under the wrong heading.
+pub fn Reader.cells_under(self, width: Size) -> List<Text> {
+  claim fails == (@written().size > width)
+  claim if succeeds {
+    result.size == width
+      and every column, cell in result { cell == cell_at(trimmed_row(@written()), column) }
+  }
+
+  var cells = @cells()
+  if cells.size > width {
+    fail @refusal("this row has {cells.size} cells, but there are only {width} headings")
+  }
+
+  cells.grow_to(width, "")
+  cells
+}
+
 // A short row ends in blanks.
 pub spec fn cell_at(row: [Text], column: Int) -> Text { row.get(column) else "" }
 
-pub fn trimmed(cells: [Text]) -> List<Text> {
+fn trimmed(cells: [Text]) -> List<Text> {
   claim result == trimmed_row(cells)
 
   cells.map(cell => Text(unicode.trim(cell)))
+}
+
+fn are_empty(cells: [Text]) -> Bool {
+  claim result == trimmed_row(cells).all(cell => cell.is_empty())
+
+  cells.all(cell => unicode.trim(cell).is_empty())
 }
 
 // Writes a row. The library's writer would also quote a name that starts with a byte order mark.

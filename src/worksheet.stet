@@ -1,7 +1,6 @@
 // The worksheet: CSV with a row for each part that an examiner may decide.
-import csv
 import ./answers { Candidate }
-import ./csv_file
+import ./csv_file { Reader }
 import ./marking { Verdict }
 import ./refusal { Refusal }
 import ./report
@@ -65,48 +64,34 @@ pub data Entry { line: Int, row: Row }
 pub data Filled { entries: List<Entry>, fault: Refusal? = none }
 
 pub fn read(text: Str) -> Filled {
-  repaired = csv_file.repair(text)
   var entries = List<Entry>()
-  read_entries(repaired.text, repaired.broken_lines, edit entries) catch e {
-    fault = match e {
-      csv.ParseError(error) => Refusal { line: error.line, message: "{error.kind.message()}" }
-      Refusal(problem) => problem
-    }
-
-    return Filled { entries, fault }
-  }
+  read_entries(text, edit entries) catch fault { return Filled { entries, fault } }
 
   Filled { entries }
 }
 
-fn read_entries(text: Str, broken_lines: Set<Int>, edit entries: List<Entry>) {
-  var reader = csv.reader(text, ',')
-  if not reader.next() or csv_file.trimmed(reader.row) != headings {
-    fail Refusal { line: reader.line, message: "expected the headings {headings.join(",")}" }
+// Unlike in the answers, the headings can't hold a line break, even an empty row is refused for too
+// many cells, and no comma is a sign of a ditto mark.
+fn read_entries(text: Str, edit entries: List<Entry>) {
+  file = csv_file.repair(text)
+  var reader = file.reader()
+  if not reader.next() or reader.cells() != headings {
+    fail reader.refusal("expected the headings {headings.join(",")}")
   }
 
-  check_cells(reader.row, reader.line, broken_lines)
+  refuse_line_break(reader)
   while reader.next() {
-    check_cells(reader.row, reader.line, broken_lines)
-    row = read_row(reader.row)
-    if not row.marks.is_empty() { entries.push(Entry { line: reader.line, row }) }
+    refuse_line_break(reader)
+    row = row_of(reader.cells_under(headings.size))
+    if not row.marks.is_empty() { entries.push(Entry { line: reader.line(), row }) }
   }
 }
 
-fn check_cells(cells: [Text], line: Int, broken_lines: Set<Int>) {
-  if broken_lines.has(line) or cells.any(cell => cell.has('\n') or cell.has('\r')) {
-    fail Refusal { line, message: csv_file.line_break }
-  }
-
-  if cells.size > headings.size {
-    message = "this row has {cells.size} cells, but there are only {headings.size} headings"
-    fail Refusal { line, message }
-  }
+fn refuse_line_break(reader: Reader) {
+  if reader.has_line_break() { fail reader.refusal(csv_file.line_break) }
 }
 
-fn read_row(written: [Text]) -> Row {
-  var cells = csv_file.trimmed(written)
-  cells.grow_to(headings.size, "")
+fn row_of(cells: [Text]) -> Row {
   Row {
     name: cells[0],
     line: cells[1],
