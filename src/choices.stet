@@ -117,10 +117,10 @@ fn merge(options: [List<Number>]) -> List<List<Number>> {
   options.map(values => without_lookalikes(values))
 }
 
-spec fn is_merged(kept: [Number], values: [Number]) -> Bool {
-  kept.size <= values.size
-    and kept.is_empty() == values.is_empty()
-    and every value in kept { values.has(value) }
+spec fn is_merged(distinct: [Number], values: [Number]) -> Bool {
+  distinct.size <= values.size
+    and distinct.is_empty() == values.is_empty()
+    and every value in distinct { values.has(value) }
 }
 
 proof fn merging_adds_no_choices(options: [List<Number>]) {
@@ -149,15 +149,15 @@ fn without_lookalikes(values: [Number]) -> List<Number> {
     == first_of_each(values, values.map(value => value.exact_or_13_figures()), values.size)
 
   keys = values.map(value => value.exact_or_13_figures())
-  var seen = Set<Ratio>(), kept = List<Number>()
+  var seen = Set<Ratio>(), distinct = List<Number>()
   for at, value in values {
-    invariant is_merged(kept, values[..at]) and kept == first_of_each(values, keys, at)
+    invariant is_merged(distinct, values[..at]) and distinct == first_of_each(values, keys, at)
     invariant every key: Ratio { seen.has(key) == keys[..at].has(key) }
 
-    if seen.add(keys[at]) { kept.push(value) }
+    if seen.add(keys[at]) { distinct.push(value) }
   }
 
-  kept
+  distinct
 }
 
 // Those of the first `end` values whose key no earlier one has.

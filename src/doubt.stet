@@ -181,13 +181,13 @@ fn larger_change(
   claim result == change_within(margin, position, method, old arguments, own)
 
   written = arguments[position].exact_value()
-  kept = replace(edit arguments[position], number.exact(written.minus(margin)))
+  original = replace(edit arguments[position], number.exact(written.minus(margin)))
   prove arguments == (old arguments).with_item_at(position, number.exact(written.minus(margin)))
   down = change(method, arguments, own)
   arguments[position] = number.exact(written.plus(margin))
   prove arguments == (old arguments).with_item_at(position, number.exact(written.plus(margin)))
   up = change(method, arguments, own)
-  arguments[position] = kept
+  arguments[position] = original
   larger(down, up)
 }
 

@@ -54,10 +54,10 @@ pub proof fn sound_work_is_never_wrong(
     }
   }
 
-  if marking.unrounded_values(scheme, answers) returns unrounded {
-    their_values_are_found(scheme.parts, answers, kept, unrounded, answers.size)
-    prove unrounded == kept
-    if marking.first_verdicts(scheme, answers, unrounded) returns first {
+  if marking.kept_values(scheme, answers) returns found {
+    their_values_are_found(scheme.parts, answers, kept, found, answers.size)
+    prove found == kept
+    if marking.first_verdicts(scheme, answers, found) returns first {
       if part.method.work_out(kept) returns :value(own) {
         prove if matches(part, answers[at], own) { first[at] is not :wrong(_) }
       }

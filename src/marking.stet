@@ -13,13 +13,14 @@ pub type Answer = number(Ratio) | no_response | blank | unreadable
 // the answer that's there instead. `close` has what its formula gives from the written answers.
 pub type Flag = blank | unreadable | missing(Size, Answer) | impossible(Fault) | close(Number)
 
-// The Number is what the part's formula gives from the candidate's own earlier answers.
+// The Number is what the part's formula gives from the candidate's own earlier answers. For
+// `follows_kept`, some of those are the values that were kept in the calculator, before rounding.
 // `no_response` is marked wrong too, with nothing worked out. `decided` has the marks that an
 // examiner gave, and the verdict that they were shown.
 pub type Verdict =
   | correct
   | follows_through(Number)
-  | follows_unrounded(Number)
+  | follows_kept(Number)
   | wrong(Number)
   | no_response
   | flagged(Flag)
@@ -27,7 +28,7 @@ pub type Verdict =
 
 // Whether the scheme itself awards the marks.
 pub fn Verdict.earns_marks(self) -> Bool {
-  self is :correct | :follows_through(_) | :follows_unrounded(_)
+  self is :correct | :follows_through(_) | :follows_kept(_)
 }
 
 pub fn Verdict.is_marked_wrong(self) -> Bool { self is :wrong(_) | :no_response }
@@ -55,10 +56,10 @@ pub spec fn matches(part: Part, answer: Answer, own: Number) -> Bool {
   answer is :number(written) and part.accepts_own(written, own)
 }
 
-pub spec fn follows(part: Part, answer: Answer, written: [Number?], unrounded: [Number?]) -> Bool {
+pub spec fn follows(part: Part, answer: Answer, written: [Number?], kept: [Number?]) -> Bool {
   :value(own) = part.method.work_out(written) else return false
   matches(part, answer, own)
-    or (part.method.work_out(unrounded) is :value(precise) and matches(part, answer, precise))
+    or (part.method.work_out(kept) is :value(from_kept) and matches(part, answer, from_kept))
 }
 
 pub spec fn follows_some_choice(part: Part, answer: Answer, values: [List<Number>]) -> Bool {
@@ -105,7 +106,7 @@ pub fn mark(scheme: Scheme, answers: [Answer]) -> List<Verdict> {
       result[at].without_doubt(),
       part,
       answers[at],
-      first_verdicts(scheme, answers, unrounded_values(scheme, answers))[at],
+      first_verdicts(scheme, answers, kept_values(scheme, answers))[at],
       meanings_in(scheme, answers),
     )
   }
@@ -123,9 +124,9 @@ pub fn mark(scheme: Scheme, answers: [Answer]) -> List<Verdict> {
     }
   }
 
-  unrounded = unrounded_values(scheme, answers)
-  first = first_verdicts(scheme, answers, unrounded)
-  values = meanings.find(scheme, answers, unrounded, first.map(verdict => verdict is :wrong(_)))
+  kept = kept_values(scheme, answers)
+  first = first_verdicts(scheme, answers, kept)
+  values = meanings.find(scheme, answers, kept, first.map(verdict => verdict is :wrong(_)))
   var verdicts = List<Verdict>()
   for at, part in scheme.parts {
     invariant verdicts.size == at and every done in 0..at {
@@ -196,42 +197,18 @@ fn flag_close_answers(
 pub fn meanings_in(scheme: Scheme, answers: [Answer]) -> List<List<Number>> {
   require answers.size == scheme.parts.size
 
-  unrounded = unrounded_values(scheme, answers)
-  first = first_verdicts(scheme, answers, unrounded)
-  meanings.find(scheme, answers, unrounded, first.map(verdict => verdict is :wrong(_)))
+  kept = kept_values(scheme, answers)
+  first = first_verdicts(scheme, answers, kept)
+  meanings.find(scheme, answers, kept, first.map(verdict => verdict is :wrong(_)))
 }
 
 // The verdicts if the candidate either retyped every value or kept every one.
-pub fn first_verdicts(scheme: Scheme, answers: [Answer], unrounded: [Number?]) -> List<Verdict> {
+pub fn first_verdicts(scheme: Scheme, answers: [Answer], kept: [Number?]) -> List<Verdict> {
   require answers.size == scheme.parts.size
 
   claim result.size == answers.size
-
-  // The true value earns its marks, whatever else was written.
-  claim every at, part in scheme.parts { (result[at] is :correct) == is_true(part, answers[at]) }
-
-  // An answer earns its marks if it's true or follows from their own work, and only then.
   claim every at, part in scheme.parts {
-    result[at].earns_marks()
-      == (is_true(part, answers[at])
-        or follows(part, answers[at], answers.map(answer => answer.value()), unrounded))
-  }
-
-  claim every at, answer in answers { (result[at] is :no_response) == (answer is :no_response) }
-
-  // A part goes to a human just when it isn't an NR, and has no number or nothing to be compared
-  // with.
-  claim every at, part in scheme.parts {
-    (result[at] is :flagged(_))
-      == (not is_true(part, answers[at])
-        and answers[at] is not :no_response
-        and (answers[at] is not :number(_) or own_working(part, answers) is not :value(_)))
-  }
-
-  // A wrong answer is compared with what follows from the numbers written, and none is close yet.
-  claim every at, part in scheme.parts {
-    result[at] is not :flagged(:close(_)) | :decided(_, _)
-      and if result[at] is :wrong(own) { own_working(part, answers) == :value(own) }
+    is_judged(result[at], part, answers[at], answers.map(answer => answer.value()), kept)
   }
 
   written = answers.map(answer => answer.value())
@@ -239,24 +216,27 @@ pub fn first_verdicts(scheme: Scheme, answers: [Answer], unrounded: [Number?]) -
   for at, part in scheme.parts {
     // The prover can do without this, but takes far longer.
     invariant verdicts.size == at and every done in 0..at {
-      is_judged(verdicts[done], scheme.parts[done], answers[done], written, unrounded)
+      is_judged(verdicts[done], scheme.parts[done], answers[done], written, kept)
     }
 
-    verdicts.push(judge(part, answers, at, written, unrounded))
+    verdicts.push(judge(part, answers, at, written, kept))
   }
 
   verdicts
 }
 
+// An answer earns its marks just if it's true or follows from their own work. It goes to a human
+// just if it isn't true or an NR, and has no number or nothing to be compared with. A wrong one is
+// compared with what follows from the numbers written, and none is close or decided yet.
 spec fn is_judged(
   verdict: Verdict,
   part: Part,
   answer: Answer,
   written: [Number?],
-  unrounded: [Number?],
+  kept: [Number?],
 ) -> Bool {
   (verdict is :correct) == is_true(part, answer)
-    and verdict.earns_marks() == (verdict is :correct or follows(part, answer, written, unrounded))
+    and verdict.earns_marks() == (verdict is :correct or follows(part, answer, written, kept))
     and (verdict is :no_response) == (answer is :no_response)
     and (verdict is :flagged(_))
       == (verdict is not :correct | :no_response
@@ -265,16 +245,10 @@ spec fn is_judged(
     and if verdict is :wrong(own) { part.method.work_out(written) == :value(own) }
 }
 
-fn judge(
-  part: Part,
-  answers: [Answer],
-  at: Size,
-  written: [Number?],
-  unrounded: [Number?],
-) -> Verdict {
+fn judge(part: Part, answers: [Answer], at: Size, written: [Number?], kept: [Number?]) -> Verdict {
   require at < answers.size
 
-  claim is_judged(result, part, answers[at], written, unrounded)
+  claim is_judged(result, part, answers[at], written, kept)
 
   given = match answers[at] {
     :number(given) => given
@@ -292,8 +266,8 @@ fn judge(
   }
 
   if part.accepts_own(given, own) { return :follows_through(own) }
-  if part.method.work_out(unrounded) is :value(precise) and part.accepts_own(given, precise) {
-    return :follows_unrounded(precise)
+  if part.method.work_out(kept) is :value(from_kept) and part.accepts_own(given, from_kept) {
+    return :follows_kept(from_kept)
   }
 
   :wrong(own)
@@ -307,7 +281,7 @@ pub spec fn is_reconsidered(
   values: [List<Number>],
 ) -> Bool {
   if first is not :wrong(_) { return verdict == first }
-  if verdict is :follows_unrounded(_) { return follows_some_choice(part, answer, values) }
+  if verdict is :follows_kept(_) { return follows_some_choice(part, answer, values) }
   verdict == first
     and not (meanings.has_few_choices(part, values) and follows_some_choice(part, answer, values))
 }
@@ -318,23 +292,17 @@ fn reconsider(part: Part, answer: Answer, first: Verdict, values: [List<Number>]
 
   if first is not :wrong(_) { return first }
   :number(given) = answer else return first
-  :follows_unrounded(
-    closest(given, meanings.matching_values(part, given, values)) else return first
-  )
+  :follows_kept(closest(given, meanings.matching_values(part, given, values)) else return first)
 }
 
-// What each answer was before it was rounded for writing down. Candidates are taught to go on from
-// the value in their calculator, and after a mistake that's neither the true one nor the written
-// one.
-pub fn unrounded_values(scheme: Scheme, answers: [Answer]) -> List<Number?> {
+// What each answer was before it was written down, if the candidate kept every value. Candidates
+// are taught to go on from the value in their calculator, and after a mistake that's neither the
+// true one nor the written one.
+pub fn kept_values(scheme: Scheme, answers: [Answer]) -> List<Number?> {
   require answers.size == scheme.parts.size
 
   claim result.size == answers.size
 
-  // An answer only ever stands for itself, or for a value that it's within tolerance of.
-  claim every at, part in scheme.parts { stands_for(part, answers[at], result[at]) }
-
-  // That's the value that their work leads to, if they keep every one.
   claim every at, part in scheme.parts { is_kept(result[at], part, answers[at], result[..at]) }
 
   var values = List<Number?>()
@@ -343,13 +311,15 @@ pub fn unrounded_values(scheme: Scheme, answers: [Answer]) -> List<Number?> {
       is_kept(values[done], scheme.parts[done], answers[done], values[..done])
     }
 
-    values.push(unrounded_value(part, answers[at], values))
+    values.push(kept_value(part, answers[at], values))
   }
 
   values
 }
 
-// Whether `value` is what's in the calculator after this part, if `earlier` was before it.
+// Whether `value` is what's in the calculator after this part, if `earlier` was before it. That's
+// what their own work gives, if the answer is within tolerance of it or, under `exact`, is it
+// correctly rounded. Failing that, it's the true value if they match that, or else what they wrote.
 pub spec fn is_kept(value: Number?, part: Part, answer: Answer, earlier: [Number?]) -> Bool {
   if answer is not :number(_) { return value is none }
   if part.method.work_out(earlier) is :value(own) and matches(part, answer, own) {
@@ -359,13 +329,7 @@ pub spec fn is_kept(value: Number?, part: Part, answer: Answer, earlier: [Number
   if is_true(part, answer) { value == part.true_value } else { value == answer.value() }
 }
 
-pub spec fn stands_for(part: Part, answer: Answer, value: Number?) -> Bool {
-  value == answer.value()
-    or (value == part.true_value and is_true(part, answer))
-    or (value is some(precise) and matches(part, answer, precise))
-}
-
-fn unrounded_value(part: Part, answer: Answer, earlier: [Number?]) -> Number? {
+fn kept_value(part: Part, answer: Answer, earlier: [Number?]) -> Number? {
   claim is_kept(result, part, answer, earlier)
 
   :number(given) = answer else return none

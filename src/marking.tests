@@ -32,7 +32,7 @@ pub fn outline(scheme: Scheme, row: Str) -> Text {
     .map(verdict => match verdict {
       :correct => "correct"
       :follows_through(_) => "follows"
-      :follows_unrounded(_) => "unrounded"
+      :follows_kept(_) => "kept"
       :wrong(_) => "wrong"
       :no_response => "NR"
       :flagged(:blank) => "blank"
@@ -56,7 +56,7 @@ fn after_two_thirds(last_part: Str, answer: Str) -> Verdict {
   mark(question, answers_of("4 1.3 1.3 {answer}"))[3]
 }
 
-fn unrounded(value: Int) -> Verdict { :follows_unrounded(number.exact(ratio.whole(value))) }
+fn follows_kept(value: Int) -> Verdict { :follows_kept(number.exact(ratio.whole(value))) }
 
 // A question that adds up these formulas, each to 1 dp, and then multiplies the sum by 100.
 pub fn sum_of(formulas: [Str]) -> Scheme {
@@ -121,7 +121,7 @@ test "going on from the value in the calculator isn't a second mistake" {
 
   // A radius of 6 gives an area of 113.097, a volume of 1357.17 and a density of 0.73683.
   expect outline(cylinder(), "6 113.1 1357 0.7369") == "wrong follows follows follows"
-  expect outline(cylinder(), "6 113.1 1357 0.7368") == "wrong follows follows unrounded"
+  expect outline(cylinder(), "6 113.1 1357 0.7368") == "wrong follows follows kept"
   expect outline(cylinder(), "6 113.1 1357 0.7367") == "wrong follows follows close"
   expect outline(cylinder(), "6 113.1 1357 0.7365") == "wrong follows follows wrong"
 }
@@ -135,7 +135,7 @@ test "a correct answer stands for the true value, even after a blank" {
     "part a = 1; exact; marks 1; part b = a / 3; uses a; to 1 dp; marks 1;"
       + "part c = 1; exact; marks 1; part d = 3 * b + c; uses b, c; exact; marks 1"
   )
-  expect outline(sum, "_ 0.3 5 6") == "blank correct wrong unrounded"
+  expect outline(sum, "_ 0.3 5 6") == "blank correct wrong kept"
 }
 
 test "a wrong radius costs nothing further when it's worked through in full" (radius: WrongRadius) {
@@ -149,13 +149,13 @@ test "the value shown is the closest that matches, or the smaller of two" {
   // Retyping both gives 1000, keeping both 1030, and keeping one 1014 or 1016.
   (b, c) = each((420, 480), (480, 420))
   last_part = "{b} * b + {c} * c - 170; within 2"
-  expect after_two_thirds(last_part, "1015.1") == unrounded(1016)
-  expect after_two_thirds(last_part, "1015") == unrounded(1014)
-  expect after_two_thirds("-({b} * b + {c} * c - 170); within 2", "-1015") == unrounded(-1016)
+  expect after_two_thirds(last_part, "1015.1") == follows_kept(1016)
+  expect after_two_thirds(last_part, "1015") == follows_kept(1014)
+  expect after_two_thirds("-({b} * b + {c} * c - 170); within 2", "-1015") == follows_kept(-1016)
 }
 
 test "an answer that follows from keeping every value shows that, even if a mix is closer" {
-  expect after_two_thirds("420 * b + 480 * c - 170; within 15", "1016") == unrounded(1030)
+  expect after_two_thirds("420 * b + 480 * c - 170; within 15", "1016") == follows_kept(1030)
 }
 
 test "a correctly rounded answer can come from a mix, and stands for that value" {
@@ -166,13 +166,13 @@ test "a correctly rounded answer can come from a mix, and stands for that value"
   )
 
   // Keeping b and retyping c gives 0.761333, and keeping both gives 0.761905.
-  expect outline(question, "4 1.33 0.571 0.761 2.284").ends_with("follows unrounded unrounded")
-  expect outline(question, "4 1.33 0.571 0.762 16/7").ends_with("follows unrounded unrounded")
-  expect outline(question, "4 1.33 0.571 0.761 16/7").ends_with("follows unrounded wrong")
+  expect outline(question, "4 1.33 0.571 0.761 2.284").ends_with("follows kept kept")
+  expect outline(question, "4 1.33 0.571 0.762 16/7").ends_with("follows kept kept")
+  expect outline(question, "4 1.33 0.571 0.761 16/7").ends_with("follows kept wrong")
 }
 
 test "a choice that can't be worked out doesn't stop the others" {
-  expect after_two_thirds("(3 * b - 3) / (4 - 3 * c); exact", "10") == unrounded(10)
+  expect after_two_thirds("(3 * b - 3) / (4 - 3 * c); exact", "10") == follows_kept(10)
   expect after_two_thirds("(3 * b - 3) / (4 - 3 * c); exact", "11") is :flagged(:close(_))
 }
 
@@ -187,7 +187,7 @@ test "a part stays flagged if the written values are impossible, but can be gone
       + "part e = 70 * c * d; uses c, d; exact; marks 1"
   )
   expect outline(question, "1 0.0 4.3 0.3 90")
-    == "wrong follows impossible(division_by_zero) correct unrounded"
+    == "wrong follows impossible(division_by_zero) correct kept"
 }
 
 test "past the limit, retyping everything and keeping everything still follow through" {
@@ -195,13 +195,12 @@ test "past the limit, retyping everything and keeping everything still follow th
   question = sum_of(List.filled(8, "a / 3"))
   row = "4 {"1.3 ".repeat(8)}"
   expect outline(question, "{row} 10.4 1040").ends_with("follows follows")
-  expect outline(question, "{row} 10.67 1066.7").ends_with("unrounded unrounded")
+  expect outline(question, "{row} 10.67 1066.7").ends_with("kept kept")
   expect outline(question, "{row} 10.43 1043").ends_with("close follows")
   expect outline(question, "{row} 10.81 1081").ends_with("wrong follows")
 }
 
 test "values that only differ in being approximate count once for the limit" {
   question = sum_of(["a / 3", "a / 3"] + List.filled(8, each("sqrt(a)", "a * sin(radians(30))")))
-  expect outline(question, "4 1.3 1.3 {"2 ".repeat(8)} 18.63 1863.3")
-    .ends_with("unrounded unrounded")
+  expect outline(question, "4 1.3 1.3 {"2 ".repeat(8)} 18.63 1863.3").ends_with("kept kept")
 }

@@ -31,17 +31,17 @@ pub spec fn are_meanings(
   values: [Number],
   part: Part,
   answer: Answer,
-  unrounded: Number?,
+  kept: Number?,
   earlier: [List<Number>],
 ) -> Bool {
   :number(given) = answer else return values.is_empty()
   values.all_distinct(value => value)
     and values.first() == number.exact(given)
-    and (unrounded is not some(kept) or values.has(kept))
+    and (kept is not some(value) or values.has(value))
     and (values.has(part.true_value) or not is_true(part, answer))
     and (every value in values {
       value == number.exact(given)
-        or unrounded == value
+        or kept == value
         or (value == part.true_value and is_true(part, answer))
         or can_reach(part, given, earlier, value)
     })
@@ -55,16 +55,16 @@ pub spec fn are_meanings(
 pub fn find(
   scheme: Scheme,
   answers: [Answer],
-  unrounded: [Number?],
+  kept: [Number?],
   is_wrong: [Bool],
 ) -> List<List<Number>> {
-  require answers.size == scheme.parts.size, unrounded.size == answers.size
+  require answers.size == scheme.parts.size, kept.size == answers.size
   require is_wrong.size == answers.size
 
   claim result.size == answers.size
   claim every at, part in scheme.parts {
     if needed_parts(scheme, is_wrong)[at] {
-      are_meanings(result[at], part, answers[at], unrounded[at], result[..at])
+      are_meanings(result[at], part, answers[at], kept[at], result[..at])
     } else {
       result[at].is_empty()
     }
@@ -79,7 +79,7 @@ pub fn find(
           meanings[done],
           scheme.parts[done],
           answers[done],
-          unrounded[done],
+          kept[done],
           meanings[..done],
         )
       } else {
@@ -89,7 +89,7 @@ pub fn find(
 
     spec earlier = meanings
     meanings.push(
-      if is_needed[at] { meanings_of(part, answers[at], unrounded[at], meanings) } else { [] }
+      if is_needed[at] { meanings_of(part, answers[at], kept[at], meanings) } else { [] }
     )
 
     // The prover can do without these, but takes far longer.
@@ -125,20 +125,15 @@ pub spec fn uses_only(method: Method, is_included: [Bool]) -> Bool {
   }
 }
 
-fn meanings_of(
-  part: Part,
-  answer: Answer,
-  unrounded: Number?,
-  earlier: [List<Number>],
-) -> List<Number> {
-  claim are_meanings(result, part, answer, unrounded, earlier)
+fn meanings_of(part: Part, answer: Answer, kept: Number?, earlier: [List<Number>]) -> List<Number> {
+  claim are_meanings(result, part, answer, kept, earlier)
 
   :number(given) = answer else return []
   var values: List<Number> = [number.exact(given)]
   if part.tolerance.accepts(given, part.true_value) { values.push_unique(part.true_value) }
 
   // It's among the matching values too, unless the part has too many choices.
-  if unrounded is some(value) { values.push_unique(value) }
+  if kept is some(value) { values.push_unique(value) }
 
   spec others = values
   matching = matching_values(part, given, earlier)

@@ -72,16 +72,14 @@ pub proof fn no_other_part_is_wrong(
     }
   }
 
-  if marking.unrounded_values(scheme, answers) returns unrounded {
-    if marking.first_verdicts(scheme, answers, unrounded) returns first {
+  if marking.kept_values(scheme, answers) returns kept {
+    if marking.first_verdicts(scheme, answers, kept) returns first {
       is_wrong = first.map(verdict => verdict is :wrong(_))
-      if meanings.find(scheme, answers, unrounded, is_wrong) returns values {
+      if meanings.find(scheme, answers, kept, is_wrong) returns values {
         if meanings.needed_parts(scheme, is_wrong) returns is_needed {
           if is_wrong[at]
               and every part in scheme.parts { meanings.has_few_choices(part, values) } {
-            kept_values_are_listed(
-              scheme, answers, attempts, slip, unrounded, is_needed, values, at,
-            )
+            kept_values_are_listed(scheme, answers, attempts, slip, kept, is_needed, values, at)
             sound_work_is_a_choice(
               scheme.parts[at],
               answers[at],
@@ -107,20 +105,18 @@ proof fn kept_values_are_listed(
   answers: [Answer],
   attempts: [Attempt],
   slip: Size,
-  unrounded: [Number?],
+  kept: [Number?],
   is_needed: [Bool],
   values: [List<Number>],
   end: Size,
 ) {
   require slips_only_at(slip, scheme.parts, answers, attempts), end <= answers.size
-  require unrounded.size == answers.size,
-    is_needed.size == answers.size,
-    values.size == answers.size
+  require kept.size == answers.size, is_needed.size == answers.size, values.size == answers.size
   require every part in scheme.parts { meanings.has_few_choices(part, values) }
   require every at, part in scheme.parts {
     if is_needed[at] {
       meanings.uses_only(part.method, is_needed)
-        and meanings.are_meanings(values[at], part, answers[at], unrounded[at], values[..at])
+        and meanings.are_meanings(values[at], part, answers[at], kept[at], values[..at])
     }
   }
 
@@ -131,7 +127,7 @@ proof fn kept_values_are_listed(
   if end > 0 {
     last = end - 1
     part = scheme.parts[last]
-    kept_values_are_listed(scheme, answers, attempts, slip, unrounded, is_needed, values, last)
+    kept_values_are_listed(scheme, answers, attempts, slip, kept, is_needed, values, last)
     if is_needed[last] {
       if last != slip {
         prove meanings.options_in(part.method, values[..last])

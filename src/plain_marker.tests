@@ -98,7 +98,7 @@ fn sit(steps: [Step], errors: [Int], keeps_mistakes: Bool = false) -> List<Ratio
 data Known {
   truth: Ratio,
   written: Ratio?,
-  unrounded: Ratio?,
+  kept: Ratio?,
   values: List<Ratio>,
   margin: Ratio = ratio.whole(0),
   casts_doubt: Bool = false,  // whether it's in doubt, marked wrong or flagged
@@ -106,7 +106,7 @@ data Known {
 
 fn model_verdicts(steps: [Step], paper: [Answer], question: Scheme) -> List<Verdict> {
   one = ratio.whole(1)
-  constant = Known { truth: one, written: one, unrounded: one, values: [one] }
+  constant = Known { truth: one, written: one, kept: one, values: [one] }
   var known = List<Known>(), verdicts = List<Verdict>()
   for at, other in other_parts(steps) {
     x = known.last() else constant
@@ -121,7 +121,7 @@ fn model_verdicts(steps: [Step], paper: [Answer], question: Scheme) -> List<Verd
 
 fn model_part(step: Step, part: Part, answer: Answer, x: Known, y: Known) -> (Verdict, Known) {
   truth = step.formula(x.truth, y.truth)
-  no_number = Known { truth, written: none, unrounded: none, values: [], casts_doubt: true }
+  no_number = Known { truth, written: none, kept: none, values: [], casts_doubt: true }
   if answer is :no_response { return (:no_response, no_number) }
   :number(given) = answer else return (:flagged(:blank), no_number)
   is_in_doubt = x.casts_doubt or y.casts_doubt
@@ -130,16 +130,16 @@ fn model_part(step: Step, part: Part, answer: Answer, x: Known, y: Known) -> (Ve
     .flat_map(a => y.values.map(b => step.formula(a, b)))
     .filter(value => part.tolerance.accepts(given, number.exact(value)))
   is_true = part.tolerance.accepts(given, number.exact(truth))
-  precise = step.formula_if_known(x.unrounded, y.unrounded)
-  kept = matched.first_where(value => value == precise)
+  from_kept = step.formula_if_known(x.kept, y.kept)
+  matched_kept = matched.first_where(value => value == from_kept)
   verdict: Verdict = if is_true {
     :correct
   } else if step.formula_if_known(x.written, y.written) is not some(own) {
     :flagged(:blank)
   } else if matched.has(own) {
     :follows_through(number.exact(own))
-  } else if (kept else model_closest(given, matched)) is some(value) {
-    :follows_unrounded(number.exact(value))
+  } else if (matched_kept else model_closest(given, matched)) is some(value) {
+    :follows_kept(number.exact(value))
   } else if is_in_doubt and model_is_close(part, given, own, step.spread(x.margin, y.margin)) {
     :flagged(:close(number.exact(own)))
   } else {
@@ -152,7 +152,7 @@ fn model_part(step: Step, part: Part, answer: Answer, x: Known, y: Known) -> (Ve
     Known {
       truth,
       written: given,
-      unrounded: kept else fallback,
+      kept: matched_kept else fallback,
       values: matched + [given, fallback],
       margin: step.rounding.margin(given),
       casts_doubt: is_in_doubt or verdict is :wrong(_) | :flagged(_),

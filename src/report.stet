@@ -92,7 +92,7 @@ spec fn is_row_for(row: [Text], part: Part, cell: Str, verdict: Verdict) -> Bool
   worth = signed_decimal(part.marks)
   row.size == 5 and row[0] == "  " + part.name and row[1] == cell and match verdict {
     :correct => row[2] == worth + "/" + worth and row[3] == "correct"
-    :follows_through(_) | :follows_unrounded(_) =>
+    :follows_through(_) | :follows_kept(_) =>
       row[2] == worth + "/" + worth and row[3] == "follow-through"
     :wrong(_) | :no_response => row[2] == "0/" + worth and row[3] == "wrong"
     :flagged(_) => row[2] == "?/" + worth and row[3] == "FLAGGED"
@@ -109,7 +109,7 @@ fn marks(count: Int) -> Text { count.with_noun("mark", "marks") }
 fn label(verdict: Verdict) -> Str {
   match verdict {
     :correct => "correct"
-    :follows_through(_) | :follows_unrounded(_) => "follow-through"
+    :follows_through(_) | :follows_kept(_) => "follow-through"
     :wrong(_) | :no_response => "wrong"
     :flagged(_) => "FLAGGED"
     :decided(_, _) => "decided"
@@ -124,9 +124,9 @@ pub fn reason(scheme: Scheme, candidate: Candidate, position: Size, verdict: Ver
   their_values = used.map(at => "{scheme.parts[at].name} = {candidate.cells[at]}").join(", ")
   match verdict {
     :correct => "matches {display.true_value(part, answer)} ({tolerance})"
-    :follows_through(own) | :follows_unrounded(own) => {
+    :follows_through(own) | :follows_kept(own) => {
       (theirs, rule) = (display.own_value(part, answer, own), matched_by(part, answer, own))
-      how = if verdict is :follows_unrounded(_) { ", before rounding" } else { "" }
+      how = if verdict is :follows_kept(_) { ", before rounding" } else { "" }
       "matches {theirs} from their {their_values}{how} ({rule})"
     }
     :wrong(own) => {

@@ -34,7 +34,7 @@ pub fn row(scheme: Scheme, candidate: Candidate, verdicts: [Verdict]) -> List<Te
 
 spec fn is_cell_for(cell: Str, part: Part, verdict: Verdict) -> Bool {
   match verdict {
-    :correct | :follows_through(_) | :follows_unrounded(_) => cell == signed_decimal(part.marks)
+    :correct | :follows_through(_) | :follows_kept(_) => cell == signed_decimal(part.marks)
     :decided(marks, _) => cell == signed_decimal(marks)
     :wrong(_) | :no_response => cell == "0"
     :flagged(_) => cell == "?"

@@ -17,7 +17,7 @@ fn flagged_by(part: Part, verdict: Verdict) -> Int {
 // The marks that the first `count` parts earn.
 pub spec fn earned_in_first(count: Int, parts: [Part], verdicts: [Verdict]) -> Int {
   if count <= 0 or count > parts.size or count > verdicts.size { return 0 }
-  last = if verdicts[count - 1] is :correct | :follows_through(_) | :follows_unrounded(_) {
+  last = if verdicts[count - 1] is :correct | :follows_through(_) | :follows_kept(_) {
     Int(parts[count - 1].marks)
   } else if verdicts[count - 1] is :decided(marks, _) {
     Int(marks)
