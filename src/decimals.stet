@@ -2,7 +2,7 @@
 // one rounded, and of how little a long rounding moves it. None of this runs.
 import big
 import ./fraction { Fraction, half_a_unit, power_of_ten }
-import ./ranges
+import ./rounding_laws
 
 // An answer that's `value` rounded to these places has its gap after them. It's also the value
 // rounded to any more places, if they stop two before the gap.
@@ -15,7 +15,7 @@ pub proof fn a_rounding_reaches_its_gap(answer: Fraction, value: Fraction, place
 
   fraction.rounding_moves_at_most_half_a_unit(value, places)
   fraction.equals_are_as_near(value.to_places(places), answer, half_a_unit(places), value)
-  ranges.powers_keep_order(-places, -gap)
+  rounding_laws.powers_keep_order(-places, -gap)
   if places <= gap - 2 {
     more = gap - 2
     units = value.times(power_of_ten(places)).nearest_whole()
@@ -70,7 +70,7 @@ pub proof fn eighteen_figures_are_near(x: Fraction, rounded: Fraction) {
   fraction.equals_are_as_near(x.to_places(places), rounded, half_a_unit(places), x)
   if x.top != 0 {
     // The value is at least 1e17 units of the last place.
-    ranges.exponents_add(x.leading_exponent(), places)
+    rounding_laws.exponents_add(x.leading_exponent(), places)
     reach = x.abs().times(power_of_ten(-17))
     prove half_a_unit(places).is_at_most(reach)
   }

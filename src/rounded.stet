@@ -3,8 +3,8 @@
 import ./decimals
 import ./fraction { Fraction }
 import ./number { Number }
-import ./ranges
 import ./ratio { Ratio }
+import ./rounding_laws
 
 // README.md's rule, with its two exceptions.
 pub spec fn allows(answer: Fraction, value: Number, true_value: Number) -> Bool {
@@ -128,8 +128,8 @@ proof fn three_figures_are_near(places: Int, answer: Fraction, value: Fraction) 
   fraction.order_is_transitive(gap, most, half)
   if value.top != 0 {
     // The value is at least 100 units of the last place.
-    ranges.powers_keep_order(2 - places, value.leading_exponent())
-    ranges.exponents_add(2 - places, places)
+    rounding_laws.powers_keep_order(2 - places, value.leading_exponent())
+    rounding_laws.exponents_add(2 - places, places)
     prove most.is_at_most(value.abs().times(half.percent()))
   }
 }

@@ -4,10 +4,10 @@ import ./formula { Formula }
 import ./functions
 import ./names
 import ./number { Fault, Number }
-import ./ranges
 import ./ratio { Ratio }
 import ./refusal { Refusal }
 import ./rounded
+import ./rounding_laws
 import ./syntax { Clauses, Definition, Marks }
 import ./tolerance { Tolerance }
 
@@ -88,7 +88,7 @@ pub fn Part.accepts_own(self, answer: Ratio, own: Number) -> Bool {
   claim if own.in_full().equals(@true_value.in_full()) {
     result == @tolerance.accepts(answer, own)
   } by {
-    ranges.equals_round_alike(own.in_full(), @true_value.in_full(), 13)
+    rounding_laws.equals_round_alike(own.in_full(), @true_value.in_full(), 13)
   }
 
   @tolerance.accepts(answer, own)
