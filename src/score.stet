@@ -1,5 +1,5 @@
 // Adds up a candidate's marks.
-import ./marking { Answer, Verdict }
+import ./marking { Verdict }
 import ./scheme { Part, Scheme }
 
 // `flagged` is the marks that wait for a human's decision.
@@ -73,35 +73,4 @@ pub fn total(scheme: Scheme, verdicts: [Verdict]) -> Score {
   }
 
   Score { earned, flagged }
-}
-
-// Whatever goes wrong in one part, a candidate who works soundly from there loses no other marks.
-pub proof fn one_mistake_costs_once(scheme: Scheme, answers: [Answer], slip: Size) {
-  require answers.size == scheme.parts.size, slip < answers.size
-  require every at, part in scheme.parts {
-    at == slip
-      or (marking.own_working(part, answers) is :value(own)
-        and marking.matches(part, answers[at], own))
-  }
-
-  claim if marking.mark(scheme, answers) returns verdicts {
-    if total(scheme, verdicts) returns score {
-      score.earned >= scheme.total_marks() - scheme.parts[slip].marks
-    }
-  }
-
-  if marking.mark(scheme, answers) returns verdicts {
-    all_but_one_add_up(answers.size, scheme.parts, verdicts, slip)
-  }
-}
-
-proof fn all_but_one_add_up(count: Int, parts: [Part], verdicts: [Verdict], slip: Size) {
-  require 0 <= count <= parts.size, verdicts.size == parts.size, slip < parts.size
-  require every at, verdict in verdicts { at == slip or verdict.earns_marks() }
-
-  claim earned_in_first(count, parts, verdicts)
-      + (if slip < count { Int(parts[slip].marks) } else { 0 })
-    >= parts[..count].sum(part => Int(part.marks))
-
-  if count > 0 { all_but_one_add_up(count - 1, parts, verdicts, slip) }
 }

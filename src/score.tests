@@ -50,7 +50,7 @@ test "marks are lost just where a new mistake leaves the answer untrue" (
   }
 
   question = question_of(links)
-  verdicts = marking.mark(question, written.map(n => Answer.number(ratio.whole(n))))
+  verdicts = marking.mark(question, written.map(n => marking.Answer.number(ratio.whole(n))))
   expect total(question, verdicts) == Score { earned: expected, flagged: 0 }
 }
 
