@@ -1,5 +1,6 @@
 // Fractions as they're taught at school, for claims to say what the arithmetic means. They're never
-// put in lowest terms, and none of this runs.
+// put in lowest terms, and none of this runs. The simplest facts about them are here, and the rest
+// are in rounding_laws.stet and decimals.stet.
 import big
 
 pub spec data Fraction { top: Int, bottom: Int } where bottom > 0

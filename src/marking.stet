@@ -1,4 +1,5 @@
-// Decides what each of a candidate's answers earns.
+// Decides what each of a candidate's answers earns. one_mistake.stet proves from the claims here
+// that a mistake costs marks only once.
 import ./doubt
 import ./meanings
 import ./number { Fault, Number }

@@ -1,2 +1,2 @@
-// Why a scheme or a file of answers is refused.
+// Why a scheme, a file of answers or a worksheet is refused.
 pub data Refusal { line: Int, column: Int? = none, message: Text }

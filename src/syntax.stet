@@ -1,4 +1,5 @@
-// Reads a scheme's text into definitions. Whether their names make sense is for scheme.stet.
+// Reads a scheme's text into definitions. Whether their names make sense is for names.stet, and
+// scheme.stet checks the rest.
 import scan { Scanner }
 import ./formula { Formula }
 import ./refusal { Refusal }
