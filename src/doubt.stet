@@ -123,7 +123,7 @@ spec fn spread_of_first(
   others = spread_of_first(position, scheme, method, arguments, own)
   :part(used) = method.inputs[position] else return others
   source = scheme.parts.get(used) else return others
-  margin = margin_of(source.tolerance, arguments[position].exact_value())
+  margin = margin_of(source.tolerance, arguments[position].as_ratio())
   if margin.is_zero() { return others }
   others.shifted_by(change_within(margin, position, method, arguments, own))
 }
@@ -138,7 +138,7 @@ spec fn change_within(
 ) -> Number {
   require 0 <= position < arguments.size
 
-  written = arguments[position].exact_value()
+  written = arguments[position].as_ratio()
   larger(
     change(method, arguments.with_item_at(position, number.exact(written.minus(margin))), own),
     change(method, arguments.with_item_at(position, number.exact(written.plus(margin))), own),
@@ -158,7 +158,7 @@ fn spread(scheme: Scheme, answers: [Answer], method: Method, own: Number) -> Num
     invariant total == spread_of_first(position, scheme, method, written, own)
 
     :part(used) = input else continue
-    margin = margin_of(scheme.parts[used].tolerance, arguments[position].exact_value())
+    margin = margin_of(scheme.parts[used].tolerance, arguments[position].as_ratio())
     if margin.is_zero() { continue }
 
     total = total.shifted_by(larger_change(method, edit arguments, position, margin, own))
@@ -180,7 +180,7 @@ fn larger_change(
   claim arguments == old arguments
   claim result == change_within(margin, position, method, old arguments, own)
 
-  written = arguments[position].exact_value()
+  written = arguments[position].as_ratio()
   original = replace(edit arguments[position], number.exact(written.minus(margin)))
   prove arguments == (old arguments).with_item_at(position, number.exact(written.minus(margin)))
   down = change(method, arguments, own)

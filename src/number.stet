@@ -144,10 +144,8 @@ pub fn Number.is_negative(self) -> Bool {
   @value.is_negative()
 }
 
-// The value of a number that's known to be exact, such as a written answer.
-pub fn Number.exact_value(self) -> Ratio {
-  require @is_exact
-
+// Nothing is rounded off, so it's for a number that's known to be exact, such as a written answer.
+pub fn Number.as_ratio(self) -> Ratio {
   claim result.value() == @in_full()
 
   @value

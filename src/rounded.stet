@@ -42,7 +42,7 @@ pub fn accepts(answer: Ratio, value: Number, true_value: Number) -> Bool {
 
   not is_true_value(value, true_value)
     and rounds_to(value.exact_or_18_figures(), answer)
-    and (not true_value.is_exact or true_value.exact_value().is_decimal())
+    and (not true_value.is_exact or true_value.as_ratio().is_decimal())
 }
 
 // Beside an approximate value, an exact one is rounded too, or 5/13 would differ from 5 /
@@ -51,7 +51,7 @@ fn is_true_value(value: Number, true_value: Number) -> Bool {
   claim result == counts_as_true(value, true_value)
 
   if value.is_exact and true_value.is_exact {
-    return value.exact_value().equals(true_value.exact_value())
+    return value.as_ratio().equals(true_value.as_ratio())
   }
 
   (own, truth) = (value.to_13_figures(), true_value.to_13_figures())

@@ -1,3 +1,4 @@
+import ./marking { Answer }
 import ./ratio
 
 // One part of a generated scheme: `factor` times an earlier part, plus another, plus `offset`.
@@ -50,7 +51,7 @@ test "marks are lost just where a new mistake leaves the answer untrue" (
   }
 
   question = question_of(links)
-  verdicts = marking.mark(question, written.map(n => marking.Answer.number(ratio.whole(n))))
+  verdicts = marking.mark(question, written.map(n => Answer.number(ratio.whole(n))))
   expect total(question, verdicts) == Score { earned: expected, flagged: 0 }
 }
 
