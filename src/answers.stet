@@ -18,11 +18,13 @@ pub fn Candidate.answers(self) -> List<Answer> {
   @cells.map(cell => read_answer(cell))
 }
 
+pub fn Candidate.answer(self, position: Size) -> Answer { read_answer(@cells[position]) }
+
 pub spec fn is_nr(cell: Str) -> Bool {
   cell.size == 2 and cell[0] is 'N' | 'n' and cell[1] is 'R' | 'r'
 }
 
-pub fn read_answer(cell: Str) -> Answer {
+fn read_answer(cell: Str) -> Answer {
   claim (result is :blank) == cell.is_empty()
   claim (result is :no_response) == is_nr(cell)
 

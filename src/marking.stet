@@ -10,9 +10,16 @@ import ./syntax { Marks }
 // `no_response` is an NR: whoever typed the answers in saw that the part wasn't attempted.
 pub type Answer = number(Ratio) | no_response | blank | unreadable
 
+// Why an answer has no number for a later part to use.
+pub table Lack | reason: Str {
+  blank        | "is blank"
+  no_response  | "wasn't attempted"
+  unreadable   | "can't be read"
+}
+
 // Why a part goes to a human. `missing` has the position of a part that it needs a number from, and
-// the answer that's there instead. `close` has what its formula gives from the written answers.
-pub type Flag = blank | unreadable | missing(Size, Answer) | impossible(Fault) | close(Number)
+// why that has none. `close` has what its formula gives from the written answers.
+pub type Flag = blank | unreadable | missing(Size, Lack) | impossible(Fault) | close(Number)
 
 // The Number is what the part's formula gives from the candidate's own earlier answers. For
 // `follows_kept`, some of those are the values that were kept in the calculator, before rounding.
@@ -262,7 +269,7 @@ fn judge(part: Part, answers: [Answer], at: Size, written: [Number?], kept: [Num
 
   own = match part.method.work_out(written) {
     :value(own) => own
-    :missing(used) => return :flagged(:missing(used, answers[used]))
+    :missing(used) => return :flagged(:missing(used, lack_in(answers[used])))
     :impossible(fault) => return :flagged(:impossible(fault))
   }
 
@@ -272,6 +279,14 @@ fn judge(part: Part, answers: [Answer], at: Size, written: [Number?], kept: [Num
   }
 
   :wrong(own)
+}
+
+fn lack_in(answer: Answer) -> Lack {
+  match answer {
+    :blank => :blank
+    :no_response => :no_response
+    else => :unreadable
+  }
 }
 
 pub spec fn is_reconsidered(

@@ -118,18 +118,19 @@ fn label(verdict: Verdict) -> Str {
 
 pub fn reason(scheme: Scheme, candidate: Candidate, position: Size, verdict: Verdict) -> Text {
   part = scheme.parts[position]
-  answer = answers.read_answer(candidate.cells[position])
   tolerance = part.tolerance.description()
   used = part.method.used_parts()
   their_values = used.map(at => "{scheme.parts[at].name} = {candidate.cells[at]}").join(", ")
   match verdict {
-    :correct => "matches {display.true_value(part, answer)} ({tolerance})"
+    :correct => "matches {display.true_value(part, candidate.answer(position))} ({tolerance})"
     :follows_through(own) | :follows_kept(own) => {
+      answer = candidate.answer(position)
       (theirs, rule) = (display.own_value(part, answer, own), matched_by(part, answer, own))
       how = if verdict is :follows_kept(_) { ", before rounding" } else { "" }
       "matches {theirs} from their {their_values}{how} ({rule})"
     }
     :wrong(own) => {
+      answer = candidate.answer(position)
       truth = display.true_value(part, answer)
 
       // Work that arrives at the true value is judged as that is, so it's shown the same way.
@@ -158,20 +159,11 @@ fn flag_reason(scheme: Scheme, part: Part, flag: Flag, their_values: Str) -> Tex
   match flag {
     :blank => "left blank"
     :unreadable => "can't be read as a number"
-    :missing(at, answer) => "needs {scheme.parts[at].name}, which {why_missing(answer)}"
+    :missing(at, lack) => "needs {scheme.parts[at].name}, which {lack.reason}"
     :impossible(fault) => "can't be worked out from their {their_values}, as {fault.reason}"
     :close(own) => {
       theirs = display.alone(part.tolerance, own)
       "close to {theirs} from their {their_values}, so check their rounding"
     }
-  }
-}
-
-// Why an answer has no number for a later part to use.
-fn why_missing(answer: Answer) -> Str {
-  match answer {
-    :blank => "is blank"
-    :no_response => "wasn't attempted"
-    else => "can't be read"
   }
 }
