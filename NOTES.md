@@ -17,8 +17,8 @@ with no decision.
 7. An answer that's close goes to a human, and is never marked wrong. Being close earns nothing by
    itself, and takes nothing away.
 8. Under `exact`, a correctly rounded follow-through value earns its marks, unless the part asks for a
-   fraction. No other answer that differs from its value does, and nor does a rounding of the true value,
-   whether that's exact or approximate.
+   fraction. No other answer matches by this rule, so a rounding of the true value never does, whether
+   that's exact or approximate.
 9. In a file that's accepted, each candidate's name and answers come from one line, and nothing written
    in a cell can start a line of the report. Empty rows above the headings change nothing but line numbers.
 10. A decision changes only the part that it was made for, and only while that part's reason and worth
@@ -30,32 +30,24 @@ with no decision.
 13. The values in a `matches` or `expected` reason bear out its verdict.
 
 ## Other rules
-- A blank flags its own part, and each part that uses it directly, unless that one matches the true
-  value or is `NR`. Parts further down are marked from what the candidate wrote in between.
 - If a part uses several that have no number, its flag names the first in its formula.
 - A part that's impossible from the numbers written is flagged, even if it follows from a value before
   rounding. Later parts can still follow from that value.
 - A "before rounding" line shows the value from keeping every earlier value, if that matches. Otherwise
   it shows the matching value that's closest to the answer, or the smaller of two.
-- For the limit on choices, values count as one if they're the same once any that's approximate is
-  taken to 13 figures, as 4 and `sqrt(16)` are. An exact one is left whole, unlike in the exception on
-  rounding the true value, so 5/13 and `5 / sqrt(169)` count as two.
-- Doubt passes through a part that earns its marks, even one that's correct.
 - An answer whose two moves are both impossible adds nothing to a spread. A spread and its ends can be
   larger than a formula's result can, and are approximate if any value behind them is.
-- Only the first mistake in a file is reported.
-- A scheme is also refused if it has no parts, defines a name twice, has a given that depends on a
-  part, or has a formula that can't be worked out from the true values.
+- Only the first mistake in a scheme or a file of answers is reported.
+- A scheme is also refused if it has no parts, has a given that depends on a part, or has a formula
+  that can't be worked out from the true values.
 - Names are case-sensitive. A scheme may define its own `pi`, which replaces the built-in one.
 - Unless it's decided, a part earns all of its marks or none. It may be worth 0.
 - A file of answers is refused if a part has no column, a heading is unknown or repeated, a row has
   too many cells, or its quoting is broken, since answers might then be under the wrong parts.
 - A cell that starts and ends with a comma is reported after its row's other signs of a ditto mark, and
   before too many cells. A worksheet isn't refused for any comma in a cell.
-- A worksheet's headings have to be `review`'s six, in order. Its quotes and carriage returns are read
-  as in a file of answers. A row below the headings with too many cells is refused even if they're all
-  empty.
-- A worksheet's first bad row is the one reported, whether its fault is in the CSV or in the decision.
+- A worksheet's quotes and carriage returns are read as in a file of answers. A row below its headings
+  with too many cells is refused even if they're all empty.
 - Candidates share a name if `review` writes theirs the same, as it does `=A` and `'=A`.
 - A decision's `marks` and `line` may have leading zeros. Its `out of` is compared as text.
 - Giving an option twice is a wrong command line, so no file of decisions is silently left out.
@@ -64,20 +56,7 @@ with no decision.
   quotes.
 - A file with only empty rows is refused like an empty one, at line 1.
 - Rows with the same name are marked separately, and a row with no name is called by its line number.
-- An answer with a unit or a thousands separator isn't a number, so it's flagged.
-- A written number can have 5,000 digits and an exponent from -5,000 to 5,000. A tolerance can ask for
-  up to 100 places or figures, and a formula can nest 500 deep.
-- A result above 1e1000 in size makes a formula impossible. A fraction that outgrows 4,096 bits
-  becomes approximate, or zero if it's below 1e-1000.
-- Functions and fractional powers work to 50 figures, from 1e-308 to 1e308. An argument outside that
-  range, a result above it or an angle above 1e9 makes a formula impossible, and a result below it is
-  zero.
-- `floor`, `ceil` and `round` take an approximate value to 13 figures first.
-- An answer within 1 part in 1e12 of an approximate value matches it, whatever the tolerance.
 - In asking whether a reason bears out its verdict, a value that's shown for an approximate one is
   approximate too. So under `exact`, 1.4142135623731 matches a `sqrt(2)` that's shown as 1.414213562373.
-- An approximate sum, sine or cosine that's at most 1e-30 of what it came from is zero, so
-  `tan(radians(90))` is impossible.
-- A power is approximate if its base or its exponent is, even if the base is negative or the exponent
-  is 0. `min` and `max` give one of their values as it is, and `floor`, `ceil` and `round` are exact.
+- `min` and `max` give one of their values as it is, and `floor`, `ceil` and `round` are exact.
 - `0^0` and a fractional power of a negative number are impossible. `cbrt` takes negative numbers.
