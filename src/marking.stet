@@ -322,13 +322,7 @@ pub fn kept_values(scheme: Scheme, answers: [Answer]) -> List<Number?> {
   claim every at, part in scheme.parts { is_kept(result[at], part, answers[at], result[..at]) }
 
   var values = List<Number?>()
-  for at, part in scheme.parts {
-    invariant values.size == at and every done in 0..at {
-      is_kept(values[done], scheme.parts[done], answers[done], values[..done])
-    }
-
-    values.push(kept_value(part, answers[at], values))
-  }
+  for at, part in scheme.parts { values.push(kept_value(part, answers[at], values)) }
 
   values
 }
